@@ -1,0 +1,63 @@
+// The moon and the spare stars, and where they may be put.
+import ./valley
+import ./vector { Vector }
+
+pub table Piece | radius: F64 | label: Str {
+  moon          | 26.0        | "The moon"
+  pink_star     | 13.0        | "The pink star"
+  orange_star   | 13.0        | "The orange star"
+  green_star    | 13.0        | "The green star"
+}
+
+// Pieces stay this far apart, so that the rope and the child always fit between them.
+const gap = 26.0
+const anchor_radius = 34.0
+const paper_margin = 45.0
+
+// They begin high up, out of the rope's way.
+pub data Sky {
+  places: [Vector; 4] = [
+    Vector(400.0, -10.0),
+    Vector(-620.0, -20.0),
+    Vector(-440.0, -55.0),
+    Vector(-270.0, -25.0),
+  ],
+}
+
+pub fn Sky.place(self, piece: Piece) -> Vector { @places[Int(piece)] }
+
+pub fn Sky.moved(self, piece: Piece, place: Vector) -> Sky {
+  var places = @places
+  places[Int(piece)] = place
+  Sky { places }
+}
+
+// The nearest place that's on the paper and above the hills.
+pub fn in_bounds(place: Vector) -> Vector {
+  x = place.x.clamp(valley.left + paper_margin, -valley.left - paper_margin)
+  Vector(x, max(min(place.y, valley.ground_y(x) - paper_margin), valley.top + paper_margin))
+}
+
+// The circles that a piece's center has to stay out of.
+fn Sky.obstacles(self, piece: Piece) -> List<(Vector, F64)> {
+  var circles: List<(Vector, F64)> = [(valley.anchor, anchor_radius + gap + piece.radius)]
+  for other in Piece.all {
+    if other != piece {
+      circles.push((@place(other), other.radius + gap + piece.radius))
+    }
+  }
+
+  circles
+}
+
+// Where one step toward the target takes a piece, sliding round whatever is in its way. It's none
+// if the piece can get no further.
+pub fn Sky.step(self, piece: Piece, target: Vector, stride: F64) -> Vector? {
+  from = @place(piece)
+  obstacles = @obstacles(piece)
+  var to = from.toward(in_bounds(target), stride)
+  for (center, radius) in obstacles { to = to.outside(center, radius) }
+
+  is_clear = obstacles.all(((center, radius)) => to.distance_to(center) > radius - 0.001)
+  if is_clear and 0.01 < from.distance_to(to) < stride * 1.25 { to } else { none }
+}

@@ -1,0 +1,26 @@
+fn dragged(piece: Piece, target: Vector) -> Sky {
+  var sky = Sky {}
+  for _ in 0..600 {
+    sky = sky.moved(piece, sky.step(piece, target, 8.0) else break)
+    for other in Piece.all {
+      if other == piece { continue }
+      expect sky.place(piece).distance_to(sky.place(other)) > piece.radius + other.radius + 25.0
+    }
+  }
+
+  sky
+}
+
+test "the moon slides round the stars in its way" {
+  expect dragged(:moon, Vector(-800.0, -30.0)).place(:moon) == Vector(-800.0, -30.0)
+}
+
+test "a star that's dropped on the moon stops beside it" {
+  sky = dragged(:green_star, Sky {}.place(:moon))
+  expect sky.place(:green_star).distance_to(sky.place(:moon)).is_near(65.0, 0.01)
+}
+
+test "no piece can be dragged off the paper or left underground" (piece: Piece, x: i16, y: i16) {
+  place = dragged(piece, Vector(F64(x), F64(y))).place(piece)
+  expect place.x.abs() < 920.0 and -130.0 < place.y < valley.ground_y(place.x)
+}
