@@ -1,0 +1,61 @@
+import math { pi }
+
+const low_moon = Sky {}.moved(:moon, Vector(0.0, 400.0))
+
+// Carries the seat through these places, a little at a time.
+fn led(from: Route, sky: Sky, places: [Vector]) -> Route {
+  var route = copy from
+  for place in places {
+    while route.free_span().to != place {
+      route = route.follow(sky, route.free_span().to.toward(place, 5.0))
+    }
+  }
+
+  route
+}
+
+const start = Vector(-100.0, 500.0)
+const lap = [Vector(100.0, 500.0), Vector(100.0, 300.0), Vector(-100.0, 300.0), start]
+const lap_back = [lap[2], lap[1], lap[0], start]
+
+test "a quarter turn round the moon measures two straights and a quarter circle" {
+  sky = Sky {}.moved(:moon, Vector(26.0, 400.0))
+  route = led(Route.straight(start), sky, [Vector(126.0, 500.0), Vector(126.0, 426.0)])
+  expect route.bends.map(bend => (bend.piece, bend.way)) == [(:moon, :counterclockwise)]
+  expect route.length().is_near(400.0 + 13.0 * pi + 100.0, 1e-9)
+}
+
+test "each lap of the moon uses up its circumference, and counts as one turn over it" {
+  once = led(Route.straight(start), low_moon, lap)
+  twice = led(once, low_moon, lap)
+  expect (twice.length() - once.length()).is_near(52.0 * pi, 1e-9)
+  expect (once.turns_over(), twice.turns_over()) == (1, 2)
+}
+
+test "a turn counts only once the seat is past the top" {
+  short = led(Route.straight(start), low_moon, [lap[0], lap[1], Vector(1.0, 300.0)])
+  expect short.turns_over() == 0
+  expect led(short, low_moon, [Vector(-1.0, 300.0)]).turns_over() == 1
+}
+
+test "going back the same way unwinds it all" {
+  wound = led(led(Route.straight(start), low_moon, lap), low_moon, lap)
+  expect led(led(wound, low_moon, lap_back), low_moon, lap_back) == Route.straight(start)
+}
+
+test "a star that's moved into a span catches it, and lets go when it's moved away" {
+  var sky = low_moon.moved(:pink_star, Vector(-60.0, 200.0))
+  var route = led(Route.straight(Vector(-40.0, 500.0)), sky, [lap[0]])
+  for x in -60..=60 {
+    sky = sky.moved(:pink_star, Vector(F64(x), 200.0))
+    route = route.follow(sky, lap[0])
+  }
+
+  expect route.bends.map(bend => bend.piece) == [:pink_star, :moon]
+  for x in reverse -60..=60 {
+    sky = sky.moved(:pink_star, Vector(F64(x), 200.0))
+    route = route.follow(sky, lap[0])
+  }
+
+  expect route.bends.map(bend => bend.piece) == [:moon]
+}
