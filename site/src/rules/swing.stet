@@ -1,0 +1,185 @@
+// The child on her rope, among the pieces of the sky.
+import ./rider { Motion, Rider }
+import ./rope { Route }
+import ./sky { Piece, Sky }
+import ./vector { Vector }
+
+// At this rate she moves at most 6 units in a tick, which is under half of a star's radius.
+pub const ticks_per_second = 240
+const tick_seconds = 1.0 / F64(ticks_per_second)
+
+// The share of her speed that the air takes in a second.
+const drag = 0.006
+
+// The share of her speed that's left after a bump. The sky is made of soft things.
+const bounce = 0.55
+
+// How near to a piece the seat can come.
+pub const cushion = 8.0
+
+// The most rope that an adjustment can draw in at once. It makes a piece heavy when it bears her.
+const longest_tug = 1.01
+
+// Lengths that differ by less than this are the same but for rounding.
+const hair = 0.001
+
+pub type Swing {
+  pub readonly sky: Sky,
+  pub readonly length: rope.Length,
+  pub readonly route: Route,
+  pub readonly rider: Rider,
+}
+  claim fits(@route, @length)
+
+fn fits(route: Route, length: rope.Length) -> Bool { route.length() <= F64(length) + hair }
+
+// A swing that hangs still, under a sky that's out of its way.
+pub fn Swing.new(length: rope.Length) -> Swing {
+  seat = Vector(0.0, F64(length))
+  route = Route.straight(seat)
+  if not fits(route, length) { panic("a rope should reach its own end") }
+  Swing { sky: Sky {}, length, route, rider: Rider(seat) }
+}
+
+pub fn Swing.seat(self) -> Vector { @rider.motion.position }
+pub fn Swing.slack(self) -> F64 { F64(@length) - @route.length() }
+pub fn Swing.is_taut(self) -> Bool { @slack() < hair }
+
+fn piece_touching(sky: Sky, seat: Vector) -> Piece? {
+  Piece.all.first_where(piece => sky.place(piece).distance_to(seat) < piece.radius + cushion - hair)
+}
+
+// Lets one tick pass, and returns the piece that she bumped into, if any.
+pub fn Swing.fly(edit self) -> Piece? {
+  claim is_unaided(old self, self)
+
+  from = Motion {
+    position: @seat(),
+    velocity: @rider.motion.velocity * (1.0 - drag * tick_seconds),
+  }
+
+  heading = from.velocity + Vector(0.0, rider.gravity * tick_seconds)
+  var seat = from.position + (from.velocity + heading) * (tick_seconds / 2.0)
+  bumped = piece_touching(@sky, seat)
+  if bumped is some(piece) {
+    seat = seat.outside(@sky.place(piece), piece.radius + cushion)
+  }
+
+  route = @route.follow(@sky, seat)
+  outward = route.free_span().direction()
+  excess = route.length() - F64(@length)
+  if excess > 0.0 { seat = seat - outward * excess }
+
+  // With all of the rope wound on a piece, the only way left is back.
+  if piece_touching(@sky, seat) is some(piece) {
+    @coast(Motion { ..from, velocity: from.velocity * -bounce })
+    return piece
+  }
+
+  var to = from.carried_to(seat, heading)
+  if bumped is some(piece) {
+    to.velocity = rebound(to.velocity, @sky.place(piece) - seat, bounce)
+  }
+
+  if excess > 0.0 {
+    // A taut rope only steers her, but a slack one snaps tight and takes her outward speed.
+    along = rebound(to.velocity, outward, 0.0)
+    to.velocity = if @is_taut() { along.with_length(to.velocity.length()) } else { along }
+  }
+
+  @coast(to)
+  bumped
+}
+
+// A velocity after it meets something that lies in the direction `ahead`.
+fn rebound(velocity: Vector, ahead: Vector, springiness: F64) -> Vector {
+  direction = ahead.with_length(1.0)
+  velocity - direction * (max(velocity.dot(direction), 0.0) * (1.0 + springiness))
+}
+
+// Moves her a little way, if the rope reaches and she has the energy.
+pub fn Swing.coast(edit self, to: Motion) {
+  claim is_unaided(old self, self)
+
+  route = @route.follow(@sky, to.position)
+  if not fits(route, @length) { return }
+  @rider.coast(to)
+  if @seat() == to.position { @route = route }
+}
+
+pub fn Swing.push(edit self, velocity: Vector) -> Bool { @rider.push(velocity) }
+
+// Nothing gave her energy between these two moments, and the rope kept its length.
+pub spec fn is_unaided(before: Swing, after: Swing) -> Bool {
+  after.length == before.length
+    and after.rider.start == before.rider.start
+    and after.rider.pushed == before.rider.pushed
+    and after.rider.adjusted == before.rider.adjusted
+    and after.rider.lost >= before.rider.lost
+}
+
+// Any change in her energy between these two moments was put down to the player.
+pub spec fn is_adjustment(before: Swing, after: Swing) -> Bool {
+  after.rider.start == before.rider.start
+    and after.rider.pushed == before.rider.pushed
+    and after.rider.lost == before.rider.lost
+}
+
+// Winds in or lets out one unit of rope, unless she's jammed against a piece.
+pub fn Swing.reel(edit self, target: rope.Length) -> Bool {
+  claim is_adjustment(old self, self)
+  claim (@length - target).abs() <= (old @length - target).abs()
+
+  @length != target and @adjust(copy @sky, if target > @length { @length + 1 } else { @length - 1 })
+}
+
+// Moves a piece one step toward a place, and returns false if it can't go any further.
+pub fn Swing.move(edit self, piece: Piece, target: Vector) -> Bool {
+  claim is_adjustment(old self, self) and @length == old @length
+
+  for stride in [10.0, 3.0, 1.0, 0.25] {
+    invariant is_adjustment(old self, self) and @length == old @length
+
+    place = @sky.step(piece, target, stride) else continue
+    if @adjust(@sky.moved(piece, place), @length) { return true }
+  }
+
+  false
+}
+
+fn Swing.adjust(edit self, sky: Sky, length: rope.Length) -> Bool {
+  claim is_adjustment(old self, self)
+  claim @length == if result { length } else { old @length }
+
+  if piece_touching(sky, @seat()) is not none { return false }
+  route = @route.follow(sky, @seat())
+  excess = route.length() - F64(length)
+  if excess > longest_tug { return false }
+
+  // She follows a rope that's eased out gently, but one that's given all at once goes slack.
+  is_eased = @is_taut() and -longest_tug <= excess < -hair
+  to = if excess > hair or is_eased {
+    drawn_in(@rider.motion, route.free_span(), excess)
+  } else {
+    @rider.motion
+  }
+
+  settled = route.follow(sky, to.position)
+  if piece_touching(sky, to.position) is not none or not fits(settled, length) { return false }
+  if not @rider.tug(to) { return false }
+  @sky = sky
+  @length = length
+  @route = settled
+  true
+}
+
+// Her motion once the span that she swings on is shorter. She speeds up as a skater does who pulls
+// in her arms, and the energy that she gains is the work done against the rope's tension.
+fn drawn_in(motion: Motion, span: rope.Span, distance: F64) -> Motion {
+  outward = span.direction()
+  radial = outward * motion.velocity.dot(outward)
+  Motion {
+    position: motion.position - outward * distance,
+    velocity: radial + (motion.velocity - radial) * (span.length() / (span.length() - distance)),
+  }
+}

@@ -1,0 +1,120 @@
+// A swing at the bottom of its arc, heading right, with enough speed to rise by `lift`.
+pub fn launched(length: rope.Length, lift: Int) -> Swing {
+  var swing = Swing(length)
+  for part in 1..=lift { expect swing.push(Vector(rider.speed_for(F64(part)), 0.0)) }
+  swing
+}
+
+// The same, with a piece just beside the rope, `above` the seat.
+pub fn launched_at(piece: Piece, above: F64, lift: Int) -> Swing {
+  var swing = launched(860, lift)
+  expect swing.adjust(Sky {}.moved(piece, Vector(piece.radius + 0.1, 860.0 - above)), 860)
+  swing
+}
+
+fn reach(swing: Swing) -> F64 { F64(swing.rider.motion.energy()) / 1e6 }
+
+test "left alone, she hangs still" {
+  var swing = Swing(700)
+  for _ in 0..1000 { _ = swing.fly() }
+  expect swing.seat().distance_to(Vector(0.0, 700.0)) < 1e-6
+}
+
+test "a small swing keeps a pendulum's time" {
+  var swing = launched(860, 2), ticks = 0
+  while swing.seat().x >= 0.0 {
+    _ = swing.fly()
+    ticks += 1
+  }
+
+  // Half a period is pi * sqrt(860 / 1100) seconds, which is 666.7 ticks.
+  expect ticks == 667
+}
+
+test "like Galileo's pendulum, she rises as high when the rope catches on a star" {
+  var swing = launched_at(:pink_star, 300.0, 200)
+  while swing.rider.motion.velocity.x > 0.0 { _ = swing.fly() }
+  expect 197.0 < 860.0 - swing.seat().y <= 200.0
+
+  // On the whole rope she'd be 551 to the right by now.
+  expect 275.0 < swing.seat().x < 285.0
+}
+
+test "the rope goes slack where she's too slow, and she falls until it catches her" {
+  var swing = launched_at(:pink_star, 300.0, 450)
+  while swing.slack() < 1e-9 { _ = swing.fly() }
+
+  // The tension is zero where gravity alone bends her path enough.
+  span = swing.route.free_span()
+  expect (2.0 * swing.rider.motion.lift()).is_near(span.from.y - span.to.y, 8.0)
+
+  var most_slack = 0.0
+  while swing.slack() >= 1e-9 {
+    _ = swing.fly()
+    most_slack = max(most_slack, swing.slack())
+  }
+
+  expect most_slack > 30.0 and reach(swing) < 430.0 and swing.route.turns_over() == 0
+}
+
+test "with speed enough, she winds closer on a taut rope until she meets the moon" {
+  var swing = launched_at(:moon, 330.0, 780), distance = 999.0
+  while swing.fly() is none {
+    expect 760.0 < reach(swing) < 780.0
+    expect swing.is_taut() and swing.seat().distance_to(swing.sky.place(:moon)) < distance
+    distance = swing.seat().distance_to(swing.sky.place(:moon))
+  }
+
+  expect swing.route.turns_over() == 2
+}
+
+test "winding in rope does the work that its tension asks for" {
+  // At the bottom, the tension is her weight times 1 + 2 * 430 / 860.
+  var swing = launched(860, 430)
+  expect swing.reel(600) and swing.length == 859
+  expect (F64(swing.rider.adjusted) / 1e6).is_near(2.0, 0.01)
+  expect swing.reel(860) and swing.rider.adjusted.abs() < 10
+}
+
+test "moving a piece that isn't touching the rope gives her nothing" {
+  var swing = launched(860, 100)
+  while swing.move(:moon, Vector(700.0, 300.0)) { _ = swing.fly() }
+  expect swing.sky.place(:moon) == Vector(700.0, 300.0) and swing.rider.adjusted == 0
+}
+
+test "a piece waits rather than run into her" {
+  var swing = Swing(700)
+  for _ in 0..200 { _ = swing.move(:moon, Vector(0.0, 700.0)) }
+  expect 33.9 < swing.sky.place(:moon).distance_to(swing.seat()) < 35.0
+}
+
+fn distance_to_span(place: Vector, span: rope.Span) -> F64 {
+  along = (place - span.from).dot(span.direction()).clamp(0.0, span.length())
+  place.distance_to(span.from + span.direction() * along)
+}
+
+data Meddle { piece: Piece, x: i8, y: u8, length: rope.Length }
+
+test "no meddling gets the rope through a piece or makes her jump" (
+  lift: u8,
+  meddles: [Meddle; 5],
+) {
+  set_time_limit(120s)
+  var swing = launched(800, Int(lift) * 3)
+  for meddle in meddles {
+    for _ in 0..200 {
+      before = swing.seat()
+      _ = swing.move(meddle.piece, Vector(F64(meddle.x) * 3.0, 800.0 - F64(meddle.y) * 3.0))
+      _ = swing.reel(meddle.length)
+      _ = swing.fly()
+      expect swing.seat().distance_to(before) < 9.0
+        and swing.seat().length() < F64(swing.length) + 0.01
+      expect swing.route.free_span().to == swing.seat()
+      for span in swing.route.spans {
+        expect Piece.all.all(
+          piece => distance_to_span(swing.sky.place(piece), span) > piece.radius - 0.01
+        )
+      }
+    }
+  }
+}
