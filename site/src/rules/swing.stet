@@ -9,7 +9,7 @@ pub const ticks_per_second = 240
 const tick_seconds = 1.0 / F64(ticks_per_second)
 
 // The share of her speed that the air takes in a second.
-const drag = 0.006
+const drag = 0.003
 
 // The share of her speed that's left after a bump. The sky is made of soft things.
 const bounce = 0.55
@@ -44,6 +44,9 @@ pub fn Swing.new(length: rope.Length) -> Swing {
 pub fn Swing.seat(self) -> Vector { @rider.motion.position }
 pub fn Swing.slack(self) -> F64 { F64(@length) - @route.length() }
 pub fn Swing.is_taut(self) -> Bool { @slack() < hair }
+
+// Whether there's enough slack for her to notice.
+pub fn Swing.is_loose(self) -> Bool { @slack() > 12.0 }
 
 fn piece_touching(sky: Sky, seat: Vector) -> Piece? {
   Piece.all.first_where(piece => sky.place(piece).distance_to(seat) < piece.radius + cushion - hair)
@@ -107,6 +110,16 @@ pub fn Swing.coast(edit self, to: Motion) {
   if @seat() == to.position { @route = route }
 }
 
+// Moves her gently in front of the pieces, with the rope slipped off them all.
+pub fn Swing.drift(edit self, place: Vector) {
+  claim is_unaided(old self, self)
+
+  route = Route.straight(place)
+  if not fits(route, @length) { return }
+  @rider.coast(Motion { position: place })
+  if @seat() == place { @route = route }
+}
+
 pub fn Swing.push(edit self, velocity: Vector) -> Bool { @rider.push(velocity) }
 
 // Nothing gave her energy between these two moments, and the rope kept its length.
@@ -133,8 +146,22 @@ pub fn Swing.reel(edit self, target: rope.Length) -> Bool {
   @length != target and @adjust(copy @sky, if target > @length { @length + 1 } else { @length - 1 })
 }
 
+// Moves each piece one step toward its place in another sky, and says whether any moved.
+pub fn Swing.arrange(edit self, wanted: Sky) -> Bool {
+  claim is_adjustment(old self, self) and @length == old @length
+  claim if wanted == old @sky { identical(self, old self) }
+
+  if wanted == @sky { return false }
+  var has_moved = false
+  for piece in Piece.all {
+    if @move(piece, wanted.place(piece)) { has_moved = true }
+  }
+
+  has_moved
+}
+
 // Moves a piece one step toward a place, and returns false if it can't go any further.
-pub fn Swing.move(edit self, piece: Piece, target: Vector) -> Bool {
+fn Swing.move(edit self, piece: Piece, target: Vector) -> Bool {
   claim is_adjustment(old self, self) and @length == old @length
 
   for stride in [10.0, 3.0, 1.0, 0.25] {

@@ -1,0 +1,82 @@
+// The rope as it's drawn. Slack shows as sag, so that the line on the paper is as long as the rope.
+import math { tau }
+import ./rope { Span }
+import ./swing { Swing }
+import ./valley
+import ./vector { Vector }
+
+// A point of the tight rope, and the way that it moves as the rope sags.
+data Knot { place: Vector, droop: Vector = Vector {} }
+
+const knots_per_span = 32
+
+pub fn rope_line(swing: Swing) -> List<Vector> {
+  knots = knots_of(swing)
+  if swing.is_taut() { sagged(knots, 0.0) } else { sagged_to_length(knots, F64(swing.length)) }
+}
+
+// The rope while it slips off the pieces. It goes from the shape `wound` to hanging free as `share`
+// goes from 0 to 1.
+pub fn slipping_line(wound: [Vector], swing: Swing, share: F64) -> List<Vector> {
+  free = Span { from: valley.anchor, to: swing.seat() }
+  moved = swing.seat() - wound[wound.size - 1]
+  whole = line_length(wound)
+  var knots = List<Knot>(), along = 0.0
+  for i, point in wound {
+    if i > 0 { along += wound[i - 1].distance_to(point) / whole }
+    knot = knot_on(free, along)
+    knots.push(Knot { ..knot, place: (point + moved * along).blend(knot.place, share) })
+  }
+
+  // If she has drifted too far for that much of the old shape, more of it has to give.
+  if share < 1.0 and line_length(sagged(knots, 0.0)) > F64(swing.length) {
+    return slipping_line(wound, swing, min(share + 0.1, 1.0))
+  }
+
+  sagged_to_length(knots, F64(swing.length))
+}
+
+fn knots_of(swing: Swing) -> List<Knot> {
+  var knots = List<Knot>()
+  for i, span in swing.route.spans {
+    for step in 0..=knots_per_span { knots.push(knot_on(span, F64(step) / F64(knots_per_span))) }
+
+    bend = swing.route.bends.get(i) else continue
+    center = swing.sky.place(bend.piece)
+    steps = (bend.angle / 0.15).ceil().to_int_clamped(1, 1000)
+    for step in 1..steps {
+      angle = (span.to - center).angle() + bend.way.sign * bend.angle * F64(step) / F64(steps)
+      knots.push(Knot { place: center + Vector.at_angle(angle) * bend.piece.radius })
+    }
+  }
+
+  knots
+}
+
+// A span bellies downward and also wriggles sideways, since an upright one has no downward to go.
+fn knot_on(span: Span, along: F64) -> Knot {
+  run = span.to - span.from
+  belly = Vector(0.0, 4.0 * along * (1.0 - along) * (run.x.abs() + 10.0))
+  wriggle = run.turned() * (0.3 * (along * 2.0 * tau).sin() * (along * tau / 2.0).sin())
+  Knot { place: span.from + run * along, droop: belly + wriggle }
+}
+
+fn sagged(knots: [Knot], sag: F64) -> List<Vector> {
+  knots.map(knot => knot.place + knot.droop * sag)
+}
+
+fn sagged_to_length(knots: [Knot], length: F64) -> List<Vector> {
+  var too_little = 0.0, too_much = 64.0
+  for _ in 0..20 {
+    sag = (too_little + too_much) / 2.0
+    if line_length(sagged(knots, sag)) < length { too_little = sag } else { too_much = sag }
+  }
+
+  sagged(knots, too_little)
+}
+
+fn line_length(points: [Vector]) -> F64 {
+  var total = 0.0
+  for i in 1..points.size { total += points[i - 1].distance_to(points[i]) }
+  total
+}

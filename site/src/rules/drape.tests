@@ -1,0 +1,39 @@
+import ./rope
+import ./sky { Piece }
+
+fn expect_whole_rope(line: [Vector], swing: Swing) {
+  var measured = 0.0
+  for i in 1..line.size {
+    measured += (line[i].x - line[i - 1].x).hypot(line[i].y - line[i - 1].y)
+  }
+
+  expect measured.is_near(F64(swing.length), 1.0)
+  expect line[0].length() < 0.01 and line[line.size - 1].distance_to(swing.seat()) < 0.01
+}
+
+data Meddle { piece: Piece, x: i8, y: u8, length: rope.Length }
+
+test "the drawn rope keeps its length: taut, slack, wound or slipping off" (
+  pushes: u8,
+  meddles: [Meddle; 4],
+) {
+  set_time_limit(120s)
+  var swing = Swing(800)
+  for push in 1..=Int(pushes) { expect swing.push(Vector(F64(push) * 4.5, 0.0)) }
+
+  for meddle in meddles {
+    wanted = swing.sky.moved(meddle.piece, Vector(F64(meddle.x) * 2.0, 700.0 - F64(meddle.y) * 2.0))
+    for tick in 0..400 {
+      _ = swing.arrange(wanted)
+      _ = swing.reel(meddle.length)
+      _ = swing.fly()
+      if tick % 25 == 0 { expect_whole_rope(rope_line(swing), swing) }
+    }
+  }
+
+  wound = rope_line(swing)
+  for step in 0..=10 {
+    swing.drift(swing.seat().toward(Vector(0.0, F64(swing.length)), F64(step)))
+    expect_whole_rope(slipping_line(wound, swing, F64(step) / 10.0), swing)
+  }
+}

@@ -1,0 +1,274 @@
+// One go on the swing, from the first push until she's back with Grandpa.
+import math { tau }
+import ./grandpa
+import ./rider { Motion }
+import ./rope
+import ./sky { Piece, Sky }
+import ./swing { Swing, ticks_per_second }
+import ./vector { Vector }
+
+// The marker runs dry after three minutes.
+pub const longest_swinging = 180 * ticks_per_second
+
+// She gives up when nobody has pushed her or changed anything for this long.
+const patience = 15 * ticks_per_second
+
+// He needs this long to get his breath back after a push.
+const breather = ticks_per_second * 3 / 5
+
+const climbing_ticks = ticks_per_second * 3 / 4
+const sitting_ticks = 4 * ticks_per_second
+pub const floating_ticks = 4 * ticks_per_second
+
+pub type Phase = waiting | swinging | climbing | sitting | floating | home
+
+// How the player wants things. Each thing gets there at its own pace.
+pub data Plan { sky: Sky = Sky {}, length: rope.Length = 780, spot: grandpa.Spot = grandpa.home }
+
+pub type Event =
+  | pushed
+  | caught(Piece)
+  | went_slack
+  | bumped(Piece)
+  | went_over(piece: Piece, turns: Int)
+  | sat_down(turns: Int, by_way_of_a_star: Bool)
+  | let_go(Reason)
+  | came_home
+
+pub type Reason = called | stranded | out_of_ink | done_waving
+
+pub type Ride {
+  pub readonly swing: Swing,
+  pub readonly spot: grandpa.Spot = grandpa.home,
+  pub readonly phase: Phase = :waiting,
+  // How long the phase has left, at the most.
+  pub readonly ticks_left: Int = 1,
+  pub readonly pushes: Int = 0,
+  pub readonly ticks_since_push: Int = breather,
+  // How many times she went over the moon before she sat on it. It's zero if she didn't sit.
+  pub readonly moon_turns: Int = 0,
+  idle_ticks: Int = 0,
+  // The turns over the last piece that have been announced.
+  turns_seen: Int = 0,
+  // How far clockwise from the moon's top she caught hold of it.
+  climb_angle: F64 = 0.0,
+}
+  claim @ticks_left >= 1
+  // He always has time to get back to where she'll land.
+  claim if @phase == :floating { (@spot - grandpa.home).abs() <= @ticks_left }
+  claim if @phase == :home { @spot == grandpa.home }
+
+pub fn Ride.new(length: rope.Length) -> Ride { Ride { swing: Swing(length) } }
+
+// Whether the player may change the rope, the sky and Grandpa's spot.
+pub fn Ride.is_adjustable(self) -> Bool { @phase is :waiting | :swinging }
+
+// The longest that it can be until she's back with him.
+pub spec fn Ride.ticks_to_home(self) -> Int {
+  match @phase {
+    :waiting => longest_swinging + climbing_ticks + sitting_ticks + floating_ticks
+    :swinging => @ticks_left + climbing_ticks + sitting_ticks + floating_ticks
+    :climbing => @ticks_left + sitting_ticks + floating_ticks
+    :sitting => @ticks_left + floating_ticks
+    :floating => @ticks_left
+    :home => 0
+  }
+}
+
+pub fn Ride.start(edit self) {
+  claim identical(@swing, old @swing)
+  claim if old @phase == :waiting {
+    @phase == :swinging and @ticks_to_home() <= 190 * ticks_per_second
+  }
+
+  if @phase == :waiting { @begin(:swinging, longest_swinging) }
+}
+
+// The rope slips off whatever it's on, and she opens her umbrella.
+pub fn Ride.let_go(edit self) {
+  claim identical(@swing, old @swing) and @ticks_to_home() <= old @ticks_to_home()
+  claim (@phase == :waiting) == (old @phase == :waiting)
+
+  if @phase is :swinging | :climbing | :sitting {
+    @ticks_left = floating_ticks
+    @phase = :floating
+  }
+}
+
+fn Ride.begin(edit self, phase: Phase, ticks: Int) {
+  require ticks >= 1 and phase != :floating and phase != :home
+
+  @phase = phase
+  @ticks_left = ticks
+}
+
+// Lets one tick pass, and adds what happened in it to `events`.
+pub fn Ride.tick(edit self, plan: Plan, edit events: List<Event>) {
+  // Once a go has begun, every tick brings her nearer to home, whatever the player does.
+  claim if old @phase is not :waiting | :home {
+    @phase != :waiting and 0 <= @ticks_to_home() < old @ticks_to_home()
+  }
+
+  claim (@ticks_to_home() == 0) == (@phase == :home)
+
+  // Energy is put down to Grandpa only when he pushes, and to the player only when asked for.
+  claim @swing.rider.start == old @swing.rider.start
+  claim 0 <= @pushes - old @pushes <= 1
+  claim @swing.rider.pushed - old @swing.rider.pushed
+    <= (@pushes - old @pushes) * rider.biggest_push
+  claim if plan.sky == old @swing.sky and plan.length == old @swing.length {
+    @swing.rider.adjusted == old @swing.rider.adjusted
+  }
+
+  // Only the player changes how much rope is out.
+  claim if plan.length == old @swing.length { @swing.length == plan.length }
+
+  @ticks_since_push += 1
+  match @phase {
+    :waiting => {
+      _ = @follow(plan)
+      _ = @swing.fly()
+
+      // Hooking the rope sets her going, with or without him.
+      if not @swing.route.bends.is_empty() { @start() }
+    }
+    :swinging => @swing_on(plan, edit events)
+    :climbing => @climb(edit events)
+    :sitting => @count_down_to(:done_waving, edit events)
+    :floating => @float_down(edit events)
+    :home => {}
+  }
+}
+
+// Moves everything one step toward the plan, and says whether anything moved.
+fn Ride.follow(edit self, plan: Plan) -> Bool {
+  require @is_adjustable()
+
+  has_shuffled = @spot != plan.spot
+  @spot = grandpa.shuffled(@spot, plan.spot)
+  has_arranged = @swing.arrange(plan.sky)
+
+  // The rope is wound slowly, on one tick in three.
+  has_reeled = @ticks_since_push % 3 == 0 and @swing.reel(plan.length)
+  has_shuffled or has_arranged or has_reeled
+}
+
+fn Ride.swing_on(edit self, plan: Plan, edit events: List<Event>) {
+  require @phase == :swinging
+
+  bends_before = @swing.route.bends.size
+  was_loose = @swing.is_loose()
+  @idle_ticks = if @follow(plan) { 0 } else { @idle_ticks + 1 }
+  if @try_push() { events.push(:pushed) }
+  was_fast = @swing.rider.motion.lift() > 10.0
+  bumped = @swing.fly()
+
+  if @swing.route.bends.last() is some(bend) and @swing.route.bends.size > bends_before {
+    events.push(:caught(bend.piece))
+  }
+
+  if @swing.is_loose() and not was_loose { events.push(:went_slack) }
+  if @new_turn() is some(event) { events.push(event) }
+  if bumped == some(:moon) and @can_climb() {
+    @begin_climb()
+  } else if @idle_ticks >= patience {
+    @let_go()
+    events.push(:let_go(:stranded))
+  } else {
+    if bumped is some(piece) and was_fast { events.push(:bumped(piece)) }
+    @count_down_to(:out_of_ink, edit events)
+  }
+}
+
+fn Ride.try_push(edit self) -> Bool {
+  if @ticks_since_push < breather { return false }
+  velocity =
+    grandpa.push(grandpa.chest(@spot, @swing.length), @swing.rider.motion) else return false
+  if not @swing.push(velocity) { return false }
+  @pushes += 1
+  @ticks_since_push = 0
+  @idle_ticks = 0
+  true
+}
+
+// Lifting a piece under the rope can wind it too, so a turn counts only while she's up above.
+fn Ride.new_turn(edit self) -> Event? {
+  turns = @swing.route.turns_over()
+  @turns_seen = min(@turns_seen, turns)
+  piece = (try @swing.route.bends.last()).piece
+  if turns == @turns_seen or @swing.seat().y > @swing.sky.place(piece).y { return none }
+  @turns_seen = turns
+  :went_over(piece, turns)
+}
+
+// Where she sits.
+fn perch(sky: Sky) -> Vector {
+  sky.place(:moon) - Vector(0.0, Piece.moon.radius + swing.cushion)
+}
+
+// She holds on to the moon only if she has been over it, and has the energy to reach its top.
+fn Ride.can_climb(self) -> Bool {
+  @turns_seen >= 1
+    and @swing.route.bends.last()?.piece == some(:moon)
+    and @swing.rider.motion.energy() > rider.height(perch(@swing.sky)) + rider.unit
+}
+
+// She climbs the way that unwinds the rope, since there's none left to go the other way.
+fn Ride.begin_climb(edit self) {
+  way = @swing.route.bends[@swing.route.bends.size - 1].way
+  from_top = Vector(0.0, -1.0).angle_to(@swing.seat() - @swing.sky.place(:moon))
+  @climb_angle = (from_top * way.sign).floor_mod(tau) * way.sign
+  @begin(:climbing, climbing_ticks)
+}
+
+// She scoots round the moon's rim to its top, on the speed that she has left.
+fn Ride.climb(edit self, edit events: List<Event>) {
+  require @phase == :climbing
+
+  moon = @swing.sky.place(:moon)
+  from_top = @climb_angle * (F64(@ticks_left - 1) / F64(climbing_ticks)).powi(2)
+  place = moon + Vector.at_angle(from_top - tau / 4.0) * moon.distance_to(perch(@swing.sky))
+  @swing.coast(@swing.rider.motion.carried_to(place, place - @swing.seat()))
+  if @ticks_left > 1 {
+    @ticks_left -= 1
+    return
+  }
+
+  @swing.coast(Motion { position: @swing.seat() })
+  @moon_turns = @turns_seen
+  @begin(:sitting, sitting_ticks)
+  events.push(:sat_down(@moon_turns, @swing.route.bends.any(bend => bend.piece != :moon)))
+}
+
+fn Ride.count_down_to(edit self, reason: Reason, edit events: List<Event>) {
+  require @phase is :swinging | :sitting
+
+  if @ticks_left > 1 {
+    @ticks_left -= 1
+  } else {
+    @let_go()
+    events.push(:let_go(reason))
+  }
+}
+
+// She drifts straight to where the swing hangs still. That's the lowest place that the rope can
+// reach, so it's downhill all the way, and the rope is always long enough.
+fn Ride.float_down(edit self, edit events: List<Event>) {
+  require @phase == :floating
+
+  rest = Vector(0.0, F64(@swing.length))
+  @swing.drift(rest.blend(@swing.seat(), way_left(@ticks_left - 1) / way_left(@ticks_left)))
+  @spot = grandpa.shuffled(@spot, grandpa.home)
+  if @ticks_left > 1 {
+    @ticks_left -= 1
+  } else {
+    @phase = :home
+    events.push(:came_home)
+  }
+}
+
+// The share of the way down that's left, which eases out and eases in.
+fn way_left(ticks_left: Int) -> F64 {
+  time = F64(ticks_left) / F64(floating_ticks)
+  time * time * (3.0 - 2.0 * time)
+}

@@ -1,0 +1,114 @@
+import ./valley
+
+// A go, with the player's plan and everything that has happened so far.
+pub data Trial { ride: Ride, plan: Plan, events: List<Event> = [] }
+
+pub fn Trial.new(length: rope.Length = 860) -> Trial {
+  var ride = Ride(length)
+  ride.start()
+  Trial { ride, plan: Plan { length } }
+}
+
+pub fn Trial.tick(edit self) { @ride.tick(@plan, edit @events) }
+pub fn Trial.reach(self) -> F64 { F64(@ride.swing.rider.motion.energy()) / 1e6 }
+pub fn Trial.seconds(self) -> Int { (longest_swinging - @ride.ticks_left) / 240 }
+
+pub fn Trial.put(edit self, piece: Piece, x: F64, y: F64) {
+  @plan.sky = @plan.sky.moved(piece, Vector(x, y))
+}
+
+pub fn Trial.run(edit self, seconds: Int) {
+  for _ in 0..seconds * 240 { @tick() }
+}
+
+// Walks Grandpa up the left hill after her until she has this reach and is turning on the left.
+pub fn Trial.work_up_to(edit self, reach: F64) {
+  while @reach() < reach or @ride.swing.seat().x > 0.0 or @ride.swing.rider.motion.lift() > 60.0 {
+    expect @ride.phase == :swinging
+    turning_x = valley.arc_y(@ride.swing.length, 860.0 - @reach())
+    @plan.spot = (20.0 - turning_x).to_int_clamped(-680, -56)
+    @tick()
+  }
+}
+
+test "she hangs still until the go begins" {
+  var trial = Trial { ride: Ride(780), plan: Plan {} }
+  trial.run(20)
+  expect trial.ride.phase == :waiting and trial.events.is_empty()
+  expect trial.ride.swing.seat().distance_to(Vector(0.0, 780.0)) < 1e-6
+}
+
+test "following her up the hill gets her much higher than staying at the bottom" {
+  var keen = Trial(), lazy = Trial()
+  keen.work_up_to(500.0)
+  lazy.run(keen.seconds())
+  expect keen.seconds() < 50 and lazy.reach() < 340.0
+}
+
+test "small pushes carry her over the moon, where she sits, and then she comes home" {
+  var trial = Trial()
+  trial.work_up_to(450.0)
+  trial.put(:moon, 27.0, 680.0)
+  while trial.ride.phase is :swinging | :climbing { trial.tick() }
+  expect trial.ride.swing.seat().distance_to(Vector(27.0, 646.0)) < 0.001
+  expect trial.ride.swing.rider.adjusted == 0
+  trial.run(8)
+  expect trial.events.filter(event => event != :pushed) == [
+    :caught(:moon), :went_over(:moon, 1), :sat_down(1, false), :let_go(:done_waving), :came_home,
+  ]
+}
+
+test "a moon that's too high leaves the rope slack, and she gets no help" {
+  var trial = Trial()
+  trial.work_up_to(450.0)
+  trial.put(:moon, 27.0, 530.0)
+  trial.run(6)
+  expect trial.events.has(:went_slack) and not trial.events.any(event => event is :went_over(_, _))
+  expect trial.ride.moon_turns == 0
+}
+
+test "a moon that's too low is only bumped into" {
+  var trial = Trial()
+  trial.work_up_to(300.0)
+  trial.put(:moon, 27.0, 790.0)
+  trial.run(3)
+  expect trial.events.has(:bumped(:moon)) and trial.ride.phase == :swinging
+}
+
+test "he can't push from out of reach, and she soon comes down" {
+  var trial = Trial()
+  trial.plan.spot = -680
+  trial.run(25)
+  expect trial.events == [:pushed, :let_go(:stranded), :came_home]
+}
+
+test "a go that's left to itself ends when the marker runs dry" {
+  var trial = Trial()
+  trial.run(184)
+  expect trial.events.filter(event => event != :pushed) == [:let_go(:out_of_ink), :came_home]
+}
+
+data Meddle { piece: Piece, x: i8, y: u8, length: rope.Length, spot: grandpa.Spot }
+
+test "from any tangle, she sinks gently all the way to him" (meddles: [Meddle; 6]) {
+  set_time_limit(120s)
+  var trial = Trial()
+  for meddle in meddles {
+    trial.put(meddle.piece, F64(meddle.x) * 4.0, 800.0 - F64(meddle.y) * 3.5)
+    trial.plan.length = meddle.length
+    trial.plan.spot = meddle.spot
+    trial.run(2)
+  }
+
+  trial.ride.let_go()
+  for _ in 0..4 * 240 {
+    before = trial.ride.swing.seat()
+    trial.tick()
+    seat = trial.ride.swing.seat()
+    expect seat.y > before.y - 0.001 and seat.distance_to(before) < 2.1
+    expect seat.y < valley.ground_y(seat.x) - 60.0
+  }
+
+  chest = grandpa.chest(trial.ride.spot, trial.ride.swing.length)
+  expect trial.ride.phase == :home and trial.ride.swing.seat().distance_to(chest) < 57.0
+}
