@@ -1,0 +1,54 @@
+// The moving picture.
+import ./art/felt
+import ./art/people { Child, Grandpa, Pose }
+import ./art/pieces { Pieces }
+import ./art/scenery { Scenery }
+import ./play
+import ./rules/grandpa
+import ./rules/ride { Ride }
+import ./rules/valley
+import ./rules/vector { Vector }
+
+fn pose(go: Ride) -> Pose {
+  forward = -go.swing.route.free_span().direction().turned()
+  match go.phase {
+    :swinging if go.swing.rider.motion.velocity.dot(forward) > 20.0 => :legs_out
+    :sitting => :waving
+    :floating => :umbrella
+    else => :legs_in
+  }
+}
+
+// Her head points up the rope, or away from the moon once she has hold of that.
+fn tilt(go: Ride) -> F64 {
+  down = Vector(0.0, 1.0)
+  match go.phase {
+    :climbing | :sitting => down.angle_to(go.swing.sky.place(:moon) - go.swing.seat())
+    :floating => (F64(go.ticks_left) / 70.0).sin() * 0.16
+    else => down.angle_to(go.swing.route.free_span().direction())
+  }
+}
+
+pub view Scene() {
+  live swing = play.go.swing
+  live chest = grandpa.chest(play.go.spot, @swing.length)
+  live stretch = (1.6 - @chest.distance_to(@swing.seat()) / 150.0).clamp(0.0, 1.0)
+  live rope = felt.line(play.rope_line)
+
+  <svg
+    id="scene"
+    viewBox="{valley.left} {valley.top} {valley.width} {valley.height}"
+    role="group"
+    aria-label="A child on a long swing that hangs from a star"
+    fill="none"
+    stroke-linecap="round"
+    stroke-linejoin="round"
+  >
+    <Scenery/>
+    <Grandpa chest={@chest} her={@swing.seat()} stretch={@stretch}/>
+    <path d={@rope} stroke={felt.ink} stroke-width="8"/>
+    <path class="rope" d={@rope} stroke={felt.paper} stroke-width="4"/>
+    <Pieces sky={@swing.sky} awake={@swing.route.bends.map(bend => bend.piece)}/>
+    <Child seat={@swing.seat()} pose={pose(play.go)} tilt={tilt(play.go)}/>
+  </svg>
+}
