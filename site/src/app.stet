@@ -1,13 +1,43 @@
+// The page is a fridge door, with tonight's picture in the middle of it.
+import widgets/shortcuts { Command }
+import ./controls { Controls }
 import ./play
 import ./scene { Scene }
 
+type Shortcut = let_out | wind_in | shuffle_left | shuffle_right
+
+// These leave the other hand free to hold the moon.
+const commands = [
+  Command { id: Shortcut.let_out, label: "More rope", keys: "s" },
+  Command { id: Shortcut.wind_in, label: "Less rope", keys: "w" },
+  Command { id: Shortcut.shuffle_left, label: "Grandpa left", keys: "a" },
+  Command { id: Shortcut.shuffle_right, label: "Grandpa right", keys: "d" },
+]
+
+fn run(shortcut: Shortcut) {
+  match shortcut {
+    :let_out => play.reel_to(play.plan.length + 20)
+    :wind_in => play.reel_to(play.plan.length - 20)
+    :shuffle_left => play.shuffle_to(play.plan.spot - 40)
+    :shuffle_right => play.shuffle_to(play.plan.spot + 40)
+  }
+}
+
 view Page() {
-  <main>
-    <Scene/>
-    match play.go.phase {
-      :waiting => <button on.click={play.start()}>"Push, Grandpa!"</button>
-      :home => <button on.click={play.again()}>"Again!"</button>
-      else => <button on.click={play.bring_her_down()}>"Bring her down"</button>
-    }
+  var listener = shortcuts.Listener()
+
+  <main class="light" on.keydown={if @listener.press(event, commands) is some(id) { run(id) }}>
+    <h1>"Once More Over the Moon"</h1>
+    <div class="easel">
+      <div class="picture"><Scene/></div>
+    </div>
+    <aside>
+      <Controls/>
+      <details class="note keys">
+        <summary>"Keys"</summary>
+        <shortcuts.Sheet commands={commands}/>
+        <p>"Tab to the moon or a star and move it with the arrows. Shift takes smaller steps."</p>
+      </details>
+    </aside>
   </main>
 }

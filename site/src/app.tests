@@ -1,5 +1,5 @@
-import test_tabs { wait }
-import ./looking { child, drawn_rope_length, open_page }
+import test_tabs { css, wait }
+import ./looking { child, drawn_rope_length, open_page, place_of }
 import ./rules/vector { Vector }
 
 with test_tabs
@@ -20,4 +20,40 @@ test "she waits for a push, swings on a rope of one length, and comes down when 
   }
 
   expect child(tab) == Vector(0.0, 780.0) and tab.is_visible("Again!")
+}
+
+test "the sliders and the keys let out rope and shuffle Grandpa" {
+  tab = open_page()
+  expect tab.count(css("#scene .ladder")) == 1
+  tab.type("Let out rope", "860")
+  tab.type("Shuffle Grandpa", "-400")
+  wait(2s)
+  expect child(tab) == Vector(0.0, 860.0) and tab.texts(css("#rope-out")) == ["86 hands"]
+  expect place_of(tab, "#scene .grandpa") == Vector(-400.0, 761.3)
+  expect tab.count(css("#scene .ladder")) == 0
+
+  for key in ["s", "w", "w", "w", "s", "d", "d", "a"] { tab.press(key) }
+  wait(1s)
+  expect child(tab) == Vector(0.0, 820.0) and place_of(tab, "#scene .grandpa").x == -360.0
+}
+
+test "a Grandpa who was sent up the hill comes back for the first push" {
+  tab = open_page()
+  tab.type("Shuffle Grandpa", "680")
+  wait(4s)
+  tab.click("Push, Grandpa!")
+  wait(4s)
+  expect child(tab).x < -100.0
+}
+
+test "a double click starts one go, and calling her down twice doesn't delay her" {
+  tab = open_page()
+  tab.double_click("Push, Grandpa!")
+  wait(1s)
+  tab.click("Bring her down")
+  wait(3s)
+  tab.click("Coming down…")
+  expect tab.is_disabled("Let out rope") and tab.is_disabled("Shuffle Grandpa")
+  wait(1200ms)
+  expect tab.is_visible("Again!")
 }

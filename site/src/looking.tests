@@ -32,3 +32,12 @@ pub fn drawn_rope_length(tab: BrowserTab) -> F64 {
   for i in 1..points.size { total += points[i].distance_to(points[i - 1]) }
   total
 }
+
+pub fn point_to(tab: BrowserTab, place: Vector) { tab.point_at(css("#scene"), place.x, place.y) }
+
+pub fn drag_between(tab: BrowserTab, from: Vector, to: Vector) {
+  point_to(tab, from)
+  tab.pointer_down()
+  point_to(tab, to)
+  tab.pointer_up()
+}

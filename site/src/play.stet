@@ -1,7 +1,10 @@
 // The go that's on the paper now, and the clock that runs it.
 import ./rules/drape
+import ./rules/grandpa
 import ./rules/ride { Event, Plan, Ride }
+import ./rules/sky { Piece }
 import ./rules/swing
+import ./rules/valley
 import ./rules/vector { Vector }
 
 pub var plan = Plan {}
@@ -11,7 +14,31 @@ pub var go = Ride(Plan {}.length)
 pub var rope_line = drape.rope_line(Ride(Plan {}.length).swing)
 var wound_line = List<Vector>()
 
-pub fn start() { @go.start() }
+var is_sky_held = false
+
+// Time slows while a piece is held, so that there's a chance to put it in the right place.
+live pace = if @is_sky_held { 0.5 } else { 1.0 }
+
+pub fn hold_sky(is_held: Bool) { @is_sky_held = is_held }
+
+pub fn put(piece: Piece, place: Vector) { @plan.sky = @plan.sky.moved(piece, sky.in_bounds(place)) }
+
+pub fn reel_to(length: Int) {
+  if @go.is_adjustable() {
+    @plan.length = length.clamp(valley.shortest_rope, valley.longest_rope)
+  }
+}
+
+pub fn shuffle_to(spot: Int) {
+  if @go.is_adjustable() { @plan.spot = spot.clamp(-valley.path_end, valley.path_end) }
+}
+
+// If he has been sent too far off to give the first push, he comes back for it.
+pub fn start() {
+  @plan.spot = @plan.spot.clamp(grandpa.home, -grandpa.home)
+  @go.start()
+}
+
 pub fn bring_her_down() { @go.let_go() }
 
 pub fn again() {
@@ -28,7 +55,7 @@ task keep_time {
     // A hidden tab gets no frames, so a long gap counts as a short one.
     seconds = min(now - last_frame, 100.0) / 1000.0
     last_frame = now
-    ticks_due += seconds * F64(swing.ticks_per_second)
+    ticks_due += seconds * @pace * F64(swing.ticks_per_second)
     ticks = ticks_due.floor()
     ticks_due -= ticks
     if @go.phase != :home { advance(ticks.to_int_clamped()) }

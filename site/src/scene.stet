@@ -3,6 +3,7 @@ import ./art/felt
 import ./art/people { Child, Grandpa, Pose }
 import ./art/pieces { Pieces }
 import ./art/scenery { Scenery }
+import ./hands
 import ./play
 import ./rules/grandpa
 import ./rules/ride { Ride }
@@ -43,6 +44,10 @@ pub view Scene() {
     fill="none"
     stroke-linecap="round"
     stroke-linejoin="round"
+    on.pointerdown={hands.grab(event)}
+    on.pointermove={hands.drag(event)}
+    on.pointerup={hands.release(event)}
+    on.pointercancel={hands.release(event)}
   >
     <Scenery/>
     <Grandpa chest={@chest} her={@swing.seat()} stretch={@stretch}/>
@@ -50,5 +55,6 @@ pub view Scene() {
     <path class="rope" d={@rope} stroke={felt.paper} stroke-width="4"/>
     <Pieces sky={@swing.sky} awake={@swing.route.bends.map(bend => bend.piece)}/>
     <Child seat={@swing.seat()} pose={pose(play.go)} tilt={tilt(play.go)}/>
+    if play.go.is_adjustable() { <hands.Handles/> }
   </svg>
 }

@@ -34,23 +34,20 @@ view Anchor() {
   />
   <path d={felt.star(56.0, 3)} fill={felt.yellow}/>
   <g transform="translate(0 -4)"><Face scale={0.95} is_awake={true}/></g>
-  <path d="M0 31c-22 -12 -22 16 0 0c22 -12 22 16 0 0" stroke-width="8"/>
-  <path d="M0 31c-22 -12 -22 16 0 0c22 -12 22 16 0 0" stroke={felt.paper}/>
 }
 
 view Moon() {
-  <g stroke={felt.cream}>
-    <path d="M2 -40C56 -40 54 41 0 41S-56 -38 -4 -42" stroke-width="18" stroke-opacity="0.3"/>
-    <circle
-      r="60"
-      stroke-width="13"
-      stroke-opacity="0.8"
-      stroke-linecap="butt"
-      stroke-dasharray="4.5 22.43"
-    />
-  </g>
-  <path d="M0 -32C43 -33 43 33 0 32S-43 -31 3 -32" fill={felt.cream}/>
-  <path d="M-13 -20h2M15 -17h1M3 24h1" stroke={felt.yellow} stroke-width="9"/>
+  <path
+    d="M2 -44C60 -44 58 45 0 45S-60 -42 -4 -46"
+    stroke="#9fb4ff"
+    stroke-width="20"
+    stroke-opacity="0.4"
+  />
+  <path d="M-54 -30A62 62 0 0 1 -18 -60M60 18A62 62 0 0 1 22 59" stroke="#9fb4ff" stroke-width="5"/>
+  <circle r="35" fill={felt.paper} stroke="none"/>
+  <path d="M12 -33A35 35 0 1 0 22 27C-22 34 -30 -18 12 -33Z" fill={felt.yellow} stroke="none"/>
+  <path d="M0 -35C47 -36 47 36 0 35S-47 -34 3 -35"/>
+  <path d="M16 -20h1M26 -10h0.1" stroke-opacity="0.15" stroke-width="7"/>
 }
 
 view Face(scale: F64, is_awake: Bool) {

@@ -9,6 +9,9 @@ pub const top = -130.0
 pub const width = 1840.0
 pub const height = 1130.0
 
+// She measures everything in hands, and this is one of them.
+pub const hand = 10
+
 pub const shortest_rope = 560
 pub const longest_rope = 860
 

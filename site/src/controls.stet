@@ -1,0 +1,58 @@
+// The big button and the sliders beside the picture.
+import ./play
+import ./rules/ride { Phase }
+import ./rules/valley
+
+table button_label(phase: Phase) -> Str {
+  :waiting  => "Push, Grandpa!"
+  :floating => "Coming down…"
+  :home     => "Again!"
+  else      => "Bring her down"
+}
+
+// A double click would otherwise start a go and end it at once.
+fn press(event: PointerEvent) {
+  if event.click_count > 1 { return }
+  match play.go.phase {
+    :waiting => play.start()
+    :home => play.again()
+    else => play.bring_her_down()
+  }
+}
+
+pub view Controls() {
+  <section class="note controls" aria-label="Controls">
+    // It's never disabled, so that it keeps the focus from one go to the next.
+    <button class="go" class.quiet={play.go.phase is not :waiting | :home} on.click={press(event)}>
+      {button_label(play.go.phase)}
+    </button>
+    <div class="slider">
+      <label for="rope">"Let out rope"</label>
+      <span id="rope-out">"{play.go.swing.length / valley.hand} hands"</span>
+      <input
+        id="rope"
+        type="range"
+        min={valley.shortest_rope}
+        max={valley.longest_rope}
+        step="10"
+        aria-valuetext="{play.plan.length / valley.hand} hands"
+        disabled={not play.go.is_adjustable()}
+        value={Int(play.plan.length)}
+        on.input={play.reel_to(value)}
+      />
+    </div>
+    <div class="slider">
+      <label for="spot">"Shuffle Grandpa"</label>
+      <input
+        id="spot"
+        type="range"
+        min={-valley.path_end}
+        max={valley.path_end}
+        step="8"
+        disabled={not play.go.is_adjustable()}
+        value={Int(play.plan.spot)}
+        on.input={play.shuffle_to(value)}
+      />
+    </div>
+  </section>
+}

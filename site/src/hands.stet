@@ -1,0 +1,118 @@
+// Taking hold of things in the picture, by pointer or by keyboard.
+import ./play
+import ./rules/grandpa
+import ./rules/ride { Ride }
+import ./rules/sky { Piece }
+import ./rules/valley
+import ./rules/vector { Vector }
+
+type Handle = piece(Piece) | grandpa
+
+const handles: List<Handle> = Piece.all.map(piece => Handle.piece(piece)) + [Handle.grandpa]
+
+// The offset keeps a thing from jumping when it's picked up by its edge.
+data Grip { handle: Handle, offset: Vector }
+
+// What each pointer holds, so that two fingers can move two things.
+var grips = Map<Int, Grip>()
+
+fn place_of(handle: Handle, go: Ride) -> Vector {
+  match handle {
+    :piece(piece) => go.swing.sky.place(piece)
+    :grandpa => grandpa.chest(go.spot, go.swing.length)
+  }
+}
+
+fn pointed_at(event: PointerEvent) -> Vector {
+  Vector(valley.left, valley.top) + Vector(event.x, event.y) * (valley.width / event.width)
+}
+
+pub fn grab(event: PointerEvent) {
+  if event.button != 0 or not play.go.is_adjustable() { return }
+  pointer = pointed_at(event)
+  handle = handles.min_by(each => place_of(each, play.go).distance_to(pointer)) else return
+  offset = place_of(handle, play.go) - pointer
+
+  // However small the picture is, anything within a fingertip of 30 pixels can be picked up.
+  if offset.length() > max(64.0, 30.0 * valley.width / event.width) { return }
+  @grips[event.id] = Grip { handle, offset }
+  report_grips()
+}
+
+pub fn drag(event: PointerEvent) {
+  grip = @grips.get(event.id) else return
+  send(grip.handle, pointed_at(event) + grip.offset)
+}
+
+pub fn release(event: PointerEvent) {
+  _ = @grips.swap_remove(event.id)
+  report_grips()
+}
+
+fn release_all() {
+  @grips = Map()
+  report_grips()
+}
+
+fn report_grips() {
+  play.hold_sky(@grips.any((_, grip) => grip.handle != :grandpa))
+}
+
+// A button that's let go in another window may never be reported.
+task release_on_blur {
+  loop {
+    await Window.wait_for(["blur"])
+    release_all()
+  }
+}
+
+// A grip mustn't last into the next go.
+task release_when_swinging_ends {
+  run while not play.go.is_adjustable()
+
+  release_all()
+}
+
+fn send(handle: Handle, place: Vector) {
+  match handle {
+    :piece(piece) => play.put(piece, place)
+    :grandpa => play.shuffle_to(place.x.round().to_int_clamped())
+  }
+}
+
+fn nudge(handle: Handle, event: KeyEvent) {
+  direction = match event.key {
+    "ArrowLeft" => Vector(-1.0, 0.0)
+    "ArrowRight" => Vector(1.0, 0.0)
+    "ArrowUp" => Vector(0.0, -1.0)
+    "ArrowDown" => Vector(0.0, 1.0)
+    else => return
+  }
+
+  planned = match handle {
+    :piece(piece) => play.plan.sky.place(piece)
+    :grandpa => Vector(F64(play.plan.spot), 0.0)
+  }
+
+  event.prevent_default()
+  send(handle, planned + direction * if event.shift { 10.0 } else { 50.0 })
+}
+
+// These are unseen until they're pointed at or have the focus.
+pub view Handles() {
+  for i, handle in handles key i {
+    place = place_of(handle, play.go)
+    <circle
+      class="handle"
+      class.held={@grips.any((_, grip) => grip.handle == handle)}
+      cx={place.x}
+      cy={place.y}
+      r="62"
+      tabindex="0"
+      role="application"
+      aria-roledescription="move with the arrow keys"
+      aria-label={if handle is :piece(piece) { piece.label } else { "Grandpa" }}
+      on.keydown={nudge(handle, event)}
+    />
+  }
+}

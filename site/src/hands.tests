@@ -1,0 +1,85 @@
+import test_tabs { css, wait }
+import ./looking { child, drag_between, drawn_rope_length, open_page, point_to }
+
+with test_tabs
+
+const moon_at_first = Vector(400.0, -10.0)
+
+test "the moon follows a drag from its edge without jumping, and stays where it's dropped" {
+  tab = open_page()
+  drag_between(tab, Vector(420.0, 0.0), Vector(320.0, 410.0))
+  point_to(tab, Vector(700.0, 100.0))
+  wait(1s)
+  expect looking.place_of(tab, "#scene .moon").distance_to(Vector(300.0, 400.0)) < 4.0
+  expect tab.is_visible("Push, Grandpa!")
+}
+
+test "a drag on empty sky moves nothing" {
+  tab = open_page()
+  drag_between(tab, Vector(400.0, 200.0), Vector(300.0, 400.0))
+  wait(1s)
+  expect looking.place_of(tab, "#scene .moon") == moon_at_first
+}
+
+test "a star that's dragged through the rope hooks it, lifts her and begins the go" {
+  tab = open_page()
+  drag_between(tab, Vector(-270.0, -25.0), Vector(-100.0, 400.0))
+  wait(1s)
+  drag_between(tab, Vector(-100.0, 400.0), Vector(400.0, 400.0))
+  wait(2s)
+  expect child(tab).y < 640.0 and drawn_rope_length(tab).is_near(780.0, 1.0)
+  expect tab.is_visible("Bring her down")
+}
+
+test "two fingers move two things, and a touch that's canceled lets go" {
+  tab = open_page()
+  for (finger, from, to) in [
+    (1, moon_at_first, Vector(600.0, 200.0)),
+    (2, Vector(-56.0, 780.0), Vector(-256.0, 500.0)),
+  ] {
+    tab.finger_down(css("#scene"), from.x, from.y, finger: finger)
+    tab.finger_move(css("#scene"), to.x, to.y, finger: finger)
+  }
+
+  expect tab.count(css(".handle.held")) == 2
+  tab.cancel_touch()
+  wait(2s)
+  expect tab.count(css(".handle.held")) == 0
+  expect looking.place_of(tab, "#scene .moon").distance_to(Vector(600.0, 200.0)) < 4.0
+  expect looking.place_of(tab, "#scene .grandpa").x.is_near(-256.0, 4.0)
+}
+
+test "a grip doesn't last into the next go" {
+  tab = open_page()
+  tab.click("Push, Grandpa!")
+  point_to(tab, moon_at_first)
+  tab.pointer_down()
+  tab.press_in("Bring her down", "enter")
+  wait(5s)
+  tab.press_in("Again!", "enter")
+  point_to(tab, Vector(600.0, 300.0))
+  wait(1s)
+  expect looking.place_of(tab, "#scene .moon") == moon_at_first
+}
+
+test "the arrow keys move a piece, and pressing on past the edge stores nothing up" {
+  tab = open_page()
+  for key in ["up", "up", "up", "up", "down", "right", "shift+left"] {
+    tab.press_in("The moon", key)
+  }
+
+  wait(1s)
+  expect looking.place_of(tab, "#scene .moon") == Vector(440.0, -35.0)
+}
+
+test "time runs at half speed while a piece is held" {
+  tab = open_page()
+  point_to(tab, moon_at_first)
+  tab.pointer_down()
+  tab.press_in("Push, Grandpa!", "enter")
+  wait(2600ms)
+  expect child(tab).y.is_near(738.0, 1.0)
+  tab.pointer_up()
+  wait(1300ms)
+  expect child(tab).y.is_near(780.0, 1.0)
+}
