@@ -1,5 +1,5 @@
 import test_tabs { css, wait }
-import ./looking { child, drawn_rope_length, open_page, place_of }
+import ./looking { child, drawn_rope_length, open_page, place_of, points_of }
 import ./rules/vector { Vector }
 
 with test_tabs
@@ -56,4 +56,25 @@ test "a double click starts one go, and calling her down twice doesn't delay her
   expect tab.is_disabled("Let out rope") and tab.is_disabled("Shuffle Grandpa")
   wait(1200ms)
   expect tab.is_visible("Again!")
+}
+
+test "her path stays on the paper until she goes again" {
+  tab = open_page()
+  tab.click("Push, Grandpa!")
+  wait(4s)
+
+  // The first push takes her 252 to the right, and the pink pen is held a little up the rope.
+  expect (points_of(tab, "#scene .trail.pink").map(point => point.x).max() else 0.0).is_near(
+    236.0,
+    3.0,
+  )
+  purple = points_of(tab, "#scene .trail.purple")
+  expect purple[purple.size - 1].distance_to(child(tab)) < 13.0
+
+  tab.click("Bring her down")
+  wait(5s)
+  expect tab.count(css("#scene .trail")) == 3 and tab.count(css("#scene .trail.dotted")) == 1
+  tab.click("Again!")
+  wait(1s)
+  expect tab.count(css("#scene .trail")) == 1
 }

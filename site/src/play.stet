@@ -4,11 +4,13 @@ import ./rules/grandpa
 import ./rules/ride { Event, Plan, Ride }
 import ./rules/sky { Piece }
 import ./rules/swing
+import ./rules/trail { Trail }
 import ./rules/valley
 import ./rules/vector { Vector }
 
 pub var plan = Plan {}
 pub var go = Ride(Plan {}.length)
+pub var line = Trail()
 
 // The rope as it's drawn, and the shape that it had when she let go.
 pub var rope_line = drape.rope_line(Ride(Plan {}.length).swing)
@@ -44,6 +46,7 @@ pub fn bring_her_down() { @go.let_go() }
 pub fn again() {
   @plan = Plan { length: @go.swing.length }
   @go = Ride(@plan.length)
+  @line = Trail()
   start()
 }
 
@@ -63,8 +66,11 @@ task keep_time {
 }
 
 fn advance(ticks: Int) {
-  var events = List<Event>()
-  for _ in 0..ticks { @go.tick(@plan, edit events) }
+  for _ in 0..ticks {
+    var events = List<Event>()
+    @go.tick(@plan, edit events)
+    @line.follow(@go, events)
+  }
 
   drape_rope()
 }

@@ -1,5 +1,6 @@
 // The moving picture.
 import ./art/felt
+import ./art/marker { Marker, Strokes }
 import ./art/people { Child, Grandpa, Pose }
 import ./art/pieces { Pieces }
 import ./art/scenery { Scenery }
@@ -50,6 +51,8 @@ pub view Scene() {
     on.pointercancel={hands.release(event)}
   >
     <Scenery/>
+    <Strokes strokes={play.line.finished}/>
+    <Marker stroke={play.line.wet}/>
     <Grandpa chest={@chest} her={@swing.seat()} stretch={@stretch}/>
     <path d={@rope} stroke={felt.ink} stroke-width="8"/>
     <path class="rope" d={@rope} stroke={felt.paper} stroke-width="4"/>

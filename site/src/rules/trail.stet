@@ -1,0 +1,60 @@
+// The line that she leaves behind her.
+import ./ride { Event, Ride }
+import ./vector { Vector }
+
+// She holds each pen at its own height above the seat, from her toes to her pigtails, so that
+// swings along the same arc add up to a rainbow and don't hide each other.
+pub table Pen | grip: F64 {
+  purple      | -12.0
+  turquoise   | 0.0
+  lime        | 12.0
+  yellow      | 24.0
+  orange      | 36.0
+  pink        | 48.0
+  dotted      | 0.0
+}
+
+pub data Stroke { pen: Pen, points: List<Vector> }
+
+pub type Trail {
+  pub readonly finished: List<Stroke> = [],
+  // The stroke that's being drawn. Its last point moves with the pen's tip.
+  pub readonly wet: Stroke = Stroke { pen: :pink, points: [] },
+  // Where the tip is, from the seat.
+  hand: Vector = Vector {},
+}
+
+pub fn Trail.new() -> Trail { Trail {} }
+
+pub fn Trail.strokes(self) -> List<Stroke> { @finished + [@wet] }
+
+// Carries the line on after a tick that had these events.
+pub fn Trail.follow(edit self, go: Ride, events: [Event]) {
+  if go.phase is not :swinging | :floating { return }
+  if go.phase == :floating and @wet.pen != :dotted {
+    @finish(Stroke { pen: :dotted, points: [] })
+  } else if @wet.points.size > 2 and events.any(event => event is :pushed | :went_over(_, _)) {
+    next = Pen.all[(Int(@wet.pen) + 1) % Int(Pen.dotted)]
+    @finish(Stroke { pen: next, points: [@wet.points[@wet.points.size - 1]] })
+  }
+
+  // In a tight turn she holds the pen close, which keeps a spiral neat.
+  span = go.swing.route.free_span()
+  grip = @wet.pen.grip * min(span.length() / 550.0, 1.0)
+  @hand = @hand.blend(span.direction() * -grip, 0.03)
+  @wet.extend_to(go.swing.seat() + @hand)
+}
+
+fn Trail.finish(edit self, take next: Stroke) { @finished.push(replace(edit @wet, next)) }
+
+// The last point is left behind only where the line bends, so a long arc takes few points.
+fn Stroke.extend_to(edit self, place: Vector) {
+  tip = Vector(place.x.round_to(1), place.y.round_to(1))
+  if @points is [.., fixed, last] {
+    run = last - fixed
+    is_bent = run.length() * run.angle_to(tip - last).abs() > 1.6
+    if run.length() < 4.0 or (run.length() < 60.0 and not is_bent) { _ = @points.pop() }
+  }
+
+  @points.push(tip)
+}

@@ -1,0 +1,30 @@
+import ./ride { Trial }
+
+fn distance_to_line(place: Vector, points: [Vector]) -> F64 {
+  var nearest = F64.infinity()
+  for i in 1..points.size {
+    run = points[i] - points[i - 1]
+    along = (place - points[i - 1]).dot(run.with_length(1.0)).clamp(0.0, run.length())
+    nearest = min(nearest, place.distance_to(points[i - 1] + run.with_length(along)))
+  }
+
+  nearest
+}
+
+test "the line goes everywhere that she went and nowhere else, with a new pen for each push" {
+  var trial = Trial(), trail = Trail {}, path = List<Vector>()
+  for tick in 0..20 * 240 {
+    if tick == 12 * 240 { trial.put(:moon, 150.0, 500.0) }
+    trial.events.clear()
+    trial.tick()
+    trail.follow(trial.ride, trial.events)
+    if tick % 8 == 0 { path.push(trial.ride.swing.seat()) }
+  }
+
+  // She's 60 tall, so this much of a gap is within her own outline.
+  drawn = trail.strokes().flat_map(stroke => stroke.points)
+  expect path.all(place => distance_to_line(place, drawn) < 50.0)
+  expect drawn.all(place => distance_to_line(place, path) < 50.0)
+  expect trail.strokes().size == trial.ride.pushes and drawn.size < 400
+  expect trail.strokes()[..3].map(stroke => stroke.pen) == [:pink, :purple, :turquoise]
+}
