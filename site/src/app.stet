@@ -3,6 +3,7 @@ import widgets/shortcuts { Command }
 import ./controls { Controls }
 import ./play
 import ./scene { Scene }
+import ./speech
 
 type Shortcut = let_out | wind_in | shuffle_left | shuffle_right
 
@@ -30,6 +31,7 @@ view Page() {
     <h1>"Once More Over the Moon"</h1>
     <div class="easel">
       <div class="picture"><Scene/></div>
+      <speech.Subtitle/>
     </div>
     <aside>
       <Controls/>

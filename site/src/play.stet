@@ -7,6 +7,7 @@ import ./rules/swing
 import ./rules/trail { Trail }
 import ./rules/valley
 import ./rules/vector { Vector }
+import ./speech
 
 pub var plan = Plan {}
 pub var go = Ride(Plan {}.length)
@@ -41,7 +42,11 @@ pub fn start() {
   @go.start()
 }
 
-pub fn bring_her_down() { @go.let_go() }
+pub fn bring_her_down() {
+  if @go.phase == :floating { return }
+  @go.let_go()
+  announce(:let_go(:called))
+}
 
 pub fn again() {
   @plan = Plan { length: @go.swing.length }
@@ -70,10 +75,13 @@ fn advance(ticks: Int) {
     var events = List<Event>()
     @go.tick(@plan, edit events)
     @line.follow(@go, events)
+    for event in events { announce(event) }
   }
 
   drape_rope()
 }
+
+fn announce(event: Event) { speech.hear(event, @go) }
 
 fn drape_rope() {
   if @go.phase == :floating {

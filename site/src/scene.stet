@@ -10,6 +10,7 @@ import ./rules/grandpa
 import ./rules/ride { Ride }
 import ./rules/valley
 import ./rules/vector { Vector }
+import ./speech
 
 fn pose(go: Ride) -> Pose {
   forward = -go.swing.route.free_span().direction().turned()
@@ -56,6 +57,10 @@ pub view Scene() {
     <Grandpa chest={@chest} her={@swing.seat()} stretch={@stretch}/>
     <path d={@rope} stroke={felt.ink} stroke-width="8"/>
     <path class="rope" d={@rope} stroke={felt.paper} stroke-width="4"/>
+    if speech.remark is some(remark) {
+      speaker = if remark.speaker == :child { @swing.seat() } else { @chest }
+      <speech.Bubble words={remark.words} speaker={speaker} scale={1.65}/>
+    }
     <Pieces sky={@swing.sky} awake={@swing.route.bends.map(bend => bend.piece)}/>
     <Child seat={@swing.seat()} pose={pose(play.go)} tilt={tilt(play.go)}/>
     if play.go.is_adjustable() { <hands.Handles/> }

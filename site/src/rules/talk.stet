@@ -1,0 +1,54 @@
+// What the two of them say.
+import ./ride { Event, Ride }
+
+pub table Speaker | label: Str {
+  child           | "Pip"
+  grandpa         | "Grandpa"
+}
+
+// An urgent remark cuts in on the last one. Any other is dropped unless there's a pause for it.
+pub data Remark { speaker: Speaker, words: Text, is_urgent: Bool = false }
+
+pub const opening = Remark { speaker: :child, words: "Push me over\nthe moon, Grandpa!" }
+
+const chatter: List<(Speaker, Text)> = [
+  (:grandpa, "I only have small\npushes, mind."),
+  (:child, "Higher!"),
+  (:grandpa, "Little and often\ndoes it."),
+  (:child, "I can see\nour house!"),
+  (:grandpa, "Hush, you’ll wake\nthe baker."),
+  (:child, "The sky smells\nof blueberries!"),
+  (:grandpa, "Oof. That one\nwas my knee."),
+  (:child, "Is the moon\nticklish?"),
+  (:grandpa, "Your mother went\nround it twice."),
+  (:child, "My socks are\ncoming off!"),
+  (:grandpa, "Gran has left\nthe light on."),
+  (:child, "I’m not even\na bit sleepy."),
+]
+
+fn urgent(speaker: Speaker, words: Str) -> Remark { Remark { speaker, words, is_urgent: true } }
+
+pub fn remark_on(event: Event, go: Ride) -> Remark? {
+  match event {
+    :pushed if go.pushes % 2 == 1 => {
+      (speaker, words) = chatter[go.pushes / 2 % chatter.size]
+      Remark { speaker, words }
+    }
+    :pushed => none
+    :caught(:moon) => Remark { speaker: :child, words: "Wake up, moon!" }
+    :caught(_) => Remark { speaker: :child, words: "I caught a star!" }
+    :went_slack => Remark { speaker: :child, words: "Ooh, my tummy!" }
+    :bumped(_) => Remark { speaker: :child, words: "Boing!" }
+    :went_over(:moon, 1) => urgent(:grandpa, "There she goes!")
+    :went_over(_, 1) => urgent(:child, "Wheee!")
+    :went_over(_, _) => none
+    :sat_down(1, _) => urgent(:child, "Hello down there!\nYou’re ever so small!")
+    :sat_down(_, _) => urgent(:child, "Round and round!\nDid you see me?")
+    :let_go(:called) => urgent(:grandpa, "Umbrella up, Pip.\nI’ve got you.")
+    :let_go(:stranded) => urgent(:grandpa, "I can’t reach you.\nDown you come.")
+    :let_go(:out_of_ink) => urgent(:grandpa, "The pens are dry.\nDown you come.")
+    :let_go(:done_waving) => urgent(:child, "Catch me!")
+    :came_home =>
+      urgent(:child, if go.moon_turns > 0 { "Once more,\nGrandpa?" } else { "Again! Again!" })
+  }
+}
