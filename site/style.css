@@ -54,6 +54,19 @@ aside { display: grid; gap: 1.1rem }
 
 #scene { display: block; width: 100%; aspect-ratio: 1840 / 1130; touch-action: none; user-select: none }
 
+.advice { min-height: 2.8em; margin: 0.7rem 0.5rem 0; font-size: 1.1rem; font-weight: 700; line-height: 1.4; text-align: center }
+
+@media (prefers-reduced-motion: no-preference) {
+  .wave { transform-origin: -7px -26px; animation: wave 0.3s ease-in-out infinite alternate }
+  .brolly { transform-origin: 20px -24px; animation: unfurl 0.35s ease-out }
+  .beckon { animation: bob 0.6s ease-in-out infinite alternate }
+  .snore { animation: bob 2.4s ease-in-out infinite alternate }
+}
+
+@keyframes wave { from { rotate: -22deg } to { rotate: 12deg } }
+@keyframes unfurl { from { scale: 0.1 0.5 } }
+@keyframes bob { to { translate: 0 10px } }
+
 .handle { fill: transparent; stroke-width: 4; stroke-dasharray: 3 12; cursor: grab; outline: none }
 .handle:hover, .handle.held { stroke: var(--paper) }
 .handle:focus-visible { stroke: var(--paper); stroke-width: 6; stroke-dasharray: none }

@@ -2,6 +2,7 @@
 import widgets/shortcuts { Command }
 import ./controls { Controls }
 import ./play
+import ./rules/hints
 import ./scene { Scene }
 import ./speech
 
@@ -26,15 +27,20 @@ fn run(shortcut: Shortcut) {
 
 view Page() {
   var listener = shortcuts.Listener()
+  var shows_hints = true
+  live advice = hints.advice(play.go)
 
   <main class="light" on.keydown={if @listener.press(event, commands) is some(id) { run(id) }}>
     <h1>"Once More Over the Moon"</h1>
     <div class="easel">
-      <div class="picture"><Scene/></div>
+      <div class="picture"><Scene shows_hints={@shows_hints}/></div>
+      <p class="advice" role="status">
+        if @shows_hints { {@advice.words} }
+      </p>
       <speech.Subtitle/>
     </div>
     <aside>
-      <Controls/>
+      <Controls shows_hints={edit @shows_hints}/>
       <details class="note keys">
         <summary>"Keys"</summary>
         <shortcuts.Sheet commands={commands}/>

@@ -78,3 +78,28 @@ test "her path stays on the paper until she goes again" {
   wait(1s)
   expect tab.count(css("#scene .trail")) == 1
 }
+
+test "doing as the hints say sits her on top of the moon, waving" {
+  tab = open_page()
+  tab.click("Push, Grandpa!")
+  looking.follow_the_chalk(tab)
+  expect tab.has_text(css(".advice"), "She’s fast enough!")
+  looking.key_moon_into_box(tab)
+  for _ in 0..70 {
+    expect drawn_rope_length(tab).is_near(780.0, 1.0)
+    wait(100ms)
+  }
+
+  expect child(tab) == place_of(tab, "#scene .moon") - Vector(0.0, 34.0)
+  expect tab.count(css("#scene .child.waving")) == 1
+  wait(8s)
+  expect child(tab) == Vector(0.0, 780.0) and place_of(tab, "#scene .grandpa").x == -56.0
+  expect tab.texts(css("#subtitle")) == ["Pip: Once more, Grandpa?"]
+}
+
+test "the hints can be turned off" {
+  tab = open_page()
+  expect tab.count(css(".hints")) == 1 and tab.has_text(css(".advice"), "Ask Grandpa")
+  tab.click("Hints")
+  expect tab.count(css(".hints")) == 0 and not tab.has_text(css(".advice"), "Ask Grandpa")
+}

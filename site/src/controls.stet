@@ -20,7 +20,7 @@ fn press(event: PointerEvent) {
   }
 }
 
-pub view Controls() {
+pub view Controls(edit shows_hints: Bool) {
   <section class="note controls" aria-label="Controls">
     // It's never disabled, so that it keeps the focus from one go to the next.
     <button class="go" class.quiet={play.go.phase is not :waiting | :home} on.click={press(event)}>
@@ -53,6 +53,9 @@ pub view Controls() {
         value={Int(play.plan.spot)}
         on.input={play.shuffle_to(value)}
       />
+    </div>
+    <div class="row">
+      <label><input type="checkbox" checked={edit @shows_hints}/>"Hints"</label>
     </div>
   </section>
 }

@@ -1,5 +1,5 @@
 // Helpers that read the picture back.
-import test_tabs { BrowserTab, css, open_tab }
+import test_tabs { BrowserTab, css, open_tab, wait }
 import ./rules/vector { Vector }
 
 pub fn open_page() -> BrowserTab {
@@ -40,4 +40,31 @@ pub fn drag_between(tab: BrowserTab, from: Vector, to: Vector) {
   tab.pointer_down()
   point_to(tab, to)
   tab.pointer_up()
+}
+
+pub fn number_of(tab: BrowserTab, selector: Str, attribute: Str) -> F64 {
+  (tab.attribute(css(selector), attribute) else "").to_float() else panic("it isn't a number")
+}
+
+// Plays as the chalk says, until its box for the moon is this tall and she's heading off to the
+// left.
+pub fn follow_the_chalk(tab: BrowserTab, box_height: F64 = 0.0) {
+  while tab.count(css(".zone")) == 0 or number_of(tab, ".zone", "height") < box_height {
+    expect tab.is_visible("Bring her down")
+    if tab.count(css(".best-spot")) == 1 {
+      tab.type("Shuffle Grandpa", "{place_of(tab, ".best-spot").x.to_int_clamped() / 8 * 8}")
+    }
+
+    wait(1s)
+  }
+
+  while child(tab).x < 0.0 { wait(200ms) }
+  while child(tab).x > 0.0 { wait(200ms) }
+}
+
+// Moves the moon from where it begins to the middle of the box, by the keyboard.
+pub fn key_moon_into_box(tab: BrowserTab) {
+  middle = number_of(tab, ".zone", "y") + number_of(tab, ".zone", "height") / 2.0
+  for _ in 0..8 { tab.press_in("The moon", "left") }
+  for _ in 0..((middle + 10.0) / 50.0).round().to_int_clamped() { tab.press_in("The moon", "down") }
 }

@@ -1,4 +1,5 @@
 // The moving picture.
+import ./art/chalk
 import ./art/felt
 import ./art/marker { Marker, Strokes }
 import ./art/people { Child, Grandpa, Pose }
@@ -32,7 +33,7 @@ fn tilt(go: Ride) -> F64 {
   }
 }
 
-pub view Scene() {
+pub view Scene(shows_hints: Bool) {
   live swing = play.go.swing
   live chest = grandpa.chest(play.go.spot, @swing.length)
   live stretch = (1.6 - @chest.distance_to(@swing.seat()) / 150.0).clamp(0.0, 1.0)
@@ -54,6 +55,7 @@ pub view Scene() {
     <Scenery/>
     <Strokes strokes={play.line.finished}/>
     <Marker stroke={play.line.wet}/>
+    if shows_hints { <chalk.Hints go={play.go}/> }
     <Grandpa chest={@chest} her={@swing.seat()} stretch={@stretch}/>
     <path d={@rope} stroke={felt.ink} stroke-width="8"/>
     <path class="rope" d={@rope} stroke={felt.paper} stroke-width="4"/>

@@ -45,6 +45,9 @@ pub fn Swing.seat(self) -> Vector { @rider.motion.position }
 pub fn Swing.slack(self) -> F64 { F64(@length) - @route.length() }
 pub fn Swing.is_taut(self) -> Bool { @slack() < hair }
 
+// The highest level that her energy could take her to.
+pub fn Swing.reach_y(self) -> F64 { @seat().y - @rider.motion.lift() }
+
 // Whether there's enough slack for her to notice.
 pub fn Swing.is_loose(self) -> Bool { @slack() > 12.0 }
 

@@ -1,0 +1,50 @@
+// Hints, chalked on the sky. They aren't part of the finished drawing.
+import ../rules/grandpa
+import ../rules/hints { Zone, zone_half_width }
+import ../rules/ride { Ride }
+import ../rules/sky { Sky }
+import ./felt
+import ./lettering { Words }
+
+pub view Hints(go: Ride) {
+  live zone = hints.moon_zone(go.swing)
+  live spot = hints.best_spot(go)
+
+  <g class="hints" stroke={felt.paper} stroke-width="4">
+    if go.phase == :waiting and go.swing.sky == Sky {} {
+      <Words words="drag me" x={600.0} y={78.0} scale={1.9}/>
+      <path d="M580 46Q560 -8 484 -10m18 -13l-18 13l16 15"/>
+      <Words words="and us" x={-450.0} y={96.0} scale={1.9}/>
+      <path d="M-452 64q-8 -36 6 -68m-17 11l17 -11l6 19"/>
+    }
+    if go.phase == :swinging {
+      if @zone is some(zone) { <MoonBox zone={zone}/> }
+      if (@spot - go.spot).abs() > 70 {
+        <g class="best-spot" transform={felt.at(grandpa.chest(@spot, go.swing.length))}>
+          <Words words="Grandpa\nhere" x={0.0} y={-168.0} scale={1.5}/>
+          <path class="beckon" d="M0 -130v44m-13 -15l13 15l13 -16"/>
+        </g>
+      }
+    }
+  </g>
+}
+
+view MoonBox(zone: Zone) {
+  <rect
+    class="zone"
+    x={-zone_half_width}
+    y={zone.top}
+    width={zone_half_width * 2.0}
+    height={zone.bottom - zone.top}
+    rx="18"
+    fill={felt.paper}
+    fill-opacity="0.16"
+    stroke-width="5"
+    stroke-dasharray="2 12"
+  />
+  <Words words="moon here" x={0.0} y={zone.top - 28.0} scale={1.6}/>
+  if zone.top < zone.twice_above {
+    <path d="M{-zone_half_width} {zone.twice_above}H{zone_half_width + 170.0}" stroke-width="3"/>
+    <Words words="twice!" x={zone_half_width + 122.0} y={zone.twice_above - 18.0} scale={1.3}/>
+  }
+}

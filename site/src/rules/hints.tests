@@ -1,0 +1,45 @@
+import ./ride { Trial }
+import ./rope
+
+// Keeps Grandpa at the suggested spot until the box is this tall and she's turning on the left.
+pub fn coached(length: rope.Length, box_height: F64) -> (Trial, Zone) {
+  var trial = Trial(length: length)
+  loop {
+    expect trial.ride.phase == :swinging and advice(trial.ride) is :follow_her | :bring_the_moon
+    trial.plan.spot = best_spot(trial.ride)
+    trial.tick()
+    zone = moon_zone(trial.ride.swing) else continue
+    motion = trial.ride.swing.rider.motion
+    if zone.bottom - zone.top > box_height and motion.position.x < 0.0 and motion.lift() < 40.0 {
+      return (trial, zone)
+    }
+  }
+}
+
+test "a moon in any corner of the box carries her over, on any rope" {
+  var (trial, zone) = coached(each(560, 700, 860), each(0.0, 100.0))
+  trial.put(:moon, each(-55.0, 55.0), each(zone.top, zone.bottom))
+  trial.run(1)
+  expect advice(trial.ride) == :hold_tight
+  trial.run(5)
+  expect trial.ride.moon_turns == 1 and trial.ride.swing.rider.adjusted == 0
+  expect trial.ride.swing.seat().distance_to(trial.plan.sky.place(:moon) - Vector(0.0, 34.0))
+    < 0.001
+}
+
+test "a moon above the box's line carries her over twice" {
+  var (trial, zone) = coached(860, 165.0)
+  trial.put(:moon, each(-55.0, 0.0, 55.0), each(zone.top, zone.twice_above))
+  trial.run(6)
+  expect trial.ride.moon_turns == 2
+}
+
+test "he says so if the moon comes too soon, or he can't reach her" {
+  var trial = Trial()
+  trial.put(:moon, 90.0, 500.0)
+  trial.run(1)
+  expect advice(trial.ride) == :too_soon
+  trial.plan.spot = -680
+  trial.run(8)
+  expect advice(trial.ride) == :out_of_reach
+}
