@@ -4,6 +4,8 @@ import ./rules/vector { Vector }
 
 with test_tabs
 
+const whole_paper = "-920.0 -130.0 1840.0 1130.0"
+
 test "she waits for a push, swings on a rope of one length, and comes down when she's called" {
   tab = open_page()
   wait(2s)
@@ -92,7 +94,9 @@ test "doing as the hints say sits her on top of the moon, waving" {
 
   expect child(tab) == place_of(tab, "#scene .moon") - Vector(0.0, 34.0)
   expect tab.count(css("#scene .child.waving")) == 1
+  expect tab.attribute(css("#scene"), "viewBox") != some(whole_paper)
   wait(8s)
+  expect tab.attribute(css("#scene"), "viewBox") == some(whole_paper)
   expect child(tab) == Vector(0.0, 780.0) and place_of(tab, "#scene .grandpa").x == -56.0
   expect tab.texts(css("#subtitle")) == ["Pip: Once more, Grandpa?"]
 }

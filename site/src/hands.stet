@@ -3,7 +3,6 @@ import ./play
 import ./rules/grandpa
 import ./rules/ride { Ride }
 import ./rules/sky { Piece }
-import ./rules/valley
 import ./rules/vector { Vector }
 
 type Handle = piece(Piece) | grandpa
@@ -23,8 +22,10 @@ fn place_of(handle: Handle, go: Ride) -> Vector {
   }
 }
 
+fn pixel_size(event: PointerEvent) -> F64 { play.lens.size().x / event.width }
+
 fn pointed_at(event: PointerEvent) -> Vector {
-  Vector(valley.left, valley.top) + Vector(event.x, event.y) * (valley.width / event.width)
+  play.lens.corner() + Vector(event.x, event.y) * pixel_size(event)
 }
 
 pub fn grab(event: PointerEvent) {
@@ -34,7 +35,7 @@ pub fn grab(event: PointerEvent) {
   offset = place_of(handle, play.go) - pointer
 
   // However small the picture is, anything within a fingertip of 30 pixels can be picked up.
-  if offset.length() > max(64.0, 30.0 * valley.width / event.width) { return }
+  if offset.length() > max(64.0, 30.0 * pixel_size(event)) { return }
   @grips[event.id] = Grip { handle, offset }
   report_grips()
 }

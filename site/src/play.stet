@@ -1,4 +1,5 @@
 // The go that's on the paper now, and the clock that runs it.
+import ./rules/camera { Camera }
 import ./rules/drape
 import ./rules/grandpa
 import ./rules/ride { Event, Plan, Ride }
@@ -12,6 +13,7 @@ import ./speech
 pub var plan = Plan {}
 pub var go = Ride(Plan {}.length)
 pub var line = Trail()
+pub var lens = Camera {}
 
 // The rope as it's drawn, and the shape that it had when she let go.
 pub var rope_line = drape.rope_line(Ride(Plan {}.length).swing)
@@ -19,8 +21,8 @@ var wound_line = List<Vector>()
 
 var is_sky_held = false
 
-// Time slows while a piece is held, so that there's a chance to put it in the right place.
-live pace = if @is_sky_held { 0.5 } else { 1.0 }
+// Time slows while a piece is held, to give a chance to place it, and for her turns round the moon.
+live pace = if @is_sky_held or camera.is_whirling(@go) { 0.5 } else { 1.0 }
 
 pub fn hold_sky(is_held: Bool) { @is_sky_held = is_held }
 
@@ -52,6 +54,7 @@ pub fn again() {
   @plan = Plan { length: @go.swing.length }
   @go = Ride(@plan.length)
   @line = Trail()
+  @lens = Camera {}
   start()
 }
 
@@ -67,6 +70,11 @@ task keep_time {
     ticks = ticks_due.floor()
     ticks_due -= ticks
     if @go.phase != :home { advance(ticks.to_int_clamped()) }
+
+    // The camera keeps still while a piece is held, or it would slide the sky under the pointer.
+    if not @is_sky_held and not Window.matches_media("(prefers-reduced-motion: reduce)") {
+      @lens.follow(@go, seconds)
+    }
   }
 }
 

@@ -9,7 +9,6 @@ import ./hands
 import ./play
 import ./rules/grandpa
 import ./rules/ride { Ride }
-import ./rules/valley
 import ./rules/vector { Vector }
 import ./speech
 
@@ -41,7 +40,7 @@ pub view Scene(shows_hints: Bool) {
 
   <svg
     id="scene"
-    viewBox="{valley.left} {valley.top} {valley.width} {valley.height}"
+    viewBox="{felt.pair(play.lens.corner())} {felt.pair(play.lens.size())}"
     role="group"
     aria-label="A child on a long swing that hangs from a star"
     fill="none"
@@ -61,7 +60,7 @@ pub view Scene(shows_hints: Bool) {
     <path class="rope" d={@rope} stroke={felt.paper} stroke-width="4"/>
     if speech.remark is some(remark) {
       speaker = if remark.speaker == :child { @swing.seat() } else { @chest }
-      <speech.Bubble words={remark.words} speaker={speaker} scale={1.65}/>
+      <speech.Bubble words={remark.words} speaker={speaker} lens={play.lens}/>
     }
     <Pieces sky={@swing.sky} awake={@swing.route.bends.map(bend => bend.piece)}/>
     <Child seat={@swing.seat()} pose={pose(play.go)} tilt={tilt(play.go)}/>

@@ -1,9 +1,9 @@
 // The speech bubble, and how long each remark stays in it.
 import ./art/felt
 import ./art/lettering
+import ./rules/camera { Camera }
 import ./rules/ride { Event, Ride }
 import ./rules/talk { Remark }
-import ./rules/valley
 import ./rules/vector { Vector }
 
 pub var remark: Remark? = talk.opening
@@ -24,31 +24,42 @@ action fade() {
   @remark = none
 }
 
-// A bubble above and to one side of the speaker, which is kept on the paper.
-pub view Bubble(words: Str, speaker: Vector, scale: F64) {
+// A bubble goes above and to the right of its speaker, unless that's out of view.
+fn bubble_center(speaker: Vector, half: Vector, lens: Camera) -> Vector {
+  margin = half + Vector(24.0, 10.0)
+  (least, most) = (lens.corner() + margin, lens.corner() + lens.size() - margin)
+  above = speaker.y - 90.0 - half.y
+  Vector(
+    (speaker.x + half.x + 20.0).clamp(least.x, most.x),
+    if above < least.y { speaker.y + 60.0 + half.y } else { above },
+  )
+}
+
+// The outline has half a width of x and half a height of y, and a tail on its lower edge.
+fn bubble_outline(x: F64, y: F64, speaker_x: F64) -> Text {
+  tail = speaker_x.clamp(24.0 - x, x - 24.0)
+  "M{tail + 7.0} {y}L{tail + if speaker_x < tail { -18.0 } else { 4.0 }} {y + 16.0}L{tail - 5.0} {y}"
+    + "Q{-x - 2.0} {y + 1.0} {-x} 0Q{-x} {-y - 1.0} {20.0 - x} {-y}Q0 {-y - 4.0} {x - 18.0} {-y}"
+    + "Q{x + 1.0} {-y} {x} 0Q{x + 1.0} {y + 1.0} {x - 16.0} {y}Z"
+}
+
+pub view Bubble(words: Str, speaker: Vector, lens: Camera) {
   live writing = lettering.write(words)
   live half = Vector(@writing.width / 2.0 + 14.0, @writing.height / 2.0 + 11.0)
-  live furthest = -valley.left - 30.0 - @half.x * scale
-  live lift = 62.0 + (@half.y + 18.0) * scale
-  live is_below = speaker.y - @lift - @half.y * scale < valley.top + 10.0
-  live center = Vector(
-    (speaker.x + @half.x * scale * 0.8).clamp(-@furthest, @furthest),
-    speaker.y + if @is_below { @lift - 30.0 } else { -@lift },
-  )
-
-  (x, y) = (@half.x, @half.y)
-  tail = ((speaker.x - @center.x) / scale + 16.0).clamp(14.0 - x, x - 14.0)
-  outline = "M{tail + 7.0} {y}L{tail - 8.0} {y + 16.0}L{tail - 4.0} {y}"
-    + "Q{-x - 2.0} {y + 1.0} {-x} 0Q{-x} {-y - 1.0} {20.0 - x} {-y}Q0 {-y - 4.0} {x - 18.0} {-y}"
-    + "Q{x + 1.0} {-y} {x} 0Q{x + 1.0} {y + 1.0} {x - 14.0} {y}Z"
+  live scale = 1.6 / lens.zoom.sqrt()
+  live center = bubble_center(speaker, @half * @scale, lens)
 
   <g
     class="bubble"
-    transform="{felt.at(@center)} scale({scale})"
+    transform="{felt.at(@center)} scale({@scale})"
     stroke={felt.ink}
     stroke-width="2.1"
   >
-    <path d={outline} fill={felt.paper} transform="scale(1 {if @is_below { -1 } else { 1 }})"/>
+    <path
+      d={bubble_outline(@half.x, @half.y, (speaker.x - @center.x) / @scale)}
+      transform="scale(1 {if @center.y > speaker.y { -1 } else { 1 }})"
+      fill={felt.paper}
+    />
     <path d={@writing.path}/>
   </g>
 }
