@@ -92,7 +92,7 @@ test "doing as the hints say sits her on top of the moon, waving" {
     wait(100ms)
   }
 
-  expect child(tab) == place_of(tab, "#scene .moon") - Vector(0.0, 34.0)
+  expect child(tab) == place_of(tab, "#scene .moon") - Vector(0.0, 32.0)
   expect tab.count(css("#scene .child.waving")) == 1
   expect tab.attribute(css("#scene"), "viewBox") != some(whole_paper)
   wait(8s)

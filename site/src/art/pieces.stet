@@ -16,7 +16,7 @@ pub view Pieces(sky: Sky, awake: [Piece]) {
     for piece in Piece.all {
       <g class="piece {piece.name}" transform={felt.at(sky.place(piece))}>
         if piece == :moon {
-          <Moon/>
+          <g transform="scale(0.94)"><Moon/></g>
         } else {
           <path d={felt.star(31.0, Int(piece) * 17)} fill={color(piece)}/>
         }

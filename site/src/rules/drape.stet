@@ -8,7 +8,7 @@ import ./vector { Vector }
 // A point of the tight rope, and the way that it moves as the rope sags.
 data Knot { place: Vector, droop: Vector = Vector {} }
 
-const knots_per_span = 32
+const knots_per_span = 48
 
 pub fn rope_line(swing: Swing) -> List<Vector> {
   knots = knots_of(swing)

@@ -8,8 +8,8 @@ import ./valley
 import ./vector { Vector }
 
 // With less rope than this below the moon, she'd run into it before she was over it once, or twice.
-const rope_for_one_turn = 138.0
-const rope_for_two_turns = 300.0
+const rope_for_one_turn = 112.0
+const rope_for_two_turns = 228.0
 
 // A box under the anchor. With the moon's center anywhere in it, she has the speed to get over.
 pub data Zone { top: F64, bottom: F64, twice_above: F64 }
@@ -28,7 +28,7 @@ pub fn moon_zone(swing: Swing) -> Zone? {
   // Half a turn is on the moon by then, and a little is allowed for the air.
   reach = (length - swing.reach_y()) * 0.98
   most_rope = (reach + 1.5 * pi * Piece.moon.radius) / 2.5
-  if most_rope < rope_for_one_turn + 65.0 { return none }
+  if most_rope < rope_for_one_turn + 80.0 { return none }
   Zone {
     top: length - most_rope,
     bottom: length - rope_for_one_turn,
@@ -52,7 +52,7 @@ pub table Advice | words: Str {
   follow_her     | "He pushes best where she’s slowest. Drag Grandpa up the hill as she gets higher."
   out_of_reach   | "Grandpa can’t reach her. Shuffle him nearer, or move whatever the rope is caught on."
   too_soon       | "She hasn’t the speed for the moon yet. Lift it out of the way, and let him push some more."
-  bring_the_moon | "She’s fast enough! While she’s swinging away from the moon, drag it into the dotted box."
+  bring_the_moon | "She’s fast enough! While she’s swinging away from the moon, drag it into the dotted box. The higher it is, the more she’ll wind round."
   hold_tight     | "That’s the spot. Hold tight, Pip!"
   on_top         | "Over the moon, and every bit of it earned."
   coming_down    | "She always comes down safely to him."

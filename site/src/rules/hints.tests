@@ -17,18 +17,20 @@ pub fn coached(length: rope.Length, box_height: F64) -> (Trial, Zone) {
 }
 
 test "a moon in any corner of the box carries her over, on any rope" {
-  var (trial, zone) = coached(each(560, 700, 860), each(0.0, 100.0))
+  var (trial, zone) = coached(each(560, 700, 860), each(0.0, 117.0))
   trial.put(:moon, each(-55.0, 55.0), each(zone.top, zone.bottom))
   trial.run(1)
   expect advice(trial.ride) == :hold_tight
   trial.run(5)
-  expect trial.ride.moon_turns == 1 and trial.ride.swing.rider.adjusted == 0
-  expect trial.ride.swing.seat().distance_to(trial.plan.sky.place(:moon) - Vector(0.0, 34.0))
+  is_above_the_line = trial.plan.sky.place(:moon).y < zone.twice_above
+  expect trial.ride.moon_turns == if is_above_the_line { 2 } else { 1 }
+  expect trial.ride.swing.rider.adjusted == 0
+  expect trial.ride.swing.seat().distance_to(trial.plan.sky.place(:moon) - Vector(0.0, 32.0))
     < 0.001
 }
 
 test "a moon above the box's line carries her over twice" {
-  var (trial, zone) = coached(860, 165.0)
+  var (trial, zone) = coached(860, 120.0)
   trial.put(:moon, each(-55.0, 0.0, 55.0), each(zone.top, zone.twice_above))
   trial.run(6)
   expect trial.ride.moon_turns == 2

@@ -50,7 +50,7 @@ test "small pushes carry her over the moon, where she sits, and then she comes h
   trial.work_up_to(450.0)
   trial.put(:moon, 27.0, 680.0)
   while trial.ride.phase is :swinging | :climbing { trial.tick() }
-  expect trial.ride.swing.seat().distance_to(Vector(27.0, 646.0)) < 0.001
+  expect trial.ride.swing.seat().distance_to(Vector(27.0, 648.0)) < 0.001
   expect trial.ride.swing.rider.adjusted == 0
   trial.run(8)
   expect trial.events.filter(event => event != :pushed) == [

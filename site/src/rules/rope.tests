@@ -19,16 +19,16 @@ const lap = [Vector(100.0, 500.0), Vector(100.0, 300.0), Vector(-100.0, 300.0), 
 const lap_back = [lap[2], lap[1], lap[0], start]
 
 test "a quarter turn round the moon measures two straights and a quarter circle" {
-  sky = Sky {}.moved(:moon, Vector(26.0, 400.0))
-  route = led(Route.straight(start), sky, [Vector(126.0, 500.0), Vector(126.0, 426.0)])
+  sky = Sky {}.moved(:moon, Vector(19.0, 400.0))
+  route = led(Route.straight(start), sky, [Vector(119.0, 500.0), Vector(119.0, 419.0)])
   expect route.bends.map(bend => (bend.piece, bend.way)) == [(:moon, :counterclockwise)]
-  expect route.length().is_near(400.0 + 13.0 * pi + 100.0, 1e-9)
+  expect route.length().is_near(400.0 + 9.5 * pi + 100.0, 1e-9)
 }
 
 test "each lap of the moon uses up its circumference, and counts as one turn over it" {
   once = led(Route.straight(start), low_moon, lap)
   twice = led(once, low_moon, lap)
-  expect (twice.length() - once.length()).is_near(52.0 * pi, 1e-9)
+  expect (twice.length() - once.length()).is_near(38.0 * pi, 1e-9)
   expect (once.turns_over(), twice.turns_over()) == (1, 2)
 }
 

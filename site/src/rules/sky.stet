@@ -2,15 +2,16 @@
 import ./valley
 import ./vector { Vector }
 
+// The radius is that of the spool that the rope winds on, which is tucked behind the piece's face.
 pub table Piece | radius: F64 | label: Str {
-  moon          | 26.0        | "The moon"
+  moon          | 19.0        | "The moon"
   pink_star     | 13.0        | "The pink star"
   orange_star   | 13.0        | "The orange star"
   green_star    | 13.0        | "The green star"
 }
 
 // Pieces stay this far apart, so that the rope and the child always fit between them.
-const gap = 26.0
+const gap = 33.0
 const anchor_radius = 34.0
 const paper_margin = 45.0
 

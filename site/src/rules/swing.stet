@@ -14,8 +14,8 @@ const drag = 0.003
 // The share of her speed that's left after a bump. The sky is made of soft things.
 const bounce = 0.55
 
-// How near to a piece the seat can come.
-pub const cushion = 8.0
+// How near to a piece's spool the seat can come.
+pub const cushion = 13.0
 
 // The most rope that an adjustment can draw in at once. It makes a piece heavy when it bears her.
 const longest_tug = 1.01

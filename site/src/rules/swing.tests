@@ -85,7 +85,7 @@ test "moving a piece that isn't touching the rope gives her nothing" {
 test "a piece waits rather than run into her" {
   var swing = Swing(700)
   for _ in 0..200 { _ = swing.move(:moon, Vector(0.0, 700.0)) }
-  expect 33.9 < swing.sky.place(:moon).distance_to(swing.seat()) < 35.0
+  expect 31.9 < swing.sky.place(:moon).distance_to(swing.seat()) < 33.0
 }
 
 fn distance_to_span(place: Vector, span: rope.Span) -> F64 {
