@@ -63,7 +63,7 @@ test "a double click starts one go, and calling her down twice doesn't delay her
 test "her path stays on the paper until she goes again" {
   tab = open_page()
   tab.click("Push, Grandpa!")
-  wait(4s)
+  wait(3s)
 
   // The first push takes her 252 to the right, and the pink pen is held a little up the rope.
   expect (points_of(tab, "#scene .trail.pink").map(point => point.x).max() else 0.0).is_near(

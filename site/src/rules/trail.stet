@@ -22,24 +22,29 @@ pub type Trail {
   pub readonly wet: Stroke = Stroke { pen: :pink, points: [] },
   // Where the tip is, from the seat.
   hand: Vector = Vector {},
+  is_clockwise: Bool = false,
 }
 
 pub fn Trail.new() -> Trail { Trail {} }
 
 pub fn Trail.strokes(self) -> List<Stroke> { @finished + [@wet] }
 
-// Carries the line on after a tick that had these events.
+// Carries the line on after a tick that had these events. She takes the next pen whenever she turns
+// back, or goes over the top of something.
 pub fn Trail.follow(edit self, go: Ride, events: [Event]) {
   if go.phase is not :swinging | :floating { return }
+  span = go.swing.route.free_span()
+  was_clockwise =
+    replace(edit @is_clockwise, go.swing.rider.motion.velocity.dot(span.direction().turned()) > 0.0)
+  wants_next_pen = was_clockwise != @is_clockwise or events.any(event => event is :went_over(_, _))
   if go.phase == :floating and @wet.pen != :dotted {
     @finish(Stroke { pen: :dotted, points: [] })
-  } else if @wet.points.size > 2 and events.any(event => event is :pushed | :went_over(_, _)) {
+  } else if @wet.points.size > 3 and wants_next_pen {
     next = Pen.all[(Int(@wet.pen) + 1) % Int(Pen.dotted)]
     @finish(Stroke { pen: next, points: [@wet.points[@wet.points.size - 1]] })
   }
 
   // In a tight turn she holds the pen close, which keeps a spiral neat.
-  span = go.swing.route.free_span()
   grip = @wet.pen.grip * min(span.length() / 550.0, 1.0)
   @hand = @hand.blend(span.direction() * -grip, 0.03)
   @wet.extend_to(go.swing.seat() + @hand)
@@ -52,7 +57,7 @@ fn Stroke.extend_to(edit self, place: Vector) {
   tip = Vector(place.x.round_to(1), place.y.round_to(1))
   if @points is [.., fixed, last] {
     run = last - fixed
-    is_bent = run.length() * run.angle_to(tip - last).abs() > 1.6
+    is_bent = run.length() * run.angle_to(tip - last).abs() > 0.9
     if run.length() < 4.0 or (run.length() < 60.0 and not is_bent) { _ = @points.pop() }
   }
 
