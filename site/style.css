@@ -91,6 +91,14 @@ aside { display: grid; gap: 1.1rem }
 .slider label { font-size: inherit; font-weight: 700; color: inherit }
 .slider input { width: 100%; margin: 0 }
 
+.note h2 { font-size: 1.05rem }
+
+.sum { --magnet: #3f51c4 }
+.sum dl { display: grid; grid-template-columns: 1fr; gap: 0; margin: 0 }
+.sum dl > div { display: flex; justify-content: space-between; padding: 0; border: 0; border-bottom: 1px solid #b9d3ee }
+.sum dl > div:last-child { border-top: 2px solid var(--ink); border-bottom: 0; font-weight: 700 }
+.sum dt, .sum dd { margin: 0; color: inherit; font: inherit; font-variant-numeric: tabular-nums }
+
 .keys { display: block; padding-block: 0.2rem; --magnet: #9be84a }
 .keys p { margin-block: 0.5rem }
 

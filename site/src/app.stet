@@ -3,8 +3,10 @@ import widgets/shortcuts { Command }
 import ./controls { Controls }
 import ./play
 import ./rules/hints
+import ./rules/sum
 import ./scene { Scene }
 import ./speech
+import ./sum_note { SumNote }
 
 type Shortcut = let_out | wind_in | shuffle_left | shuffle_right
 
@@ -41,6 +43,7 @@ view Page() {
     </div>
     <aside>
       <Controls shows_hints={edit @shows_hints}/>
+      <SumNote sum={sum.sum_for(play.go.swing.rider)} pushes={play.go.pushes}/>
       <details class="note keys">
         <summary>"Keys"</summary>
         <shortcuts.Sheet commands={commands}/>

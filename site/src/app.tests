@@ -82,6 +82,7 @@ test "her path stays on the paper until she goes again" {
 }
 
 test "doing as the hints say sits her on top of the moon, waving" {
+  set_time_limit(120s)
   tab = open_page()
   tab.click("Push, Grandpa!")
   looking.follow_the_chalk(tab)

@@ -3,11 +3,14 @@ import ../rules/grandpa
 import ../rules/hints { Zone, zone_half_width }
 import ../rules/ride { Ride }
 import ../rules/sky { Sky }
+import ../rules/valley
+import ../rules/vector { Vector }
 import ./felt
 import ./lettering { Words }
 
 pub view Hints(go: Ride) {
   live zone = hints.moon_zone(go.swing)
+  live sweep = valley.arc_y(go.swing.length, go.swing.reach_y()) + 40.0
   live spot = hints.best_spot(go)
 
   <g class="hints" stroke={felt.paper} stroke-width="4">
@@ -18,6 +21,14 @@ pub view Hints(go: Ride) {
       <path d="M-452 64q-8 -36 6 -68m-17 11l17 -11l6 19"/>
     }
     if go.phase == :swinging {
+      <g class="reach" transform={felt.at(Vector(0.0, go.swing.reach_y()))} stroke-opacity="0.5">
+        <path
+          d="M{-@sweep} 0H{@sweep}"
+          stroke-width="3"
+          stroke-dasharray="14 20"
+          stroke-dashoffset={-@sweep}
+        />
+      </g>
       if @zone is some(zone) { <MoonBox zone={zone}/> }
       if (@spot - go.spot).abs() > 70 {
         <g class="best-spot" transform={felt.at(grandpa.chest(@spot, go.swing.length))}>
