@@ -93,6 +93,13 @@ aside { display: grid; gap: 1.1rem }
 
 .note h2 { font-size: 1.05rem }
 
+.wishes { background: #fff3b0; --magnet: #ff7ab8 }
+.wishes ul { margin: 0; padding: 0; list-style: none }
+.wishes li { display: flex; align-items: center; gap: 0.4rem; margin: 0 }
+.wishes svg { flex: none; width: 1.35rem; fill: transparent; stroke: var(--ink); stroke-width: 1.3; stroke-linejoin: round; transition: all 0.6s }
+.wishes .granted svg { fill: #ffb400; scale: 1.25; rotate: 368deg }
+.wishes .granted span { text-decoration: line-through 2px #f0453e99 }
+
 .sum { --magnet: #3f51c4 }
 .sum dl { display: grid; grid-template-columns: 1fr; gap: 0; margin: 0 }
 .sum dl > div { display: flex; justify-content: space-between; padding: 0; border: 0; border-bottom: 1px solid #b9d3ee }

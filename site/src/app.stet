@@ -7,6 +7,7 @@ import ./rules/sum
 import ./scene { Scene }
 import ./speech
 import ./sum_note { SumNote }
+import ./wish_list { WishList }
 
 type Shortcut = let_out | wind_in | shuffle_left | shuffle_right
 
@@ -43,6 +44,7 @@ view Page() {
     </div>
     <aside>
       <Controls shows_hints={edit @shows_hints}/>
+      <WishList/>
       <SumNote sum={sum.sum_for(play.go.swing.rider)} pushes={play.go.pushes}/>
       <details class="note keys">
         <summary>"Keys"</summary>

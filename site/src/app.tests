@@ -100,6 +100,8 @@ test "doing as the hints say sits her on top of the moon, waving" {
   expect tab.attribute(css("#scene"), "viewBox") == some(whole_paper)
   expect child(tab) == Vector(0.0, 780.0) and place_of(tab, "#scene .grandpa").x == -56.0
   expect tab.texts(css("#subtitle")) == ["Pip: Once more, Grandpa?"]
+  tab.reload()
+  expect tab.texts(css(".wishes .granted span")) == ["Sit on the moon"]
 }
 
 test "the hints can be turned off" {

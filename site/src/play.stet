@@ -9,6 +9,7 @@ import ./rules/trail { Trail }
 import ./rules/valley
 import ./rules/vector { Vector }
 import ./speech
+import ./wish_list
 
 pub var plan = Plan {}
 pub var go = Ride(Plan {}.length)
@@ -89,7 +90,10 @@ fn advance(ticks: Int) {
   drape_rope()
 }
 
-fn announce(event: Event) { speech.hear(event, @go) }
+fn announce(event: Event) {
+  speech.hear(event, @go)
+  wish_list.hear(event)
+}
 
 fn drape_rope() {
   if @go.phase == :floating {

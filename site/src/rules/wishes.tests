@@ -1,0 +1,46 @@
+// Every wish can come true, by nothing more than a player can do.
+import ./ride { Trial }
+
+fn granted(trial: Trial) -> List<Wish> {
+  Wish.all.filter(wish => trial.events.any(event => grants(event, wish)))
+}
+
+test "a star that's low enough is looped, and one that's too high only makes the rope floppy" {
+  (y, wish) = each((720.0, Wish.star_loop), (580.0, Wish.floppy))
+  var trial = Trial()
+  trial.put(:green_star, 200.0, -80.0)
+  trial.work_up_to(400.0)
+  trial.put(:green_star, 0.0, y)
+  while granted(trial).is_empty() and trial.ride.phase == :swinging { trial.tick() }
+  expect granted(trial) == [wish]
+}
+
+test "a star above the moon bends the rope on her way over" {
+  var trial = Trial()
+  trial.put(:green_star, 200.0, -80.0)
+  trial.work_up_to(450.0)
+  trial.put(:green_star, 0.0, 400.0)
+  trial.put(:moon, 120.0, 680.0)
+  trial.run(6)
+  expect granted(trial) == [:sit, :by_a_star]
+}
+
+test "winding in at the bottom and letting out at the top earns a third turn" {
+  var trial = Trial()
+  trial.work_up_to(500.0)
+  while trial.reach() < 790.0 or trial.ride.swing.length < 860 {
+    expect trial.ride.phase == :swinging
+    trial.plan.length = if trial.ride.swing.seat().x.abs() < 450.0 and trial.reach() < 830.0 {
+      820
+    } else {
+      860
+    }
+
+    trial.tick()
+  }
+
+  trial.work_up_to(790.0)
+  trial.put(:moon, 0.0, 512.0)
+  trial.run(8)
+  expect granted(trial) == [:sit, :twice, :three_times]
+}
