@@ -57,10 +57,10 @@ aside { display: grid; gap: 1.1rem }
 .advice { min-height: 2.8em; margin: 0.7rem 0.5rem 0; font-size: 1.1rem; font-weight: 700; line-height: 1.4; text-align: center }
 
 @media (prefers-reduced-motion: no-preference) {
-  .wave { transform-origin: -7px -26px; animation: wave 0.3s ease-in-out infinite alternate }
+  #scene .wave { transform-origin: -7px -26px; animation: wave 0.3s ease-in-out infinite alternate }
   .brolly { transform-origin: 20px -24px; animation: unfurl 0.35s ease-out }
   .beckon { animation: bob 0.6s ease-in-out infinite alternate }
-  .snore { animation: bob 2.4s ease-in-out infinite alternate }
+  #scene .snore { animation: bob 2.4s ease-in-out infinite alternate }
 }
 
 @keyframes wave { from { rotate: -22deg } to { rotate: 12deg } }
@@ -108,6 +108,18 @@ aside { display: grid; gap: 1.1rem }
 
 .keys { display: block; padding-block: 0.2rem; --magnet: #9be84a }
 .keys p { margin-block: 0.5rem }
+
+.fridge { grid-column: 1 / -1; display: grid; gap: 1rem; outline: none }
+.fridge ul { display: grid; grid-template-columns: repeat(auto-fill, minmax(17rem, 1fr)); gap: 2rem 1.6rem; margin: 0; padding: 0.6rem; list-style: none }
+.fridge li { margin: 0; rotate: -2deg; transition: rotate 0.2s; --magnet: #ff9a2e }
+.fridge li:nth-child(3n + 2) { rotate: 1.6deg; --magnet: #43e0d8 }
+.fridge li:nth-child(3n) { rotate: -0.6deg; --magnet: #ff7ab8 }
+.fridge li:hover { rotate: 0deg }
+.fridge li button { display: block; width: 100%; padding: 0 0 0.3rem; text-align: center; cursor: zoom-in }
+
+.keepsake { display: block; width: 100%; height: auto; aspect-ratio: 1840 / 1250 }
+.close-up { width: min(94vw, (100svh - 10rem) * 1.47); max-width: none; padding: 0.8rem; background: var(--paper) }
+.close-up footer { justify-content: center; margin-top: 0.6rem }
 
 @media (max-width: 46rem), (orientation: portrait) {
   main { grid-template-columns: minmax(0, 1fr); padding-inline: 0.4rem }

@@ -1,6 +1,7 @@
 // The page is a fridge door, with tonight's picture in the middle of it.
 import widgets/shortcuts { Command }
 import ./controls { Controls }
+import ./fridge { Fridge }
 import ./play
 import ./rules/hints
 import ./rules/sum
@@ -52,5 +53,6 @@ view Page() {
         <p>"Tab to the moon or a star and move it with the arrows. Shift takes smaller steps."</p>
       </details>
     </aside>
+    <Fridge/>
   </main>
 }

@@ -102,6 +102,10 @@ test "doing as the hints say sits her on top of the moon, waving" {
   expect tab.texts(css("#subtitle")) == ["Pip: Once more, Grandpa?"]
   tab.reload()
   expect tab.texts(css(".wishes .granted span")) == ["Sit on the moon"]
+  wait(1s)
+  expect tab.attribute(css(".keepsake"), "aria-label") == some("Over the moon!")
+  expect place_of(tab, ".keepsake .child.waving")
+    == place_of(tab, ".keepsake .moon") - Vector(0.0, 32.0)
 }
 
 test "the hints can be turned off" {

@@ -1,6 +1,8 @@
 // The go that's on the paper now, and the clock that runs it.
+import ./fridge
 import ./rules/camera { Camera }
 import ./rules/drape
+import ./rules/drawing { Highlights }
 import ./rules/grandpa
 import ./rules/ride { Event, Plan, Ride }
 import ./rules/sky { Piece }
@@ -11,13 +13,16 @@ import ./rules/vector { Vector }
 import ./speech
 import ./wish_list
 
+const first_go = Ride(Plan {}.length)
+
 pub var plan = Plan {}
-pub var go = Ride(Plan {}.length)
+pub var go = first_go
 pub var line = Trail()
 pub var lens = Camera {}
+var highlights = Highlights(first_go)
 
 // The rope as it's drawn, and the shape that it had when she let go.
-pub var rope_line = drape.rope_line(Ride(Plan {}.length).swing)
+pub var rope_line = drape.rope_line(first_go.swing)
 var wound_line = List<Vector>()
 
 var is_sky_held = false
@@ -56,6 +61,7 @@ pub fn again() {
   @go = Ride(@plan.length)
   @line = Trail()
   @lens = Camera {}
+  @highlights = Highlights(@go)
   start()
 }
 
@@ -84,6 +90,7 @@ fn advance(ticks: Int) {
     var events = List<Event>()
     @go.tick(@plan, edit events)
     @line.follow(@go, events)
+    @highlights.follow(@go)
     for event in events { announce(event) }
   }
 
@@ -93,6 +100,9 @@ fn advance(ticks: Int) {
 fn announce(event: Event) {
   speech.hear(event, @go)
   wish_list.hear(event)
+  if event == :came_home {
+    fridge.pin(@highlights.drawing(@line.strokes(), @go.pushes, Clock.now()))
+  }
 }
 
 fn drape_rope() {

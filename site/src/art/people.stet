@@ -1,4 +1,4 @@
-// The child and her grandfather.
+// The child, her rope and her grandfather.
 import ../rules/valley
 import ../rules/vector { Vector }
 import ./felt
@@ -45,6 +45,13 @@ pub view Child(seat: Vector, pose: Pose, tilt: F64 = 0.0) {
     <path d="M-5 -46v1M5 -46v1" stroke-width="3.4"/>
     <path d="M-5 -40q5 7 10 0Z" fill={felt.red} stroke-width="2"/>
   </g>
+}
+
+pub view Rope(points: [Vector]) {
+  live path = felt.line(points)
+
+  <path d={@path} stroke={felt.ink} stroke-width="8"/>
+  <path class="rope" d={@path} stroke={felt.paper} stroke-width="4"/>
 }
 
 // He looks toward her, and holds out his arms by `stretch`, which goes from 0 to 1.

@@ -63,6 +63,16 @@ pub fn Ride.new(length: rope.Length) -> Ride { Ride { swing: Swing(length) } }
 // Whether the player may change the rope, the sky and Grandpa's spot.
 pub fn Ride.is_adjustable(self) -> Bool { @phase is :waiting | :swinging }
 
+// Her head points up the rope, or away from the moon once she has hold of that.
+pub fn Ride.tilt(self) -> F64 {
+  down = Vector(0.0, 1.0)
+  match @phase {
+    :climbing | :sitting => down.angle_to(@swing.sky.place(:moon) - @swing.seat())
+    :floating => (F64(@ticks_left) / 70.0).sin() * 0.16
+    else => down.angle_to(@swing.route.free_span().direction())
+  }
+}
+
 // The longest that it can be until she's back with him.
 pub spec fn Ride.ticks_to_home(self) -> Int {
   match @phase {

@@ -1,4 +1,5 @@
 // The moon and the spare stars, and where they may be put.
+import json { Json }
 import ./valley
 import ./vector { Vector }
 
@@ -24,6 +25,8 @@ pub data Sky {
     Vector(-270.0, -25.0),
   ],
 }
+
+pub Sky is Json
 
 pub fn Sky.place(self, piece: Piece) -> Vector { @places[Int(piece)] }
 

@@ -1,4 +1,5 @@
 // The line that she leaves behind her.
+import json { Json }
 import ./ride { Event, Ride }
 import ./vector { Vector }
 
@@ -15,6 +16,9 @@ pub table Pen | grip: F64 {
 }
 
 pub data Stroke { pen: Pen, points: List<Vector> }
+
+pub Pen is Json
+pub Stroke is Json
 
 pub type Trail {
   pub readonly finished: List<Stroke> = [],

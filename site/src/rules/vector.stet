@@ -1,6 +1,9 @@
+import json { Json }
+
 // A place or a velocity. The star that the swing is tied to is at the origin, and y points down.
 pub data Vector { x: F64 = 0.0, y: F64 = 0.0 }
 pub Vector is vector
+pub Vector is Json
 
 pub fn Vector.new(x: F64, y: F64) -> Vector { Vector { x, y } }
 

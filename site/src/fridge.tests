@@ -1,0 +1,47 @@
+import test_tabs { BrowserTab, css, wait }
+import ./looking { open_page, place_of, points_of }
+
+with test_tabs
+
+fn have_a_go(tab: BrowserTab, time: Duration) {
+  tab.click(css(".go"))
+  wait(time)
+  tab.click("Bring her down")
+  wait(5s)
+}
+
+test "each go is pinned up once, newest first, and is still there after a reload" {
+  tab = open_page()
+  expect tab.has_text(css(".fridge"), "Nothing yet.")
+
+  // Being lifted before the go begins doesn't count toward its height.
+  tab.type("Let out rope", "700")
+  wait(1s)
+  tab.type("Let out rope", "780")
+  wait(2s)
+  have_a_go(tab, 2s)
+  expect points_of(tab, ".fridge .trail.pink") == points_of(tab, "#scene .trail.pink")
+  expect place_of(tab, ".fridge .child").y.is_near(738.0, 0.5)
+
+  // She begins 8 hands up. The first push is worth 4.2, and the second 3.5.
+  have_a_go(tab, 5s)
+  tab.reload()
+  wait(1s)
+  expect tab.texts(css(".fridge small")) == ["16 hands high, 2 pushes", "12 hands high, 1 push"]
+  expect not tab.has_text(css(".fridge"), "Nothing yet.")
+}
+
+test "a drawing can be saved as a file, taken down and put back" {
+  tab = open_page()
+  have_a_go(tab, 2s)
+  line = tab.attribute(css("#scene .trail.pink"), "d") else panic("there's no line")
+  tab.click(css(".fridge li button"))
+  tab.click("Save the picture")
+  [file] = tab.downloads() else panic("there should be one file")
+  expect file.text().contains(`xmlns="http://www.w3.org/2000/svg"`) and file.text().contains(line)
+
+  tab.click("Take it down")
+  expect tab.count(css(".keepsake")) == 0
+  tab.click("Put it back")
+  expect tab.attribute(css(".keepsake"), "aria-label") == some("A little swing")
+}

@@ -1,0 +1,66 @@
+// A finished go, as it's kept on the fridge.
+import json { Json }
+import ./drape
+import ./grandpa
+import ./ride { Ride }
+import ./sky { Sky }
+import ./trail { Stroke }
+import ./valley
+import ./vector { Vector }
+
+pub data Drawing {
+  made: Moment,
+  strokes: List<Stroke>,
+  sky: Sky,
+  rope: List<Vector>,
+  seat: Vector,
+  tilt: F64,
+  chest: Vector,
+  moon_turns: Int,
+  pushes: Int,
+  hands_high: Int,
+}
+
+pub Drawing is Json
+
+pub fn Drawing.title(self) -> Text {
+  match @moon_turns {
+    0 if @hands_high < 25 => "A little swing"
+    0 if @hands_high < 55 => "Over the rooftops"
+    0 => "Up with the stars"
+    1 => "Over the moon!"
+    2 => "Twice over the moon!"
+    else => "Round and round the moon!"
+  }
+}
+
+// The best of a go so far.
+pub type Highlights { portrait: Ride, highest_y: F64 }
+
+pub fn Highlights.new(go: Ride) -> Highlights {
+  Highlights { portrait: go, highest_y: go.swing.seat().y }
+}
+
+// She's drawn sitting on the moon if she got there, and otherwise at her highest.
+pub fn Highlights.follow(edit self, go: Ride) {
+  is_higher = go.phase == :waiting or go.swing.seat().y < @highest_y
+  if is_higher { @highest_y = go.swing.seat().y }
+  if is_higher or go.moon_turns > @portrait.moon_turns { @portrait = go }
+}
+
+pub fn Highlights.drawing(self, strokes: [Stroke], pushes: Int, made: Moment) -> Drawing {
+  swing = @portrait.swing
+  Drawing {
+    made,
+    strokes,
+    sky: swing.sky,
+    rope: drape.rope_line(swing),
+    seat: swing.seat(),
+    tilt: @portrait.tilt(),
+    chest: grandpa.chest(@portrait.spot, swing.length),
+    moon_turns: @portrait.moon_turns,
+    pushes,
+    hands_high: ((F64(valley.longest_rope) - @highest_y) / F64(valley.hand)).round()
+      .to_int_clamped(),
+  }
+}
