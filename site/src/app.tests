@@ -114,3 +114,15 @@ test "the hints can be turned off" {
   tab.click("Hints")
   expect tab.count(css(".hints")) == 0 and not tab.has_text(css(".advice"), "Ask Grandpa")
 }
+
+test "a go plays through with the music box on" {
+  test_tabs.browser_only()
+  tab = open_page()
+  expect not tab.is_checked("Music box")
+  tab.click("Music box")
+  tab.click("Push, Grandpa!")
+  wait(1s)
+  tab.click("Bring her down")
+  wait(5s)
+  expect tab.is_checked("Music box") and tab.is_visible("Again!")
+}

@@ -2,6 +2,7 @@
 import ./play
 import ./rules/ride { Phase }
 import ./rules/valley
+import ./sound
 
 table button_label(phase: Phase) -> Str {
   :waiting  => "Push, Grandpa!"
@@ -56,6 +57,9 @@ pub view Controls(edit shows_hints: Bool) {
     </div>
     <div class="row">
       <label><input type="checkbox" checked={edit @shows_hints}/>"Hints"</label>
+      <label>
+        <input type="checkbox" checked={sound.is_on} on.change={sound.turn(checked)}/>"Music box"
+      </label>
     </div>
   </section>
 }

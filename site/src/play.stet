@@ -6,10 +6,12 @@ import ./rules/drawing { Highlights }
 import ./rules/grandpa
 import ./rules/ride { Event, Plan, Ride }
 import ./rules/sky { Piece }
+import ./rules/sum
 import ./rules/swing
 import ./rules/trail { Trail }
 import ./rules/valley
 import ./rules/vector { Vector }
+import ./sound
 import ./speech
 import ./wish_list
 
@@ -100,6 +102,7 @@ fn advance(ticks: Int) {
 fn announce(event: Event) {
   speech.hear(event, @go)
   wish_list.hear(event)
+  sound.hear(event, sum.sum_for(@go.swing.rider).reach)
   if event == :came_home {
     fridge.pin(@highlights.drawing(@line.strokes(), @go.pushes, Clock.now()))
   }
