@@ -30,7 +30,8 @@ main {
 }
 
 main.light { background: none }
-h1 { grid-column: 1 / -1; margin: 0 }
+h1 { grid-column: 1 / -1; display: flex; margin: 0; font-size: min(2.7rem, 5.9vw) }
+h1 svg { flex: none; height: 1em; overflow: visible; fill: none; stroke-linecap: round; stroke-linejoin: round }
 h2 { margin: 0 }
 aside { display: grid; gap: 1.1rem }
 
@@ -54,6 +55,7 @@ aside { display: grid; gap: 1.1rem }
 
 #scene { display: block; width: 100%; aspect-ratio: 1840 / 1130; touch-action: none; user-select: none }
 
+.sideways { display: none; text-align: center }
 .advice { min-height: 2.8em; margin: 0.7rem 0.5rem 0; font-size: 1.1rem; font-weight: 700; line-height: 1.4; text-align: center }
 
 @media (prefers-reduced-motion: no-preference) {
@@ -124,4 +126,19 @@ aside { display: grid; gap: 1.1rem }
 @media (max-width: 46rem), (orientation: portrait) {
   main { grid-template-columns: minmax(0, 1fr); padding-inline: 0.4rem }
   aside { grid-template-columns: repeat(auto-fit, minmax(15rem, 1fr)); align-items: start; padding-inline: 0.6rem }
+}
+
+/* The advice keeps room for its longest words, so that the sliders don't move under a thumb. */
+@media (max-width: 32rem) and (orientation: portrait) {
+  .advice { min-height: 5.6em; font-size: 1rem; align-content: center }
+  .sideways { display: block }
+}
+
+/* On a phone that's sideways, the picture takes the whole height. */
+@media (max-height: 30rem) and (orientation: landscape) {
+  main { grid-template-columns: minmax(0, calc((100svh - 3.2rem) * 1.628)) 14.5rem; padding-top: 0.5rem; gap: 0.8rem }
+  h1 { position: absolute; visibility: hidden }
+  h1 .sr-only { visibility: visible }
+  aside { grid-template-columns: minmax(0, 1fr); padding-inline: 0 }
+  .advice { margin-top: 0.2rem; font-size: 0.85rem }
 }

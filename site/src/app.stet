@@ -1,5 +1,6 @@
 // The page is a fridge door, with tonight's picture in the middle of it.
 import widgets/shortcuts { Command }
+import ./art/magnets { Magnets }
 import ./controls { Controls }
 import ./fridge { Fridge }
 import ./play
@@ -35,12 +36,13 @@ view Page() {
   live advice = hints.advice(play.go)
 
   <main class="light" on.keydown={if @listener.press(event, commands) is some(id) { run(id) }}>
-    <h1>"Once More Over the Moon"</h1>
+    <h1><Magnets words="Once More Over the Moon"/></h1>
     <div class="easel">
       <div class="picture"><Scene shows_hints={@shows_hints}/></div>
       <p class="advice" role="status">
         if @shows_hints { {@advice.words} }
       </p>
+      <p class="sideways">"Turn your phone sideways for a bigger sky."</p>
       <speech.Subtitle/>
     </div>
     <aside>
