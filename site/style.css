@@ -31,7 +31,8 @@ main {
 
 main.light { background: none }
 h1 { grid-column: 1 / -1; display: flex; margin: 0; font-size: min(2.7rem, 5.9vw) }
-h1 svg { flex: none; height: 1em; overflow: visible; fill: none; stroke-linecap: round; stroke-linejoin: round }
+.fridge h2 { display: flex; font-size: 1.7rem }
+h1 svg, h2 svg { flex: none; height: 1em; overflow: visible; fill: none; stroke-linecap: round; stroke-linejoin: round }
 h2 { margin: 0 }
 aside { display: grid; gap: 1.1rem }
 
@@ -56,7 +57,7 @@ aside { display: grid; gap: 1.1rem }
 #scene { display: block; width: 100%; aspect-ratio: 1840 / 1130; touch-action: none; user-select: none }
 
 .sideways { display: none; text-align: center }
-.advice { min-height: 2.8em; margin: 0.7rem 0.5rem 0; font-size: 1.1rem; font-weight: 700; line-height: 1.4; text-align: center }
+.advice { min-height: 2.8em; margin: 0.7rem 0.5rem 0; font-size: 1.1rem; font-weight: 700; line-height: 1.4; text-align: center; text-wrap: balance }
 
 @media (prefers-reduced-motion: no-preference) {
   #scene .wave { transform-origin: -7px -26px; animation: wave 0.3s ease-in-out infinite alternate }
@@ -76,6 +77,7 @@ aside { display: grid; gap: 1.1rem }
 
 .go {
   height: 2.9rem;
+  margin-bottom: 0.3rem;
   border: 3px solid var(--ink);
   border-radius: 1.4rem 0.7rem 1.2rem 0.6rem / 0.7rem 1.2rem 0.6rem 1.4rem;
   background: #ffd83d;
@@ -89,6 +91,7 @@ aside { display: grid; gap: 1.1rem }
 .go:active { translate: 0 3px; box-shadow: none }
 .go.quiet { background: var(--paper) }
 
+.controls .row { gap: 1.4rem }
 .slider { display: flex; flex-wrap: wrap; justify-content: space-between; align-items: baseline }
 .slider label { font-size: inherit; font-weight: 700; color: inherit }
 .slider input { width: 100%; margin: 0 }

@@ -50,7 +50,10 @@ view Page() {
       <WishList/>
       <SumNote sum={sum.sum_for(play.go.swing.rider)} pushes={play.go.pushes}/>
       <details class="note keys">
-        <summary>"Keys"</summary>
+        <summary>"Tips and keys"</summary>
+        <p>
+          "Wind the rope in as she rushes through the bottom and let it out as she turns, and she’ll climb faster."
+        </p>
         <shortcuts.Sheet commands={commands}/>
         <p>"Tab to the moon or a star and move it with the arrows. Shift takes smaller steps."</p>
       </details>

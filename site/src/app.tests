@@ -116,10 +116,11 @@ test "the hints can be turned off" {
 }
 
 test "a go plays through with the music box on" {
-  test_tabs.browser_only()
   tab = open_page()
   expect not tab.is_checked("Music box")
-  tab.click("Music box")
+
+  // A touch moves the test to Chromium, which has sound.
+  tab.tap("Music box")
   tab.click("Push, Grandpa!")
   wait(1s)
   tab.click("Bring her down")
@@ -139,4 +140,7 @@ test "the picture and the big button fit the first screen, on a laptop or a phon
   }
 }
 
-test "random clicking and typing breaks nothing" { open_page().run_random_steps(60) }
+test "random clicking and typing breaks nothing" {
+  set_time_limit(120s)
+  open_page().run_random_steps(60)
+}

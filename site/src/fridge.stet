@@ -6,6 +6,7 @@ import extra/zoomable { Zoomable }
 import widgets/dialog
 import widgets/toasts
 import ./art/keepsake { Keepsake }
+import ./art/magnets { Magnets }
 import ./rules/drawing { Drawing }
 
 live drawings = storage.records<Drawing>("drawings")
@@ -38,7 +39,7 @@ fn caption(drawing: Drawing) -> Text {
 
 pub view Fridge() {
   <section class="fridge" tabindex="-1">
-    <h2>"On the fridge"</h2>
+    <h2><Magnets words="On the fridge"/></h2>
     if @drawings.is_unavailable {
       <p>"This browser won’t keep drawings, so save any that you like."</p>
     }

@@ -15,9 +15,9 @@ pub view Hints(go: Ride) {
 
   <g class="hints" stroke={felt.paper} stroke-width="4">
     if go.phase == :waiting and go.swing.sky == Sky {} {
-      <Words words="drag me" x={600.0} y={78.0} scale={1.9}/>
+      <Words words="and me!" x={600.0} y={78.0} scale={1.9}/>
       <path d="M580 46Q560 -8 484 -10m18 -13l-18 13l16 15"/>
-      <Words words="and us" x={-450.0} y={96.0} scale={1.9}/>
+      <Words words="drag us" x={-450.0} y={96.0} scale={1.9}/>
       <path d="M-452 64q-8 -36 6 -68m-17 11l17 -11l6 19"/>
     }
     if go.phase == :swinging {
@@ -28,6 +28,7 @@ pub view Hints(go: Ride) {
           stroke-dasharray="14 20"
           stroke-dashoffset={-@sweep}
         />
+        <Words words="she can reach" x={180.0} y={-20.0} scale={1.3}/>
       </g>
       if @zone is some(zone) { <MoonBox zone={zone}/> }
       if (@spot - go.spot).abs() > 70 {

@@ -42,6 +42,6 @@ pub view Keepsake(drawing: Drawing) {
       pose={if @is_on_moon { :waving } else { :legs_out }}
     />
     <g stroke={felt.red}><Words words={drawing.title()} x={0.0} y={bottom + 48.0} scale={4.2}/></g>
-    <g stroke={felt.ink}><Words words="by Pip" x={790.0} y={bottom + 64.0} scale={2.4}/></g>
+    <g stroke={felt.ink}><Words words="by Pip" x={-790.0} y={bottom + 64.0} scale={2.4}/></g>
   </svg>
 }

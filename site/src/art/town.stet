@@ -61,8 +61,8 @@ pub view Town() {
     }
   </g>
   <g stroke={felt.cream} stroke-width="4">
-    <path class="snore" d="M-772 428h12l-12 13h12M-750 394l17 -2 -15 20 17 -2"/>
-    <path class="snore" d="M770 398h12l-12 13h12M740 362l17 2 -19 16 17 2"/>
+    <path class="snore" d="M-848 410h12l-12 13h12M-880 372l17 -2 -15 20 17 -2"/>
+    <path class="snore" d="M846 378h12l-12 13h12M866 340l17 2 -19 16 17 2"/>
   </g>
 }
 
