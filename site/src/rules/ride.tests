@@ -1,3 +1,4 @@
+import random
 import ./valley
 
 // A go, with the player's plan and everything that has happened so far.
@@ -111,4 +112,36 @@ test "from any tangle, she sinks gently all the way to him" (meddles: [Meddle; 6
 
   chest = grandpa.chest(trial.ride.spot, trial.ride.swing.length)
   expect trial.ride.phase == :home and trial.ride.swing.seat().distance_to(chest) < 57.0
+}
+
+// A move that the rope or the account refuses would stop her dead, so this looks for that.
+test "in wild play she never freezes in mid-air, and sits only on the moon's very top" {
+  set_time_limit(120s)
+  var sittings = 0
+  for seed in 0..200 {
+    var rng = random.new(seed), trial = Trial()
+    trial.work_up_to(F64(rng.between(200, 600)))
+    for tick in 0..25 * 240 {
+      if tick % 150 == 0 {
+        trial.put(Piece.all[rng.below(4)], F64(rng.between(-400, 400)), F64(rng.between(-50, 800)))
+        trial.plan.length = rng.between(560, 860)
+      }
+
+      before = trial.ride.swing
+      trial.tick()
+      now = trial.ride.swing
+      is_in_the_open = Piece.all.all(piece => now.sky.place(piece).distance_to(now.seat()) > 40.0)
+      if trial.ride.phase == :swinging and is_in_the_open and before.rider.motion.lift() > 2.0 {
+        expect now.seat() != before.seat()
+      }
+
+      if trial.ride.phase == :sitting {
+        expect now.seat().distance_to(now.sky.place(:moon) - Vector(0.0, 32.0)) < 0.001
+        sittings += 1
+        break
+      }
+    }
+  }
+
+  expect sittings > 0
 }

@@ -54,14 +54,18 @@ fn Sky.obstacles(self, piece: Piece) -> List<(Vector, F64)> {
   circles
 }
 
+fn clear_of(obstacles: [(Vector, F64)], place: Vector) -> Vector {
+  var clear = place
+  for (center, radius) in obstacles { clear = clear.outside(center, radius) }
+  clear
+}
+
 // Where one step toward the target takes a piece, sliding round whatever is in its way. It's none
 // if the piece can get no further.
 pub fn Sky.step(self, piece: Piece, target: Vector, stride: F64) -> Vector? {
   from = @place(piece)
   obstacles = @obstacles(piece)
-  var to = from.toward(in_bounds(target), stride)
-  for (center, radius) in obstacles { to = to.outside(center, radius) }
-
+  to = clear_of(obstacles, from.toward(clear_of(obstacles, in_bounds(target)), stride))
   is_clear = obstacles.all(((center, radius)) => to.distance_to(center) > radius - 0.001)
   if is_clear and 0.01 < from.distance_to(to) < stride * 1.25 { to } else { none }
 }

@@ -24,3 +24,13 @@ test "no piece can be dragged off the paper or left underground" (piece: Piece, 
   place = dragged(piece, Vector(F64(x), F64(y))).place(piece)
   expect place.x.abs() < 920.0 and -130.0 < place.y < valley.ground_y(place.x)
 }
+
+test "a piece that can't reach its target comes to rest" (
+  piece: Piece,
+  other: Piece,
+  x: i8,
+  y: i8,
+) {
+  target = Sky {}.place(other) + Vector(F64(x), F64(y)) / 3.0
+  expect dragged(piece, target).step(piece, target, 8.0) is none
+}
