@@ -122,6 +122,7 @@ aside { display: grid; gap: 1.1rem }
 .fridge li:hover { rotate: 0deg }
 .fridge li button { display: block; width: 100%; padding: 0 0 0.3rem; text-align: center; cursor: zoom-in }
 
+.older { justify-self: center }
 .keepsake { display: block; width: 100%; height: auto; aspect-ratio: 1840 / 1250 }
 .close-up { width: min(94vw, (100svh - 10rem) * 1.47); max-width: none; padding: 0.8rem; background: var(--paper) }
 .close-up footer { justify-content: center; margin-top: 0.6rem }

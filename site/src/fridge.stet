@@ -37,7 +37,12 @@ fn caption(drawing: Drawing) -> Text {
   "{drawing.hands_high.with_noun("hand", "hands")} high, {drawing.pushes.with_noun("push", "pushes")}"
 }
 
+// Each drawing is hundreds of shapes, so a full fridge is shown a batch at a time.
+const batch = 8
+
 pub view Fridge() {
+  var shown = batch
+
   <section class="fridge" tabindex="-1">
     <h2><Magnets words="On the fridge"/></h2>
     if @drawings.is_unavailable {
@@ -47,7 +52,7 @@ pub view Fridge() {
       <p>"Nothing yet. Every go becomes a drawing, and they all end up here."</p>
     }
     <ul>
-      for id in @newest_first {
+      for id in @newest_first[..min(@shown, @newest_first.size)] {
         drawing = @drawings.all.get(id) else continue
         <li class="picture">
           <button class="plain" on.click={@opened = id}>
@@ -57,6 +62,9 @@ pub view Fridge() {
         </li>
       }
     </ul>
+    if @newest_first.size > @shown {
+      <button class="older" on.click={@shown += batch}>"Show older drawings"</button>
+    }
   </section>
   if @opened is some(id) and @drawings.all.get(id) is some(drawing) {
     <dialog.Dialog class="close-up" aria-label={drawing.title()} on.close={@opened = none}>

@@ -45,3 +45,12 @@ test "a drawing can be saved as a file, taken down and put back" {
   tab.click("Put it back")
   expect tab.attribute(css(".keepsake"), "aria-label") == some("A little swing")
 }
+
+test "a full fridge keeps its older drawings behind a button" {
+  set_time_limit(120s)
+  tab = open_page()
+  for _ in 0..9 { have_a_go(tab, 300ms) }
+  expect tab.count(css(".keepsake")) == 8
+  tab.click("Show older drawings")
+  expect tab.count(css(".keepsake")) == 9 and not tab.is_visible("Show older drawings")
+}
