@@ -4,10 +4,10 @@ import ./ride { Event }
 
 pub table Wish | words: Str {
   sit          | "Sit on the moon"
-  twice        | "Go over it twice first"
+  twice        | "Twice over, then sit"
   floppy       | "Make the rope go floppy"
   star_loop    | "Loop over a star"
-  by_a_star    | "Hook a star, then sit"
+  by_a_star    | "Sit with a star on the rope"
   three_times  | "Three times over, then sit!"
 }
 
