@@ -83,3 +83,32 @@ test "time runs at half speed while a piece is held" {
   wait(1300ms)
   expect child(tab).y.is_near(780.0, 1.0)
 }
+
+test "going again puts the sky and Grandpa back, and keeps the rope" {
+  tab = open_page()
+  tab.click("Push, Grandpa!")
+  for key in ["down", "a", "s"] { tab.press_in("The moon", key) }
+  wait(1s)
+  expect looking.place_of(tab, "#scene .moon") == Vector(400.0, 40.0)
+  tab.click("Bring her down")
+  wait(5s)
+  tab.click("Again!")
+  wait(1s)
+  expect looking.place_of(tab, "#scene .moon") == moon_at_first
+  expect looking.place_of(tab, "#scene .grandpa").x == -56.0
+    and drawn_rope_length(tab).is_near(800.0, 1.0)
+}
+
+test "the moon can still be picked up while the camera is moving in" {
+  set_time_limit(180s)
+  tab = open_page()
+  point_to(tab, moon_at_first)
+  tab.click("Push, Grandpa!")
+  looking.follow_the_chalk(tab)
+  drag_between(tab, moon_at_first, Vector(0.0, 600.0))
+  expect test_tabs.becomes_true(8s, () => tab.has_text(css("#subtitle"), "There she goes!"))
+  wait(200ms)
+  point_to(tab, looking.place_of(tab, "#scene .moon"))
+  tab.pointer_down()
+  expect tab.attribute(css(".handle.held"), "aria-label") == some("The moon")
+}

@@ -41,3 +41,11 @@ pub fn push(from: Vector, motion: Motion) -> Vector? {
 
   heading.with_length(rider.speed_for(motion.lift() + strength(motion)))
 }
+
+test "he pushes her on her way, but not as she comes toward him or from beyond his reach" {
+  right = Vector(100.0, 0.0)
+  expect (push(Vector {}, Motion { position: Vector(79.0, 0.0), velocity: right })?.x else 0.0)
+    > 100.0
+  expect push(Vector {}, Motion { position: Vector(81.0, 0.0), velocity: right }) is none
+  expect push(Vector {}, Motion { position: Vector(-20.0, 0.0), velocity: right }) is none
+}

@@ -145,3 +145,14 @@ test "in wild play she never freezes in mid-air, and sits only on the moon's ver
 
   expect sittings > 0
 }
+
+test "hanging from a star that's lifted high isn't going over it" {
+  var trial = Trial()
+  for (x, y) in [(-100.0, 100.0), (150.0, 100.0), (150.0, -80.0)] {
+    trial.put(:green_star, x, y)
+    trial.run(1)
+  }
+
+  expect trial.ride.swing.route.turns_over() == 1
+  expect not trial.events.any(event => event is :went_over(_, _))
+}
