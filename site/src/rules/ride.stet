@@ -130,8 +130,17 @@ pub fn Ride.tick(edit self, plan: Plan, edit events: List<Event>) {
     @swing.rider.adjusted == old @swing.rider.adjusted
   }
 
-  // Only the player changes how much rope is out.
+  // Asking isn't enough, since a piece may never get to where it was put. Something has to move.
+  claim if @swing.sky == old @swing.sky and @swing.length == old @swing.length {
+    @swing.rider.adjusted == old @swing.rider.adjusted
+      and @swing.rider.motion.energy() - old @swing.rider.motion.energy()
+        <= (@pushes - old @pushes) * rider.biggest_push
+  }
+
+  // Only the player changes how much rope is out, or where the pieces are.
   claim if plan.length == old @swing.length { @swing.length == plan.length }
+  claim (@swing.length - plan.length).abs() <= (old @swing.length - plan.length).abs()
+  claim sky.is_approaching(old @swing.sky, @swing.sky, plan.sky)
 
   @ticks_since_push += 1
   match @phase {

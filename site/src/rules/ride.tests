@@ -156,3 +156,36 @@ test "hanging from a star that's lifted high isn't going over it" {
   expect trial.ride.swing.route.turns_over() == 1
   expect not trial.events.any(event => event is :went_over(_, _))
 }
+
+// Drops each piece in turn at its place, and expects that after a while nothing moves or is paid
+// for.
+fn expect_to_settle(places: [Vector]) {
+  var trial = Trial()
+  for piece in Piece.all {
+    trial.put(piece, places[Int(piece)].x, places[Int(piece)].y)
+    trial.run(1)
+  }
+
+  // A piece that has hooked the rope on its way is heavy, and can take a few seconds to arrive.
+  trial.run(5)
+  settled = trial.ride.swing
+  for _ in 0..60 {
+    trial.tick()
+    expect trial.ride.swing.sky == settled.sky
+    expect trial.ride.swing.rider.adjusted == settled.rider.adjusted
+  }
+
+  expect trial.ride.phase == :swinging
+}
+
+test "pieces that are dropped in a heap, or on the swing's own star, come to rest" {
+  set_time_limit(120s)
+  heap = each(valley.anchor, Vector(0.0, 400.0), Vector(-300.0, 200.0))
+  expect_to_settle([heap; 4])
+  var rng = random.new(1)
+  for _ in 0..25 {
+    expect_to_settle(
+      Piece.all.map(_ => heap + Vector(F64(rng.between(-60, 60)), F64(rng.between(-60, 60))))
+    )
+  }
+}

@@ -60,12 +60,37 @@ fn clear_of(obstacles: [(Vector, F64)], place: Vector) -> Vector {
   clear
 }
 
+// Whether a move brings a piece nearer to where the player put it.
+pub fn is_nearer(from: Vector, to: Vector, target: Vector) -> Bool {
+  goal = in_bounds(target)
+  to.distance_to(goal) < from.distance_to(goal)
+}
+
 // Where one step toward the target takes a piece, sliding round whatever is in its way. It's none
 // if the piece can get no further.
 pub fn Sky.step(self, piece: Piece, target: Vector, stride: F64) -> Vector? {
+  // So a piece that's wedged between others can't jiggle to and fro, tugging at the rope for ever.
+  claim if result is some(to) { to != @place(piece) and is_nearer(@place(piece), to, target) }
+
   from = @place(piece)
   obstacles = @obstacles(piece)
-  to = clear_of(obstacles, from.toward(clear_of(obstacles, in_bounds(target)), stride))
-  is_clear = obstacles.all(((center, radius)) => to.distance_to(center) > radius - 0.001)
-  if is_clear and 0.01 < from.distance_to(to) < stride * 1.25 { to } else { none }
+
+  // It heads for the free place beside the target, or for the target itself if that gets no nearer.
+  for aim in [clear_of(obstacles, in_bounds(target)), in_bounds(target)] {
+    to = clear_of(obstacles, from.toward(aim, stride))
+    is_clear = obstacles.all(((center, radius)) => to.distance_to(center) > radius - 0.001)
+    if is_clear and 0.01 < from.distance_to(to) < stride * 1.25 and is_nearer(from, to, target) {
+      return to
+    }
+  }
+
+  none
+}
+
+// Each piece has either stayed where it was, or come nearer to where it's wanted.
+pub spec fn is_approaching(before: Sky, after: Sky, wanted: Sky) -> Bool {
+  every piece: Piece {
+    identical(after.place(piece), before.place(piece))
+      or is_nearer(before.place(piece), after.place(piece), wanted.place(piece))
+  }
 }

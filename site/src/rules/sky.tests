@@ -34,3 +34,17 @@ test "a piece that can't reach its target comes to rest" (
   target = Sky {}.place(other) + Vector(F64(x), F64(y)) / 3.0
   expect dragged(piece, target).step(piece, target, 8.0) is none
 }
+
+test "a star that's dropped on the moon gets round another that's in its way" {
+  var sky = Sky {
+    places: [Vector(0.0, 400.0), Vector(200.0, 400.0), Vector(259.0, 390.0), Vector(0.0, 700.0)],
+  }
+
+  // The target is one way round the pink star, and the free place beside it is the other way.
+  target = Vector(0.0, 410.0)
+  for _ in 0..600 {
+    sky = sky.moved(:orange_star, sky.step(:orange_star, target, 10.0) else break)
+  }
+
+  expect sky.place(:orange_star).distance_to(sky.place(:moon)).is_near(65.0, 0.01)
+}

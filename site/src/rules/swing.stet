@@ -1,7 +1,7 @@
 // The child on her rope, among the pieces of the sky.
 import ./rider { Motion, Rider }
 import ./rope { Route }
-import ./sky { Piece, Sky }
+import ./sky { Piece, Sky, is_approaching, is_nearer }
 import ./vector { Vector }
 
 // At this rate she moves at most 6 units in a tick, which is under half of a star's radius.
@@ -125,9 +125,10 @@ pub fn Swing.drift(edit self, place: Vector) {
 
 pub fn Swing.push(edit self, velocity: Vector) -> Bool { @rider.push(velocity) }
 
-// Nothing gave her energy between these two moments, and the rope kept its length.
+// Nothing gave her energy between these two moments, and the rope and the sky stayed as they were.
 pub spec fn is_unaided(before: Swing, after: Swing) -> Bool {
   after.length == before.length
+    and identical(after.sky, before.sky)
     and after.rider.start == before.rider.start
     and after.rider.pushed == before.rider.pushed
     and after.rider.adjusted == before.rider.adjusted
@@ -145,6 +146,8 @@ pub spec fn is_adjustment(before: Swing, after: Swing) -> Bool {
 pub fn Swing.reel(edit self, target: rope.Length) -> Bool {
   claim is_adjustment(old self, self)
   claim (@length - target).abs() <= (old @length - target).abs()
+  claim identical(@sky, old @sky) and result == (@length != old @length)
+  claim result or identical(self, old self)
 
   @length != target and @adjust(copy @sky, if target > @length { @length + 1 } else { @length - 1 })
 }
@@ -153,10 +156,21 @@ pub fn Swing.reel(edit self, target: rope.Length) -> Bool {
 pub fn Swing.arrange(edit self, wanted: Sky) -> Bool {
   claim is_adjustment(old self, self) and @length == old @length
   claim if wanted == old @sky { identical(self, old self) }
+  claim if result { @sky != old @sky } else { identical(self, old self) }
+  claim is_approaching(old @sky, @sky, wanted)
 
   if wanted == @sky { return false }
   var has_moved = false
-  for piece in Piece.all {
+  for done, piece in Piece.all {
+    invariant is_adjustment(old self, self) and @length == old @length
+    invariant is_approaching(old @sky, @sky, wanted)
+    invariant every i in done..4 { identical(@sky.places[i], (old @sky).places[i]) }
+    invariant if has_moved {
+      any i in 0..done { @sky.places[i] != (old @sky).places[i] }
+    } else {
+      identical(self, old self)
+    }
+
     if @move(piece, wanted.place(piece)) { has_moved = true }
   }
 
@@ -166,9 +180,16 @@ pub fn Swing.arrange(edit self, wanted: Sky) -> Bool {
 // Moves a piece one step toward a place, and returns false if it can't go any further.
 fn Swing.move(edit self, piece: Piece, target: Vector) -> Bool {
   claim is_adjustment(old self, self) and @length == old @length
+  claim result or identical(self, old self)
+  claim if result {
+    identical(@sky, (old @sky).moved(piece, @sky.place(piece)))
+      and @sky.place(piece) != old @sky.place(piece)
+      and is_nearer(old @sky.place(piece), @sky.place(piece), target)
+  }
 
+  if @sky.place(piece) == target { return false }
   for stride in [10.0, 3.0, 1.0, 0.25] {
-    invariant is_adjustment(old self, self) and @length == old @length
+    invariant identical(self, old self)
 
     place = @sky.step(piece, target, stride) else continue
     if @adjust(@sky.moved(piece, place), @length) { return true }
@@ -179,7 +200,7 @@ fn Swing.move(edit self, piece: Piece, target: Vector) -> Bool {
 
 fn Swing.adjust(edit self, sky: Sky, length: rope.Length) -> Bool {
   claim is_adjustment(old self, self)
-  claim @length == if result { length } else { old @length }
+  claim if result { @length == length and identical(@sky, sky) } else { identical(self, old self) }
 
   if piece_touching(sky, @seat()) is not none { return false }
   route = @route.follow(sky, @seat())
