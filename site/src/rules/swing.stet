@@ -202,18 +202,23 @@ fn Swing.adjust(edit self, sky: Sky, length: rope.Length) -> Bool {
   claim is_adjustment(old self, self)
   claim if result { @length == length and identical(@sky, sky) } else { identical(self, old self) }
 
+  // A rope can only pull. If it still reaches her it gives her nothing, and if it was slack too,
+  // she doesn't feel the change at all.
+  spec still_reaches = (old @route).follow(sky, old @seat()).length() - F64(length) <= 0.0
+  claim if still_reaches { @rider.adjusted <= old @rider.adjusted }
+  claim if still_reaches and not old @is_taut() { identical(@rider, old @rider) }
+
   if piece_touching(sky, @seat()) is not none { return false }
   route = @route.follow(sky, @seat())
   excess = route.length() - F64(length)
   if excess > longest_tug { return false }
 
-  // She follows a rope that's eased out gently, but one that's given all at once goes slack.
-  is_eased = @is_taut() and -longest_tug <= excess < -hair
-  to = if excess > hair or is_eased {
-    drawn_in(@rider.motion, route.free_span(), excess)
-  } else {
-    @rider.motion
-  }
+  // She follows a rope that's eased out gently, but one that's given all at once goes slack. So
+  // does one that she isn't pulling on, which would have to push her along.
+  drawn = drawn_in(@rider.motion, route.free_span(), excess)
+  is_eased =
+    @is_taut() and -longest_tug <= excess < -hair and drawn.energy() <= @rider.motion.energy()
+  to = if excess > hair or is_eased { drawn } else { @rider.motion }
 
   settled = route.follow(sky, to.position)
   if piece_touching(sky, to.position) is not none or not fits(settled, length) { return false }

@@ -82,6 +82,33 @@ test "moving a piece that isn't touching the rope gives her nothing" {
   expect swing.sky.place(:moon) == Vector(700.0, 300.0) and swing.rider.adjusted == 0
 }
 
+test "a rope that's let out as she goes over the top too slowly doesn't push her up" {
+  var swing = launched_at(:pink_star, 300.0, 450)
+  while swing.slack() < 2.0 { _ = swing.fly() }
+  while not swing.is_taut() { expect swing.reel(560) }
+  before = swing.rider
+  expect swing.reel(860) and swing.rider == before and swing.slack().is_near(1.0, 1e-6)
+}
+
+test "taking up slack, or giving more, does nothing to her" {
+  var swing = launched_at(:pink_star, 300.0, 450)
+  while swing.slack() < 30.0 { _ = swing.fly() }
+  before = swing.rider
+  star = swing.sky.place(:pink_star)
+  match each(1..=4) {
+    1 => while swing.slack() > 1.0 { expect swing.reel(560) }
+    2 => for target in [840, 860] {
+      while swing.length != target { expect swing.reel(target) }
+    }
+    3 => while swing.slack() > 2.0 {
+      expect swing.move(:pink_star, swing.sky.place(:pink_star) + Vector(0.0, 1.0))
+    }
+    else => while swing.move(:pink_star, star - Vector(0.0, 30.0)) {}
+  }
+
+  expect swing.rider == before
+}
+
 test "a piece waits rather than run into her" {
   var swing = Swing(700)
   for _ in 0..200 { _ = swing.move(:moon, Vector(0.0, 700.0)) }
