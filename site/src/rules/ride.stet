@@ -137,6 +137,9 @@ pub fn Ride.tick(edit self, plan: Plan, edit events: List<Event>) {
         <= (@pushes - old @pushes) * rider.biggest_push
   }
 
+  // Nothing is booked to the player by a way that goes round the check on its work.
+  claim never uses rider.Rider.tug except [Swing.arrange, Swing.reel]
+
   // Only the player changes how much rope is out, or where the pieces are.
   claim if plan.length == old @swing.length { @swing.length == plan.length }
   claim (@swing.length - plan.length).abs() <= (old @swing.length - plan.length).abs()

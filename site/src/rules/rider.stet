@@ -16,12 +16,16 @@ pub const biggest_push = 43 * unit
 // With any more than this, she could fly off the top of the paper.
 pub const ceiling = 920 * unit
 
+// Two ways of working out the same energy can differ by this much.
+const rounding = 4
+
 pub data Motion { position: Vector, velocity: Vector = Vector {} }
 
+// The energy that it takes to lift her this far.
+pub fn energy_for(lift: F64) -> Int { (lift * F64(unit)).to_int_clamped(-limit, limit) }
+
 // Heights are above the lowest place that the seat can be.
-pub fn height(position: Vector) -> Int {
-  ((F64(valley.longest_rope) - position.y) * F64(unit)).to_int_clamped(-limit, limit)
-}
+pub fn height(position: Vector) -> Int { energy_for(F64(valley.longest_rope) - position.y) }
 
 // How much further her speed could lift her, in the picture's units.
 pub fn Motion.lift(self) -> F64 { @velocity.dot(@velocity) / (2.0 * gravity) }
@@ -91,14 +95,16 @@ pub fn Rider.push(edit self, velocity: Vector) -> Bool {
 }
 
 // Moves her as the player's adjustment of the rope or the sky does, which may give or take energy.
-// Returns false if it would send her too high.
-pub fn Rider.tug(edit self, to: Motion) -> Bool {
-  claim result == (to.energy() <= ceiling)
+// Returns false if that isn't the work that the adjustment does, or if it would send her too high.
+pub fn Rider.tug(edit self, to: Motion, work: Int) -> Bool {
+  claim result
+    == ((to.energy() - old @motion.energy() - work).abs() <= rounding and to.energy() <= ceiling)
   claim if result { identical(@motion, to) } else { identical(self, old self) }
   claim @start == old @start and @pushed == old @pushed and @lost == old @lost
 
-  if to.energy() > ceiling { return false }
-  @adjusted += to.energy() - @motion.energy()
+  gain = to.energy() - @motion.energy()
+  if (gain - work).abs() > rounding or to.energy() > ceiling { return false }
+  @adjusted += gain
   @motion = to
   true
 }

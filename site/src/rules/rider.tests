@@ -19,3 +19,10 @@ test "a big shove is refused" {
   var rider = Rider(bottom)
   expect not rider.push(Vector(310.0, 0.0))
 }
+
+test "a tug that gives her more or less than its work is refused" {
+  var rider = Rider(bottom)
+  lifted = Motion { position: Vector(0.0, 859.0) }
+  expect not rider.tug(lifted, unit - 10) and not rider.tug(lifted, unit + 10)
+  expect rider.tug(lifted, unit) and rider.adjusted == unit
+}

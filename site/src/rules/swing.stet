@@ -148,6 +148,7 @@ pub fn Swing.reel(edit self, target: rope.Length) -> Bool {
   claim (@length - target).abs() <= (old @length - target).abs()
   claim identical(@sky, old @sky) and result == (@length != old @length)
   claim result or identical(self, old self)
+  claim never uses Rider.tug except [Swing.adjust]
 
   @length != target and @adjust(copy @sky, if target > @length { @length + 1 } else { @length - 1 })
 }
@@ -158,6 +159,7 @@ pub fn Swing.arrange(edit self, wanted: Sky) -> Bool {
   claim if wanted == old @sky { identical(self, old self) }
   claim if result { @sky != old @sky } else { identical(self, old self) }
   claim is_approaching(old @sky, @sky, wanted)
+  claim never uses Rider.tug except [Swing.adjust]
 
   if wanted == @sky { return false }
   var has_moved = false
@@ -198,13 +200,22 @@ fn Swing.move(edit self, piece: Piece, target: Vector) -> Bool {
   false
 }
 
+// Every change that the player makes to the rope or the sky comes through here.
 fn Swing.adjust(edit self, sky: Sky, length: rope.Length) -> Bool {
   claim is_adjustment(old self, self)
   claim if result { @length == length and identical(@sky, sky) } else { identical(self, old self) }
 
+  // She gets the work that's done on the rope that's drawn in, to a millionth of a hand, or else
+  // she's left just as she was.
+  spec stretched = (old @route).follow(sky, old @seat())
+  spec shortfall = stretched.length() - F64(length)
+  spec earned = work_to_draw_in(old @rider.motion, stretched.free_span(), shortfall)
+  claim identical(@rider, old @rider)
+    or (@rider.adjusted - old @rider.adjusted - earned).abs() <= 10
+
   // A rope can only pull. If it still reaches her it gives her nothing, and if it was slack too,
   // she doesn't feel the change at all.
-  spec still_reaches = (old @route).follow(sky, old @seat()).length() - F64(length) <= 0.0
+  spec still_reaches = shortfall <= 0.0
   claim if still_reaches { @rider.adjusted <= old @rider.adjusted }
   claim if still_reaches and not old @is_taut() { identical(@rider, old @rider) }
 
@@ -218,11 +229,15 @@ fn Swing.adjust(edit self, sky: Sky, length: rope.Length) -> Bool {
   drawn = drawn_in(@rider.motion, route.free_span(), excess)
   is_eased =
     @is_taut() and -longest_tug <= excess < -hair and drawn.energy() <= @rider.motion.energy()
-  to = if excess > hair or is_eased { drawn } else { @rider.motion }
+  (to, work) = if excess > hair or is_eased {
+    (drawn, work_to_draw_in(@rider.motion, route.free_span(), excess))
+  } else {
+    (@rider.motion, 0)
+  }
 
   settled = route.follow(sky, to.position)
   if piece_touching(sky, to.position) is not none or not fits(settled, length) { return false }
-  if not @rider.tug(to) { return false }
+  if not @rider.tug(to, work) { return false }
   @sky = sky
   @length = length
   @route = settled
@@ -238,4 +253,16 @@ fn drawn_in(motion: Motion, span: rope.Span, distance: F64) -> Motion {
     position: motion.position - outward * distance,
     velocity: radial + (motion.velocity - radial) * (span.length() / (span.length() - distance)),
   }
+}
+
+// The work that it takes to shorten the span that she swings on, against her weight and against her
+// whirling. It's what `drawn_in` is checked by, so it mustn't be worked out from that.
+fn work_to_draw_in(motion: Motion, span: rope.Span, distance: F64) -> Int {
+  (before, after) = (span.length(), span.length() - distance)
+  speed = motion.velocity.dot(span.direction().turned())
+
+  // These are the two parts of the tension, in multiples of her weight, averaged over the distance.
+  hanging = span.direction().y
+  whirling = speed * speed / rider.gravity * (before + after) / (2.0 * after * after)
+  rider.energy_for((hanging + whirling) * distance)
 }

@@ -76,6 +76,39 @@ test "winding in rope does the work that its tension asks for" {
   expect swing.reel(860) and swing.rider.adjusted.abs() < 10
 }
 
+test "a piece that bears her gives or takes the rope's force on it, times how far it's moved" {
+  piece = each(Piece.moon, Piece.pink_star)
+  var swing = launched_at(piece, 300.0, each(150, 780))
+
+  // The faster swing goes right round the piece, so it's tried with her beside it and above it too.
+  for _ in 0..each(30, 90, 150, 240, 360) { _ = swing.fly() }
+  [arriving, leaving] = swing.route.spans else panic("the rope should be on one piece")
+  tension = leaving.direction().y + 2.0 * swing.rider.motion.lift() / leaving.length()
+  force = (leaving.direction() - arriving.direction()) * tension
+  for hour in 0..12 {
+    var moved = copy swing
+    shift = Vector.at_angle(F64(hour * 30).to_radians()) * 0.2
+    expect moved.move(piece, swing.sky.place(piece) + shift)
+    expect (reach(moved) - reach(swing)).is_near(-force.dot(shift), 0.002 * tension)
+    expect moved.is_taut()
+  }
+}
+
+type SpanLength = Int where 20 <= it <= 860
+
+// A tug that failed its check would leave the rope or a piece stuck.
+test "an honest tug is never refused" (length: SpanLength, bearing: u8, x: i8, y: i8, pull: i8) {
+  seat = Vector(100.0, 800.0)
+  span = rope.Span { from: seat + Vector.at_angle(F64(bearing)) * F64(length), to: seat }
+  var child = Rider(seat)
+  for part in 1..=40 { _ = child.push(Vector(F64(x), F64(y)) * (F64(part) / 6.0)) }
+  distance = F64(pull) / 127.0
+  expect child.tug(
+    drawn_in(child.motion, span, distance),
+    work_to_draw_in(child.motion, span, distance),
+  )
+}
+
 test "moving a piece that isn't touching the rope gives her nothing" {
   var swing = launched(860, 100)
   while swing.move(:moon, Vector(700.0, 300.0)) { _ = swing.fly() }
