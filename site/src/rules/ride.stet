@@ -54,6 +54,7 @@ pub type Ride {
   climb_angle: F64 = 0.0,
 }
   claim @ticks_left >= 1
+  claim if @phase is not :floating | :home { @swing.is_threaded() }
   // He always has time to get back to where she'll land.
   claim if @phase == :floating { (@spot - grandpa.home).abs() <= @ticks_left }
   claim if @phase == :home { @spot == grandpa.home }
@@ -107,6 +108,7 @@ pub fn Ride.let_go(edit self) {
 
 fn Ride.begin(edit self, phase: Phase, ticks: Int) {
   require ticks >= 1 and phase != :floating and phase != :home
+  require @phase is not :floating | :home
 
   @phase = phase
   @ticks_left = ticks

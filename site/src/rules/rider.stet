@@ -65,16 +65,19 @@ pub proof fn height_is_earned(rider: Rider) {
 }
 
 // Moves her with no help from anyone. If she can't afford the move, she stops where she is, which
-// is what happens at the very top of a swing.
-pub fn Rider.coast(edit self, to: Motion) {
+// is what happens at the very top of a swing, and it returns false.
+pub fn Rider.coast(edit self, to: Motion) -> Bool {
   claim @motion.energy() <= old @motion.energy()
-  claim if to.energy() <= old @motion.energy() { identical(@motion, to) }
+  claim result == (to.energy() <= old @motion.energy())
+  claim identical(@motion, if result { to } else { Motion { position: old @motion.position } })
   claim @start == old @start and @pushed == old @pushed and @adjusted == old @adjusted
 
   before = @motion.energy()
-  next = if to.energy() <= before { to } else { Motion { position: @motion.position } }
+  can_afford = to.energy() <= before
+  next = if can_afford { to } else { Motion { position: @motion.position } }
   @lost += before - next.energy()
   @motion = next
+  can_afford
 }
 
 // Speeds her up by one of Grandpa's pushes. Returns false if that's more than he has in him.

@@ -9,9 +9,9 @@ test "speed counts as the height that it could climb" {
 test "she can't coast any higher than a push has paid for" {
   var rider = Rider(bottom)
   expect rider.push(Vector(220.0, 0.0))
-  rider.coast(rider.motion.carried_to(Vector(0.0, 839.0), Vector(1.0, 0.0)))
+  expect rider.coast(rider.motion.carried_to(Vector(0.0, 839.0), Vector(1.0, 0.0)))
   expect rider.motion.lift().is_near(1.0, 1e-4)
-  rider.coast(rider.motion.carried_to(Vector(0.0, 837.0), Vector(1.0, 0.0)))
+  expect not rider.coast(rider.motion.carried_to(Vector(0.0, 837.0), Vector(1.0, 0.0)))
   expect rider.motion == Motion { position: Vector(0.0, 839.0) }
 }
 

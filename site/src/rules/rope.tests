@@ -7,7 +7,7 @@ fn led(from: Route, sky: Sky, places: [Vector]) -> Route {
   var route = copy from
   for place in places {
     while route.free_span().to != place {
-      route = route.follow(sky, route.free_span().to.toward(place, 5.0))
+      route = route.follow(sky, route.free_span().to.toward(place, 5.0)) else panic("snagged")
     }
   }
 
@@ -48,13 +48,13 @@ test "a star that's moved into a span catches it, and lets go when it's moved aw
   var route = led(Route.straight(Vector(-40.0, 500.0)), sky, [lap[0]])
   for x in -60..=60 {
     sky = sky.moved(:pink_star, Vector(F64(x), 200.0))
-    route = route.follow(sky, lap[0])
+    route = route.follow(sky, lap[0]) else panic("snagged")
   }
 
   expect route.bends.map(bend => bend.piece) == [:pink_star, :moon]
   for x in reverse -60..=60 {
     sky = sky.moved(:pink_star, Vector(F64(x), 200.0))
-    route = route.follow(sky, lap[0])
+    route = route.follow(sky, lap[0]) else panic("snagged")
   }
 
   expect route.bends.map(bend => bend.piece) == [:moon]

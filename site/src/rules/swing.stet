@@ -29,14 +29,21 @@ pub type Swing {
   pub readonly route: Route,
   pub readonly rider: Rider,
 }
+  // The rope runs from the star, round the pieces where they now are, to her, and is long enough.
+  claim @route.leads_to(@rider.motion.position, @sky)
   claim fits(@route, @length)
+
+// The rope passes through no piece. That's true until it's slipped off them.
+pub spec fn Swing.is_threaded(self) -> Bool { @route.is_clear_of(@sky) }
 
 fn fits(route: Route, length: rope.Length) -> Bool { route.length() <= F64(length) + hair }
 
 // A swing that hangs still, under a sky that's out of its way.
 pub fn Swing.new(length: rope.Length) -> Swing {
+  claim result.is_threaded()
+
   seat = Vector(0.0, F64(length))
-  route = Route.straight(seat)
+  route = Route.straight(seat).follow(Sky {}, seat) else panic("the sky should be out of the way")
   if not fits(route, length) { panic("a rope should reach its own end") }
   Swing { sky: Sky {}, length, route, rider: Rider(seat) }
 }
@@ -58,6 +65,7 @@ fn piece_touching(sky: Sky, seat: Vector) -> Piece? {
 // Lets one tick pass, and returns the piece that she bumped into, if any.
 pub fn Swing.fly(edit self) -> Piece? {
   claim is_unaided(old self, self)
+  claim if old @is_threaded() { @is_threaded() }
 
   from = Motion {
     position: @seat(),
@@ -71,7 +79,7 @@ pub fn Swing.fly(edit self) -> Piece? {
     seat = seat.outside(@sky.place(piece), piece.radius + cushion)
   }
 
-  route = @route.follow(@sky, seat)
+  route = try @route.follow(@sky, seat)
   outward = route.free_span().direction()
   excess = route.length() - F64(@length)
   if excess > 0.0 { seat = seat - outward * excess }
@@ -106,11 +114,10 @@ fn rebound(velocity: Vector, ahead: Vector, springiness: F64) -> Vector {
 // Moves her a little way, if the rope reaches and she has the energy.
 pub fn Swing.coast(edit self, to: Motion) {
   claim is_unaided(old self, self)
+  claim if old @is_threaded() { @is_threaded() }
 
-  route = @route.follow(@sky, to.position)
-  if not fits(route, @length) { return }
-  @rider.coast(to)
-  if @seat() == to.position { @route = route }
+  route = @route.follow(@sky, to.position) else return
+  if fits(route, @length) and @rider.coast(to) { @route = route }
 }
 
 // Moves her gently in front of the pieces, with the rope slipped off them all.
@@ -118,9 +125,7 @@ pub fn Swing.drift(edit self, place: Vector) {
   claim is_unaided(old self, self)
 
   route = Route.straight(place)
-  if not fits(route, @length) { return }
-  @rider.coast(Motion { position: place })
-  if @seat() == place { @route = route }
+  if fits(route, @length) and @rider.coast(Motion { position: place }) { @route = route }
 }
 
 pub fn Swing.push(edit self, velocity: Vector) -> Bool { @rider.push(velocity) }
@@ -147,6 +152,7 @@ pub fn Swing.reel(edit self, target: rope.Length) -> Bool {
   claim is_adjustment(old self, self)
   claim (@length - target).abs() <= (old @length - target).abs()
   claim identical(@sky, old @sky) and result == (@length != old @length)
+  claim if result { @is_threaded() }
   claim result or identical(self, old self)
   claim never uses Rider.tug except [Swing.adjust]
 
@@ -159,6 +165,7 @@ pub fn Swing.arrange(edit self, wanted: Sky) -> Bool {
   claim if wanted == old @sky { identical(self, old self) }
   claim if result { @sky != old @sky } else { identical(self, old self) }
   claim is_approaching(old @sky, @sky, wanted)
+  claim if result { @is_threaded() }
   claim never uses Rider.tug except [Swing.adjust]
 
   if wanted == @sky { return false }
@@ -166,6 +173,7 @@ pub fn Swing.arrange(edit self, wanted: Sky) -> Bool {
   for done, piece in Piece.all {
     invariant is_adjustment(old self, self) and @length == old @length
     invariant is_approaching(old @sky, @sky, wanted)
+    invariant if has_moved { @is_threaded() }
     invariant every i in done..4 { identical(@sky.places[i], (old @sky).places[i]) }
     invariant if has_moved {
       any i in 0..done { @sky.places[i] != (old @sky).places[i] }
@@ -189,6 +197,8 @@ fn Swing.move(edit self, piece: Piece, target: Vector) -> Bool {
       and is_nearer(old @sky.place(piece), @sky.place(piece), target)
   }
 
+  claim if result { @is_threaded() }
+
   if @sky.place(piece) == target { return false }
   for stride in [10.0, 3.0, 1.0, 0.25] {
     invariant identical(self, old self)
@@ -204,10 +214,11 @@ fn Swing.move(edit self, piece: Piece, target: Vector) -> Bool {
 fn Swing.adjust(edit self, sky: Sky, length: rope.Length) -> Bool {
   claim is_adjustment(old self, self)
   claim if result { @length == length and identical(@sky, sky) } else { identical(self, old self) }
+  claim if result { @is_threaded() }
 
   // She gets the work that's done on the rope that's drawn in, to a millionth of a hand, or else
   // she's left just as she was.
-  spec stretched = (old @route).follow(sky, old @seat())
+  spec stretched = (old @route).follow(sky, old @seat()) else old @route
   spec shortfall = stretched.length() - F64(length)
   spec earned = work_to_draw_in(old @rider.motion, stretched.free_span(), shortfall)
   claim identical(@rider, old @rider)
@@ -220,7 +231,7 @@ fn Swing.adjust(edit self, sky: Sky, length: rope.Length) -> Bool {
   claim if still_reaches and not old @is_taut() { identical(@rider, old @rider) }
 
   if piece_touching(sky, @seat()) is not none { return false }
-  route = @route.follow(sky, @seat())
+  route = @route.follow(sky, @seat()) else return false
   excess = route.length() - F64(length)
   if excess > longest_tug { return false }
 
@@ -235,7 +246,7 @@ fn Swing.adjust(edit self, sky: Sky, length: rope.Length) -> Bool {
     (@rider.motion, 0)
   }
 
-  settled = route.follow(sky, to.position)
+  settled = route.follow(sky, to.position) else return false
   if piece_touching(sky, to.position) is not none or not fits(settled, length) { return false }
   if not @rider.tug(to, work) { return false }
   @sky = sky
