@@ -1,3 +1,5 @@
+import random
+
 // A swing at the bottom of its arc, heading right, with enough speed to rise by `lift`.
 pub fn launched(length: rope.Length, lift: Int) -> Swing {
   var swing = Swing(length)
@@ -177,4 +179,71 @@ test "no meddling gets the rope through a piece or makes her jump" (
       }
     }
   }
+}
+
+// The angle that something turns through round `center`, as it goes straight from one place to
+// another.
+fn sweep(center: Vector, from: Vector, to: Vector) -> F64 { (from - center).angle_to(to - center) }
+
+// Walks the route as a turtle would, by its lengths and angles alone, and lists where that goes.
+fn walked(route: Route) -> List<Vector> {
+  var at = Vector {}, heading = route.spans[0].to.angle(), path: List<Vector> = [at]
+  for i, span in route.spans {
+    at += Vector.at_angle(heading) * span.length()
+    path.push(at)
+    bend = route.bends.get(i) else continue
+    turn = bend.angle / 100.0
+    for _ in 0..100 {
+      chord = 2.0 * bend.piece.radius * (turn / 2.0).sin()
+      at += Vector.at_angle(heading + bend.way.sign * turn / 2.0) * chord
+      heading += bend.way.sign * turn
+      path.push(at)
+    }
+  }
+
+  path
+}
+
+// A rope can't cross a piece. So it has to go round each one just as far as its two ends have gone
+// round that piece, which can be counted without looking at the route.
+test "the rope is wound round each piece as often as she has gone round it, and measures true" {
+  set_time_limit(120s)
+  var most_bends = 0, widest_bend = 0.0
+  for seed in 0..40 {
+    var rng = random.new(seed), swing = launched(800, rng.between(100, 800)), wanted = Sky {}
+    var windings = swing.sky.places.map(place => sweep(place, Vector {}, swing.seat()))
+    for tick in 0..3000 {
+      if tick % 100 == 0 {
+        place = Vector(F64(rng.between(-300, 300)), F64(rng.between(-50, 750)))
+        wanted = wanted.moved(Piece.all[rng.below(4)], place)
+      }
+
+      before = swing
+      _ = swing.arrange(wanted)
+      _ = swing.fly()
+      for i, place in swing.sky.places {
+        was = before.sky.places[i]
+        windings[i] += (before.seat() - was).angle_to(swing.seat() - place) - was.angle_to(place)
+      }
+
+      if tick % 10 != 0 { continue }
+      path = walked(swing.route)
+      steps = List.filled_by(path.size - 1, i => (path[i], path[i + 1]))
+      expect path[path.size - 1].distance_to(swing.seat()) < 1e-6
+      expect steps.sum(((from, to)) => from.distance_to(to)).is_near(800.0 - swing.slack(), 0.5)
+      for i, place in swing.sky.places {
+        expect steps.sum(((from, to)) => sweep(place, from, to)).is_near(windings[i], 1e-6)
+        expect path.all(point => point.distance_to(place) > Piece.all[i].radius - 1e-6)
+      }
+
+      most_bends = max(most_bends, swing.route.bends.size)
+      for i, bend in swing.route.bends {
+        touch = swing.route.spans[i].to
+        expect touch.distance_to(swing.sky.place(bend.piece)).is_near(bend.piece.radius, 1e-6)
+        widest_bend = max(widest_bend, bend.angle.to_degrees())
+      }
+    }
+  }
+
+  expect most_bends >= 4 and widest_bend > 360.0
 }
