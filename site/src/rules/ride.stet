@@ -57,7 +57,14 @@ pub type Ride {
   claim if @phase is not :floating | :home { @swing.is_threaded() }
   // He always has time to get back to where she'll land.
   claim if @phase == :floating { (@spot - grandpa.home).abs() <= @ticks_left }
-  claim if @phase == :home { @spot == grandpa.home }
+  claim if @phase == :home { @spot == grandpa.home and @swing.has_landed() }
+
+// However a go ends, she's left within six hands of his chest. His arms reach eight.
+pub proof fn ends_in_his_arms(ride: Ride) {
+  require ride.phase == :home
+
+  claim grandpa.chest(ride.spot, ride.swing.length).distance_to(ride.swing.seat()) <= 60.0
+}
 
 pub fn Ride.new(length: rope.Length) -> Ride { Ride { swing: Swing(length) } }
 
@@ -205,6 +212,8 @@ fn Ride.swing_on(edit self, plan: Plan, edit events: List<Event>) {
 }
 
 fn Ride.try_push(edit self) -> Bool {
+  require @phase == :swinging
+
   if @ticks_since_push < breather { return false }
   velocity =
     grandpa.push(grandpa.chest(@spot, @swing.length), @swing.rider.motion) else return false
@@ -280,12 +289,13 @@ fn Ride.count_down_to(edit self, reason: Reason, edit events: List<Event>) {
 fn Ride.float_down(edit self, edit events: List<Event>) {
   require @phase == :floating
 
-  rest = Vector(0.0, F64(@swing.length))
-  @swing.drift(rest.blend(@swing.seat(), way_left(@ticks_left - 1) / way_left(@ticks_left)))
   @spot = grandpa.shuffled(@spot, grandpa.home)
   if @ticks_left > 1 {
+    rest = Vector(0.0, F64(@swing.length))
+    @swing.drift(rest.blend(@swing.seat(), way_left(@ticks_left - 1) / way_left(@ticks_left)))
     @ticks_left -= 1
   } else {
+    @swing.land()
     @phase = :home
     events.push(:came_home)
   }

@@ -89,6 +89,20 @@ test "a go that's left to itself ends when the marker runs dry" {
   expect trial.events.filter(event => event != :pushed) == [:let_go(:out_of_ink), :came_home]
 }
 
+fn Trial.expect_a_soft_landing(edit self) {
+  @ride.let_go()
+  for _ in 0..4 * 240 {
+    before = @ride.swing.seat()
+    @tick()
+    seat = @ride.swing.seat()
+    expect seat.y > before.y - 0.001 and seat.distance_to(before) < 2.1
+    expect seat.y < valley.ground_y(seat.x) - 60.0
+  }
+
+  chest = grandpa.chest(@ride.spot, @ride.swing.length)
+  expect @ride.phase == :home and @ride.swing.seat().distance_to(chest) < 57.0
+}
+
 data Meddle { piece: Piece, x: i8, y: u8, length: rope.Length, spot: grandpa.Spot }
 
 test "from any tangle, she sinks gently all the way to him" (meddles: [Meddle; 6]) {
@@ -101,17 +115,23 @@ test "from any tangle, she sinks gently all the way to him" (meddles: [Meddle; 6
     trial.run(2)
   }
 
-  trial.ride.let_go()
-  for _ in 0..4 * 240 {
-    before = trial.ride.swing.seat()
-    trial.tick()
-    seat = trial.ride.swing.seat()
-    expect seat.y > before.y - 0.001 and seat.distance_to(before) < 2.1
-    expect seat.y < valley.ground_y(seat.x) - 60.0
-  }
+  trial.expect_a_soft_landing()
+}
 
-  chest = grandpa.chest(trial.ride.spot, trial.ride.swing.length)
-  expect trial.ride.phase == :home and trial.ride.swing.seat().distance_to(chest) < 57.0
+test "she can be called down as she whirls round the moon, climbs it or sits on it" {
+  var trial = Trial()
+  trial.work_up_to(450.0)
+  trial.put(:moon, 27.0, 680.0)
+  phase = each(Phase.swinging, Phase.climbing, Phase.sitting)
+  while trial.ride.phase != phase or not trial.events.has(:went_over(:moon, 1)) { trial.tick() }
+  trial.expect_a_soft_landing()
+}
+
+test "she gets to him from a rope that rounding has stretched, though she can't afford its end" {
+  var trial = Trial()
+  trial.ride.swing.coast(Motion { position: Vector(0.9, 860.0004) })
+  expect trial.ride.swing.seat().y > 860.0
+  trial.expect_a_soft_landing()
 }
 
 // A move that the rope or the account refuses would stop her dead, so this looks for that.

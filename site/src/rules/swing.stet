@@ -2,6 +2,7 @@
 import ./rider { Motion, Rider }
 import ./rope { Route }
 import ./sky { Piece, Sky, is_approaching, is_nearer }
+import ./valley
 import ./vector { Vector }
 
 // At this rate she moves at most 6 units in a tick, which is under half of a star's radius.
@@ -36,7 +37,15 @@ pub type Swing {
 // The rope passes through no piece. That's true until it's slipped off them.
 pub spec fn Swing.is_threaded(self) -> Bool { @route.is_clear_of(@sky) }
 
-fn fits(route: Route, length: rope.Length) -> Bool { route.length() <= F64(length) + hair }
+// The second test keeps her off the ground even if the route has been measured wrongly.
+fn fits(route: Route, length: rope.Length) -> Bool {
+  route.length() <= F64(length) + hair and route.free_span().to.length() <= F64(length) + hair
+}
+
+// The ground is further from the star than this, as valley.stet tests.
+pub proof fn stays_within_the_rope(swing: Swing) {
+  claim swing.seat().length() <= F64(swing.length) + 0.001
+}
 
 // A swing that hangs still, under a sky that's out of its way.
 pub fn Swing.new(length: rope.Length) -> Swing {
@@ -123,9 +132,61 @@ pub fn Swing.coast(edit self, to: Motion) {
 // Moves her gently in front of the pieces, with the rope slipped off them all.
 pub fn Swing.drift(edit self, place: Vector) {
   claim is_unaided(old self, self)
+  spec can_afford = Motion { position: place }.energy() <= old @rider.motion.energy()
+  claim if fits(Route.straight(place), @length) {
+    identical(@rider.motion, Motion { position: if can_afford { place } else { old @seat() } })
+  }
 
   route = Route.straight(place)
   if fits(route, @length) and @rider.coast(Motion { position: place }) { @route = route }
+}
+
+// She's sitting still where the swing hangs. Rounding may have left her a hair below that place,
+// and then she can't afford to go the last little way, so this allows a fifth of a hand.
+pub spec fn Swing.has_landed(self) -> Bool {
+  @seat().x.abs() <= 1.9
+    and (@seat().y - F64(@length)).abs() <= 0.01
+    and @rider.motion.velocity == Vector {}
+}
+
+// The last step of her way down, which the rope and her energy always allow.
+pub fn Swing.land(edit self) {
+  claim is_unaided(old self, self) and @has_landed()
+
+  rest = Vector(0.0, F64(@length))
+  proof reaches_its_end(@length)
+  proof only_rest_is_lowest(@seat(), @length)
+  prove Motion { position: rest }.energy() == rider.height(rest)
+  prove rider.height(@seat()) <= @rider.motion.energy()
+  @drift(rest)
+}
+
+proof fn reaches_its_end(length: rope.Length) {
+  claim fits(Route.straight(Vector(0.0, F64(length))), length)
+
+  spec rest = Vector(0.0, F64(length))
+  spec span = rope.Span { from: valley.anchor, to: rest }
+  prove rest.length() <= F64(length) + 0.0001
+  prove 0.0 <= span.length() <= F64(length) + 0.0001
+  prove Route.straight(rest).length() == 0.0 + span.length() + 0.0
+}
+
+proof fn only_rest_is_lowest(seat: Vector, length: rope.Length) {
+  require seat.length() <= F64(length) + hair
+
+  claim if rider.height(seat) < rider.height(Vector(0.0, F64(length))) {
+    seat.x.abs() <= 1.9 and (seat.y - F64(length)).abs() <= 0.01
+  }
+
+  prove seat.dot(seat) <= 1e6
+  prove seat.x.abs() <= 2000.0 and seat.y.abs() <= 2000.0
+  prove seat.x * seat.x + seat.y * seat.y <= F64(length) * F64(length) + 1.8
+  prove seat.y <= F64(length) + 0.005
+  prove if seat.y < F64(length) - 0.0001 {
+    rider.height(seat) >= rider.height(Vector(0.0, F64(length)))
+  }
+
+  prove if seat.y >= F64(length) - 0.0001 { seat.x.abs() <= 1.9 }
 }
 
 pub fn Swing.push(edit self, velocity: Vector) -> Bool { @rider.push(velocity) }
