@@ -55,12 +55,18 @@ spec fn span_before(position: Int, bends: [Bend], sky: Sky, seat: Vector) -> Spa
   tangent(from, to)
 }
 
-// It doesn't take a short cut through any piece.
+// It neither takes a short cut through a piece, nor sticks to one that it has unwound from.
 pub spec fn Route.is_clear_of(self, sky: Sky) -> Bool {
+  @cuts_no_piece(sky) and @has_no_spent_bend()
+}
+
+spec fn Route.cuts_no_piece(self, sky: Sky) -> Bool {
   every span in @spans {
     every piece: Piece { not span.cuts(sky.place(piece), piece.radius) }
   }
 }
+
+spec fn Route.has_no_spent_bend(self) -> Bool { not @bends.any(bend => bend.angle < 0.0) }
 
 pub fn Route.straight(seat: Vector) -> Route {
   Route { bends: [], spans: [Span { from: valley.anchor, to: seat }] }
@@ -79,26 +85,35 @@ pub fn Route.free_span(self) -> Span { @spans[@spans.size - 1] }
 pub fn Route.follow(self, sky: Sky, seat: Vector) -> Route? {
   claim if result is some(route) { route.leads_to(seat, sky) and route.is_clear_of(sky) }
 
-  var route = lay(@bends, sky, seat)
-  while route.bends.find_where(bend => bend.angle < 0.0) is some(unwound) {
-    invariant route.leads_to(seat, sky)
+  var route = unwind(@bends, sky, seat)
 
-    var bends = route.bends
-    _ = bends.remove(unwound)
-    route = lay(bends, sky, seat)
-  }
-
-  // Several pieces can be met in the same move.
+  // Several pieces can be met in the same move, and each can lift the rope off another.
   for _ in 0..=Piece.all.size {
-    invariant route.leads_to(seat, sky)
+    invariant route.leads_to(seat, sky) and route.has_no_spent_bend()
 
     (position, bend) = route.first_catch(sky) else return route
     var bends = route.bends
     bends.insert(position, bend)
-    route = lay(bends, sky, seat)
+    route = unwind(bends, sky, seat)
   }
 
   none
+}
+
+// Lays the rope round these bends, leaving out those that it has come away from.
+fn unwind(take bends: List<Bend>, sky: Sky, seat: Vector) -> Route {
+  claim result.leads_to(seat, sky) and result.has_no_spent_bend()
+
+  var route = lay(bends, sky, seat)
+  while route.bends.find_where(bend => bend.angle < 0.0) is some(spent) {
+    invariant route.leads_to(seat, sky)
+
+    var rest = route.bends
+    _ = rest.remove(spent)
+    route = lay(rest, sky, seat)
+  }
+
+  route
 }
 
 // Pulls the rope tight round these bends, and brings their angles up to date.
@@ -160,7 +175,7 @@ fn tangent(from: Post, to: Post) -> Span {
 
 // Finds a span that cuts into a piece, and gives its position and the bend that belongs there.
 fn Route.first_catch(self, sky: Sky) -> (Int, Bend)? {
-  claim if result is none { @is_clear_of(sky) }
+  claim if result is none { @cuts_no_piece(sky) }
 
   for position, span in @spans {
     for piece in Piece.all {

@@ -59,3 +59,12 @@ test "a star that's moved into a span catches it, and lets go when it's moved aw
 
   expect route.bends.map(bend => bend.piece) == [:moon]
 }
+
+test "a moon that lifts the rope off a star frees it from the star in the same move" {
+  seat = Vector(0.0, 800.0)
+  sky = Sky {}.moved(:pink_star, Vector(12.0, 400.0)).moved(:moon, Vector(20.0, 200.0))
+  on_star = Route.straight(seat).follow(sky, seat) else panic("snagged")
+  expect on_star.bends.map(bend => bend.piece) == [:pink_star]
+  lifted = on_star.follow(sky.moved(:moon, Vector(10.0, 200.0)), seat) else panic("snagged")
+  expect lifted.bends.map(bend => bend.piece) == [:moon]
+}

@@ -192,8 +192,9 @@ fn walked(route: Route) -> List<Vector> {
     at += Vector.at_angle(heading) * span.length()
     path.push(at)
     bend = route.bends.get(i) else continue
-    turn = bend.angle / 100.0
-    for _ in 0..100 {
+    chords = (bend.angle * 50.0).ceil().to_int_clamped(1, 10_000)
+    turn = bend.angle / F64(chords)
+    for _ in 0..chords {
       chord = 2.0 * bend.piece.radius * (turn / 2.0).sin()
       at += Vector.at_angle(heading + bend.way.sign * turn / 2.0) * chord
       heading += bend.way.sign * turn
@@ -230,7 +231,7 @@ test "the rope is wound round each piece as often as she has gone round it, and 
       path = walked(swing.route)
       steps = List.filled_by(path.size - 1, i => (path[i], path[i + 1]))
       expect path[path.size - 1].distance_to(swing.seat()) < 1e-6
-      expect steps.sum(((from, to)) => from.distance_to(to)).is_near(800.0 - swing.slack(), 0.5)
+      expect steps.sum(((from, to)) => from.distance_to(to)).is_near(800.0 - swing.slack(), 0.02)
       for i, place in swing.sky.places {
         expect steps.sum(((from, to)) => sweep(place, from, to)).is_near(windings[i], 1e-6)
         expect path.all(point => point.distance_to(place) > Piece.all[i].radius - 1e-6)
