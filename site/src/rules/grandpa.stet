@@ -27,11 +27,12 @@ fn strength(motion: Motion) -> F64 { 42.0 / (1.0 + motion.lift() / 190.0) }
 
 // Her velocity after a push, or none unless she's within his reach and on her way out of it.
 pub fn push(from: Vector, motion: Motion) -> Vector? {
+  claim result is none or from.distance_to(motion.position) <= 80.0
+
   away = motion.position - from
+  is_in_reach = away.length() <= arms_reach
   is_still = motion.lift() < 0.01
-  if away.length() > arms_reach or (away.dot(motion.velocity) < 0.0 and not is_still) {
-    return none
-  }
+  if not is_in_reach or (away.dot(motion.velocity) < 0.0 and not is_still) { return none }
 
   heading = if is_still {
     Vector(if away.x < 0.0 { -1.0 } else { 1.0 }, 0.0)

@@ -139,6 +139,9 @@ pub fn Ride.tick(edit self, plan: Plan, edit events: List<Event>) {
     @swing.rider.adjusted == old @swing.rider.adjusted
   }
 
+  // His rest is counted in real ticks.
+  claim @ticks_since_push == if @pushes > old @pushes { 0 } else { old @ticks_since_push + 1 }
+
   // Asking isn't enough, since a piece may never get to where it was put. Something has to move.
   claim if @swing.sky == old @swing.sky and @swing.length == old @swing.length {
     @swing.rider.adjusted == old @swing.rider.adjusted
@@ -146,7 +149,8 @@ pub fn Ride.tick(edit self, plan: Plan, edit events: List<Event>) {
         <= (@pushes - old @pushes) * rider.biggest_push
   }
 
-  // Nothing is booked to the player by a way that goes round the check on its work.
+  // Nothing is booked to either of them by a way that goes round the claims on these functions.
+  claim never uses rider.Rider.push except [Ride.try_push]
   claim never uses rider.Rider.tug except [Swing.arrange, Swing.reel]
 
   // Only the player changes how much rope is out, or where the pieces are.
@@ -213,6 +217,16 @@ fn Ride.swing_on(edit self, plan: Plan, edit events: List<Event>) {
 
 fn Ride.try_push(edit self) -> Bool {
   require @phase == :swinging
+
+  // He pushes only when she's within eight hands of him, and he has rested for 0.6 seconds.
+  spec chest = grandpa.chest(old @spot, old @swing.length)
+  claim if result {
+    chest.distance_to(old @swing.seat()) <= 80.0
+      and old @ticks_since_push * 10 >= 6 * ticks_per_second
+      and @ticks_since_push == 0
+  } else {
+    identical(self, old self)
+  }
 
   if @ticks_since_push < breather { return false }
   velocity =

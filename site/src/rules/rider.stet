@@ -52,8 +52,10 @@ pub type Rider {
 }
   claim @motion.energy() == @start + @pushed + @adjusted - @lost
   claim @pushed >= 0 and @lost >= 0
+  claim @motion.energy() <= ceiling
 
 pub fn Rider.new(position: Vector) -> Rider {
+  require Motion { position }.energy() <= ceiling
   claim result.pushed == 0 and result.adjusted == 0 and result.lost == 0
 
   motion = Motion { position }
@@ -62,6 +64,12 @@ pub fn Rider.new(position: Vector) -> Rider {
 
 pub proof fn height_is_earned(rider: Rider) {
   claim height(rider.motion.position) <= rider.start + rider.pushed + rider.adjusted
+}
+
+// These are README.md's figures, so that a change to the constants can't move them unnoticed.
+pub proof fn limits_are_as_stated(rider: Rider) {
+  claim height(rider.motion.position) <= 92 * valley.hand * unit
+  claim biggest_push * 20 == valley.longest_rope * unit
 }
 
 // Moves her with no help from anyone. If she can't afford the move, she stops where she is, which

@@ -144,6 +144,17 @@ test "taking up slack, or giving more, does nothing to her" {
   expect swing.rider == before
 }
 
+test "at 92 hands, whatever would give her more is refused, and the rest is still allowed" {
+  var swing = launched_at(:moon, 330.0, 919)
+  expect not swing.push(Vector(rider.speed_for(920.001), 0.0))
+  expect swing.push(Vector(rider.speed_for(919.999), 0.0))
+  before = swing
+  expect not swing.reel(560)
+  expect not swing.adjust(swing.sky.moved(:moon, Vector(10.0, 530.0)), 860)
+  expect swing == before
+  expect swing.move(:pink_star, Vector(-600.0, 300.0)) and swing.rider == before.rider
+}
+
 test "a piece waits rather than run into her" {
   var swing = Swing(700)
   for _ in 0..200 { _ = swing.move(:moon, Vector(0.0, 700.0)) }
