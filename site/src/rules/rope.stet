@@ -105,10 +105,15 @@ fn unwind(take bends: List<Bend>, sky: Sky, seat: Vector) -> Route {
   claim result.leads_to(seat, sky) and result.has_no_spent_bend()
 
   var route = lay(bends, sky, seat)
-  while route.bends.find_where(bend => bend.angle < 0.0) is some(spent) {
+  while route.bends.any(bend => bend.angle < 0.0) {
     invariant route.leads_to(seat, sky)
 
-    var rest = route.bends
+    // A spent bend can make its neighbor look spent too, so the most unwound one goes first.
+    var rest = route.bends, spent = 0
+    for i, bend in rest {
+      if bend.angle < rest[spent].angle { spent = i }
+    }
+
     _ = rest.remove(spent)
     route = lay(rest, sky, seat)
   }

@@ -68,3 +68,19 @@ test "a moon that lifts the rope off a star frees it from the star in the same m
   lifted = on_star.follow(sky.moved(:moon, Vector(10.0, 200.0)), seat) else panic("snagged")
   expect lifted.bends.map(bend => bend.piece) == [:moon]
 }
+
+test "a star that's pulled away from a zigzag doesn't take the rope through its neighbor" {
+  seat = Vector(-249.0, 667.0)
+  sky = Sky {}.moved(:pink_star, Vector(-78.0, 187.0)).moved(:orange_star, Vector(-119.0, 229.5))
+  zigzag = lay(
+    [
+      Bend { piece: :pink_star, way: :counterclockwise },
+      Bend { piece: :orange_star, way: :clockwise },
+    ],
+    sky,
+    seat,
+  )
+  expect zigzag.bends.all(bend => bend.angle > 0.0)
+  freed = zigzag.follow(sky.moved(:orange_star, Vector(-125.0, 222.5)), seat) else panic("snagged")
+  expect freed.bends.map(bend => (bend.piece, bend.way)) == [(:pink_star, :counterclockwise)]
+}
