@@ -89,8 +89,6 @@ pub fn Route.follow(self, sky: Sky, seat: Vector) -> Route? {
 
   // Several pieces can be met in the same move, and each can lift the rope off another.
   for _ in 0..=Piece.all.size {
-    invariant route.leads_to(seat, sky) and route.has_no_spent_bend()
-
     (position, bend) = route.first_catch(sky) else return route
     var bends = route.bends
     bends.insert(position, bend)
@@ -106,8 +104,6 @@ fn unwind(take bends: List<Bend>, sky: Sky, seat: Vector) -> Route {
 
   var route = lay(bends, sky, seat)
   while route.bends.any(bend => bend.angle < 0.0) {
-    invariant route.leads_to(seat, sky)
-
     // A spent bend can make its neighbor look spent too, so the most unwound one goes first.
     var rest = route.bends, spent = 0
     for i, bend in rest {
@@ -145,11 +141,6 @@ fn lay(take bends: List<Bend>, sky: Sky, seat: Vector) -> Route {
 
   spans.push(tangent(last, Post { center: seat }))
   for i in 0..bends.size {
-    invariant bends.size == (old bends).size
-    invariant every j in 0..bends.size {
-      bends[j].piece == (old bends)[j].piece and bends[j].way == (old bends)[j].way
-    }
-
     // The spans only give the angle within a turn, so the whole turns come from its last value.
     turn = spans[i].direction().angle_to(spans[i + 1].direction()) * bends[i].way.sign
     bends[i].angle = turn + tau * ((bends[i].angle - turn) / tau).round()

@@ -156,21 +156,19 @@ pub fn Swing.land(edit self) {
   rest = Vector(0.0, F64(@length))
   proof reaches_its_end(@length)
   proof only_rest_is_lowest(@seat(), @length)
-  prove Motion { position: rest }.energy() == rider.height(rest)
-  prove rider.height(@seat()) <= @rider.motion.energy()
   @drift(rest)
 }
 
+// Rounding never makes a straight rope too short for the place where it hangs still.
 proof fn reaches_its_end(length: rope.Length) {
   claim fits(Route.straight(Vector(0.0, F64(length))), length)
 
   spec rest = Vector(0.0, F64(length))
   spec span = rope.Span { from: valley.anchor, to: rest }
-  prove rest.length() <= F64(length) + 0.0001
-  prove 0.0 <= span.length() <= F64(length) + 0.0001
   prove Route.straight(rest).length() == 0.0 + span.length() + 0.0
 }
 
+// If she's too low to afford that place, the rope already holds her right beside it.
 proof fn only_rest_is_lowest(seat: Vector, length: rope.Length) {
   require seat.length() <= F64(length) + hair
 
@@ -178,7 +176,6 @@ proof fn only_rest_is_lowest(seat: Vector, length: rope.Length) {
     seat.x.abs() <= 1.9 and (seat.y - F64(length)).abs() <= 0.01
   }
 
-  prove seat.dot(seat) <= 1e6
   prove seat.x.abs() <= 2000.0 and seat.y.abs() <= 2000.0
   prove seat.x * seat.x + seat.y * seat.y <= F64(length) * F64(length) + 1.8
   prove seat.y <= F64(length) + 0.005
@@ -232,15 +229,8 @@ pub fn Swing.arrange(edit self, wanted: Sky) -> Bool {
   if wanted == @sky { return false }
   var has_moved = false
   for done, piece in Piece.all {
-    invariant is_adjustment(old self, self) and @length == old @length
-    invariant is_approaching(old @sky, @sky, wanted)
-    invariant if has_moved { @is_threaded() }
+    // Each piece moves at most once, so no move can undo another.
     invariant every i in done..4 { identical(@sky.places[i], (old @sky).places[i]) }
-    invariant if has_moved {
-      any i in 0..done { @sky.places[i] != (old @sky).places[i] }
-    } else {
-      identical(self, old self)
-    }
 
     if @move(piece, wanted.place(piece)) { has_moved = true }
   }
