@@ -18,21 +18,30 @@ W and S work the rope, and A and D move Grandpa. Tab to the moon or a star to mo
 
 ## The rules that it keeps
 
-**All her height is earned.** Her energy is kept in an exact account, which the note beside the picture shows.
-- Proved: she's never higher than her starting height, his pushes and your adjustments pay for. That includes the last scoot up to the moon's top. It holds because every move is checked against the account, and refused if she can't afford it.
-- Proved: a push adds at most 4.3 hands, a twentieth of the longest rope, and he's credited with nothing between pushes. You're credited with nothing while the rope and the sky are already as you asked.
+Some rules are *checked on every move*: the code tests a move and refuses it if it would break the rule, and what's proved is that no move gets past that test. That a fair move is allowed, so that she doesn't freeze in mid-air and pieces don't stick, is only tested.
+
+**All her height is earned.** Her energy is kept in an exact account, which the note beside the picture shows. **She can hold at most 92 hands of it,** speed and height together, which keeps her on the paper. A push or an adjustment that would take her past that is refused: Grandpa lets her go by, and the rope or the piece waits until it can move without doing so.
+- Checked on every move: she's never higher than her starting height, his pushes and your adjustments pay for, even in the last scoot up to the moon's top, and never higher than 92 hands. A push adds at most 4.3 hands, a twentieth of the longest rope.
+- Checked on every move: each step of the rope or of a piece either leaves her alone, or changes her energy by the work that it does on the rope, to a millionth of a hand.
+- Proved: a step that leaves the rope long enough to reach her gives her nothing. If the rope was already slack, it doesn't affect her at all.
+- Proved: you're credited with nothing unless the rope's length changes or a piece really moves. So a piece that has stopped short of where you put it earns nothing.
+- Proved: he pushes only when she's within eight hands of him, at most once in 0.6 seconds, and he's credited with nothing between pushes.
 - Proved: the sum that's worked out for the note adds up, and each line is within a hand of the account.
-- Only tested: that she moves as a real pendulum does, that a refused move doesn't freeze her in mid-air, that he pushes only when he can reach her, and that winding in rope is worth the work that it takes.
+- Only tested: the formulas for energy and work, which those claims take on trust, and that she moves as a real pendulum does. The work is compared with the rope's force on a piece, times how far that's moved.
 
 **The rope wraps and unwraps without changing its length, and goes slack when she's too slow.**
-- Proved: the amount of rope that's out changes only when you ask. Its route round the moon and the stars never needs more than that, give or take a ten-thousandth of a hand. That too is checked on every move.
-- Only tested: finding and measuring the route, that the route never passes through a piece, where the rope goes slack, and that the drawn rope, sag and all, measures its true length. The sag is only drawn, so it can pass behind a piece without catching.
+- Proved: the amount of rope that's out changes only when you ask, and a piece only ever moves nearer to where you put it.
+- Proved: the rope's route begins at the star, ends at her seat, and is laid round its pieces where they are now.
+- Checked on every move: the route never needs more rope than is out, give or take a ten-thousandth of a hand. Until the rope slips off for her to come down, no straight stretch of it cuts through a piece.
+- Only tested: the geometry that those claims take on trust, which is where a line touches or cuts a circle, and how far round each piece the rope is wound. One test retraces the route from its lengths and angles, and compares it with how often she has gone round each piece, which also shows that the rope doesn't jump across one.
+- Only tested: that crowded pieces soon come to rest, where the rope goes slack, and that the drawn rope, sag and all, measures its true length. The sag is only drawn, so it can pass behind a piece without catching.
 
 **She always comes down safely to him.** The rope slips off whatever it's on, and she floats down under her umbrella. That happens after she has waved, when you call her, after 15 seconds with no push or adjustment, or when the pens run dry after three minutes.
-- Proved: whatever you do, a go ends within 190 seconds of the swing's own time, with Grandpa back at his place under the star.
-- Only tested: that she sinks gently, stays clear of the ground, and ends in his reach.
+- Proved: whatever you do, a go ends within 190 seconds of the swing's own time. Grandpa is then back at his place, and she's sitting still, within a fifth of a hand of where the swing hangs and within six hands of his chest.
+- Checked on every move: she's never further from the star than the rope is long, give or take the same ten-thousandth.
+- Only tested: that the ground is everywhere further off than that, and that she sinks gently, with no jump on the way.
 
-The proofs don't rule out a panic. The hints, the wishes, the marker, the fridge and everything that the page draws are only tested. The music box is tested to run, and not for how it sounds.
+The proofs are about site/src/rules, and don't rule out a panic or a tick that never ends. That the page runs the clock and passes on what you ask is only tested, as are the hints, the wishes, the marker, the fridge and everything that the page draws. The music box is tested to run, and not for how it sounds.
 
 ## The code
 
