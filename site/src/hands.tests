@@ -72,6 +72,19 @@ test "the arrow keys move a piece, and pressing on past the edge stores nothing 
   expect looking.place_of(tab, "#scene .moon") == Vector(440.0, -35.0)
 }
 
+test "a moon that's keyed straight down from above the swing's star goes round it" {
+  tab = open_page()
+  for (key, presses) in [("left", 8), ("down", 12)] {
+    for _ in 0..presses {
+      tab.press_in("The moon", key)
+      wait(300ms)
+    }
+  }
+
+  wait(1s)
+  expect looking.place_of(tab, "#scene .moon") == Vector(0.0, 590.0)
+}
+
 test "time runs at half speed while a piece is held" {
   tab = open_page()
   point_to(tab, moon_at_first)
