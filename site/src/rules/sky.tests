@@ -48,3 +48,27 @@ test "a star that's dropped on the moon gets round another that's in its way" {
 
   expect sky.place(:orange_star).distance_to(sky.place(:moon)).is_near(65.0, 0.01)
 }
+
+// The arrow keys and the paper's edges line things up exactly, which drawn places never would.
+test "a piece gets past any one thing in its way, however squarely it meets it" {
+  piece = each(Piece.moon, Piece.green_star)
+  obstacle = each(valley.anchor, Vector(0.0, 400.0), in_bounds(Vector(600.0, -999.0)))
+  stride = each(10.0, 1.0)
+  for x in -1..=1 {
+    for y in -1..=1 {
+      run = Vector(F64(x), F64(y))
+      for miss in [0.0, 1e-9, -0.01, 1.0, -30.0] {
+        middle = obstacle + run.turned() * miss
+        (start, target) = (middle - run * 100.0, middle + run * 100.0)
+        if start == target or in_bounds(target) != target or start.y < valley.top { continue }
+        var sky = Sky {}.moved(piece, start)
+        if obstacle != valley.anchor { sky = sky.moved(:pink_star, obstacle) }
+        for _ in 0..2000 {
+          sky = sky.moved(piece, sky.step(piece, target, stride) else break)
+        }
+
+        expect sky.place(piece).distance_to(target) <= 0.01
+      }
+    }
+  }
+}
