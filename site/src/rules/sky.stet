@@ -76,7 +76,10 @@ pub fn Sky.step(self, piece: Piece, target: Vector, stride: F64) -> Vector? {
   obstacles = @obstacles(piece)
 
   // It heads for the free place beside the target, or for the target itself if that gets no nearer.
-  for aim in [clear_of(obstacles, in_bounds(target)), in_bounds(target)] {
+  // What it meets squarely doesn't turn it either way, so last it tries bearing to each side.
+  goal = in_bounds(target)
+  aside = (goal - from).turned()
+  for aim in [clear_of(obstacles, goal), goal, goal - aside, goal + aside] {
     to = clear_of(obstacles, from.toward(aim, stride))
     is_clear = obstacles.all(((center, radius)) => to.distance_to(center) > radius - 0.001)
     if is_clear and 0.01 < from.distance_to(to) < stride * 1.25 and is_nearer(from, to, target) {
