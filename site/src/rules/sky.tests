@@ -72,3 +72,13 @@ test "a piece gets past any one thing in its way, however squarely it meets it" 
     }
   }
 }
+
+test "a star that's dropped just above the moon, at the top edge, stays on the paper" {
+  edge = in_bounds(Vector(400.0, -999.0))
+  var sky = Sky {}.moved(:moon, edge + Vector(0.0, 10.0))
+  for _ in 0..600 {
+    sky = sky.moved(:green_star, sky.step(:green_star, edge, 10.0) else break)
+  }
+
+  expect sky.place(:green_star).y > -130.0
+}
