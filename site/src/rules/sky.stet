@@ -42,6 +42,11 @@ pub fn in_bounds(place: Vector) -> Vector {
   Vector(x, max(min(place.y, valley.ground_y(x) - paper_margin), valley.top + paper_margin))
 }
 
+pub fn is_on_paper(place: Vector) -> Bool {
+  valley.left < place.x < valley.left + valley.width
+    and valley.top < place.y < valley.top + valley.height
+}
+
 // The circles that a piece's center has to stay out of.
 fn Sky.obstacles(self, piece: Piece) -> List<(Vector, F64)> {
   var circles: List<(Vector, F64)> = [(valley.anchor, anchor_radius + gap + piece.radius)]
@@ -71,6 +76,7 @@ pub fn is_nearer(from: Vector, to: Vector, target: Vector) -> Bool {
 pub fn Sky.step(self, piece: Piece, target: Vector, stride: F64) -> Vector? {
   // So a piece that's wedged between others can't jiggle to and fro, tugging at the rope for ever.
   claim if result is some(to) { to != @place(piece) and is_nearer(@place(piece), to, target) }
+  claim if result is some(to) { is_on_paper(to) }
 
   from = @place(piece)
   obstacles = @obstacles(piece)

@@ -1,7 +1,7 @@
 // The child on her rope, among the pieces of the sky.
 import ./rider { Motion, Rider }
 import ./rope { Route }
-import ./sky { Piece, Sky, is_approaching, is_nearer }
+import ./sky { Piece, Sky, is_approaching, is_nearer, is_on_paper }
 import ./valley
 import ./vector { Vector }
 
@@ -33,6 +33,8 @@ pub type Swing {
   // The rope runs from the star, round the pieces where they now are, to her, and is long enough.
   claim @route.leads_to(@rider.motion.position, @sky)
   claim fits(@route, @length)
+  // No piece is ever out of the player's sight.
+  claim every piece: Piece { is_on_paper(@sky.place(piece)) }
 
 // The rope passes through no piece. That's true until it's slipped off them.
 pub spec fn Swing.is_threaded(self) -> Bool { @route.is_clear_of(@sky) }
@@ -263,6 +265,8 @@ fn Swing.move(edit self, piece: Piece, target: Vector) -> Bool {
 
 // Every change that the player makes to the rope or the sky comes through here.
 fn Swing.adjust(edit self, sky: Sky, length: rope.Length) -> Bool {
+  proved require every piece: Piece { is_on_paper(sky.place(piece)) }
+
   claim is_adjustment(old self, self)
   claim if result { @length == length and identical(@sky, sky) } else { identical(self, old self) }
   claim if result { @is_threaded() }
