@@ -64,12 +64,12 @@ test "a grip doesn't last into the next go" {
 
 test "the arrow keys move a piece, and pressing on past the edge stores nothing up" {
   tab = open_page()
-  for key in ["up", "up", "up", "up", "down", "right", "shift+left"] {
+  for key in ["up", "up", "up", "up", "down", "down", "right", "shift+left"] {
     tab.press_in("The moon", key)
   }
 
   wait(1s)
-  expect looking.place_of(tab, "#scene .moon") == Vector(440.0, -35.0)
+  expect looking.place_of(tab, "#scene .moon") == Vector(440.0, 40.0)
 }
 
 test "a moon that's keyed straight down from above the swing's star goes round it" {

@@ -14,7 +14,10 @@ pub table Piece | radius: F64 | label: Str {
 // Pieces stay this far apart, so that the rope and the child always fit between them.
 const gap = 33.0
 const anchor_radius = 34.0
-const paper_margin = 45.0
+const ground_margin = 45.0
+
+// This leaves room for one piece to slide round behind another that's been put at the edge.
+const paper_margin = 70.0
 
 // They begin high up, out of the rope's way.
 pub data Sky {
@@ -39,7 +42,7 @@ pub fn Sky.moved(self, piece: Piece, place: Vector) -> Sky {
 // The nearest place that's on the paper and above the hills.
 pub fn in_bounds(place: Vector) -> Vector {
   x = place.x.clamp(valley.left + paper_margin, -valley.left - paper_margin)
-  Vector(x, max(min(place.y, valley.ground_y(x) - paper_margin), valley.top + paper_margin))
+  Vector(x, max(min(place.y, valley.ground_y(x) - ground_margin), valley.top + paper_margin))
 }
 
 pub fn is_on_paper(place: Vector) -> Bool {
@@ -87,7 +90,8 @@ pub fn Sky.step(self, piece: Piece, target: Vector, stride: F64) -> Vector? {
   aside = (goal - from).turned()
   for aim in [clear_of(obstacles, goal), goal, goal - aside, goal + aside] {
     to = clear_of(obstacles, from.toward(aim, stride))
-    is_clear = obstacles.all(((center, radius)) => to.distance_to(center) > radius - 0.001)
+    is_clear = is_on_paper(to)
+      and obstacles.all(((center, radius)) => to.distance_to(center) > radius - 0.001)
     if is_clear and 0.01 < from.distance_to(to) < stride * 1.25 and is_nearer(from, to, target) {
       return to
     }
