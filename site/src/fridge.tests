@@ -31,6 +31,17 @@ test "each go is pinned up once, newest first, and is still there after a reload
   expect not tab.has_text(css(".fridge"), "Nothing yet.")
 }
 
+test "a go that's cut short by a reload is on the fridge afterward" {
+  tab = open_page()
+  tab.click("Push, Grandpa!")
+  wait(6s)
+  tab.click("Bring her down")
+  wait(3s)
+  tab.reload()
+  wait(1s)
+  expect tab.texts(css(".fridge small")) == ["16 hands high, 3 pushes"]
+}
+
 test "a drawing can be saved as a file, taken down and put back" {
   tab = open_page()
   have_a_go(tab, 2s)
