@@ -42,6 +42,49 @@ test "a go that's cut short by a reload is on the fridge afterward" {
   expect tab.texts(css(".fridge small")) == ["16 hands high, 3 pushes"]
 }
 
+test "whenever and however the page is left, each go is kept once, up to its last second or so" {
+  set_time_limit(120s)
+  var tab = open_page()
+  earlier_goes = each(0, 1)
+  for _ in 0..earlier_goes { have_a_go(tab, 300ms) }
+  tab.click(css(".go"))
+  wait(each(200ms, 5s))
+  if each(none, some(200ms), some(5s)) is some(time_coming_down) {
+    tab.click("Bring her down")
+    wait(time_coming_down)
+  }
+
+  strokes = tab.count(css("#scene .trail"))
+  wait(1100ms)
+
+  // The one that's still being drawn isn't on the fridge yet.
+  expect tab.count(css(".keepsake")) == earlier_goes + if tab.is_visible("Again!") { 1 } else { 0 }
+  if each(true, false) {
+    tab.reload()
+  } else {
+    tab.close()
+    tab = open_page()
+  }
+
+  wait(3s)
+  expect tab.count(css(".keepsake")) == earlier_goes + 1
+  expect tab.count(css(".fridge li:first-child .trail")) >= strokes > 0
+}
+
+test "two tabs that are played at once each keep their own drawing" {
+  (one, other) = (open_page(), open_page())
+  one.click("Push, Grandpa!")
+  other.click("Push, Grandpa!")
+  wait(2s)
+  one.click("Bring her down")
+  wait(3s)
+  other.click("Bring her down")
+  wait(5s)
+  for tab in [one, other] {
+    expect tab.texts(css(".fridge small")) == ["16 hands high, 2 pushes", "12 hands high, 1 push"]
+  }
+}
+
 test "a drawing can be saved as a file, taken down and put back" {
   tab = open_page()
   have_a_go(tab, 2s)
