@@ -10,12 +10,23 @@ import ./art/magnets { Magnets }
 import ./rules/drawing { Drawing }
 
 live drawings = storage.records<Drawing>("drawings")
-live newest_first = @drawings.all.keys().sorted_by(id => -@drawings.all[id].made.ms())
+
+// The id of the drawing that's still being made. It's saved, but this tab doesn't show it yet.
+var unfinished = page.uuid()
+
+live newest_first =
+  @drawings.all.keys().filter(id => id != @unfinished).sorted_by(id => -@drawings.all[id].made.ms())
 
 // The id of the drawing that's being looked at closely.
 var opened: Text? = none
 
-pub fn pin(drawing: Drawing) { @drawings.set(page.uuid(), drawing) }
+// Saves the drawing so far, so that it's on the fridge if the page is left before she's down.
+pub fn keep(drawing: Drawing) { @drawings.set(@unfinished, drawing) }
+
+pub fn pin(drawing: Drawing) {
+  keep(drawing)
+  @unfinished = page.uuid()
+}
 
 action take_down(id: Text, drawing: Drawing) {
   overlap if running

@@ -2,7 +2,7 @@
 import ./fridge
 import ./rules/camera { Camera }
 import ./rules/drape
-import ./rules/drawing { Highlights }
+import ./rules/drawing { Drawing, Highlights }
 import ./rules/grandpa
 import ./rules/ride { Event, Plan, Ride }
 import ./rules/sky { Piece }
@@ -68,7 +68,7 @@ pub fn again() {
 }
 
 task keep_time {
-  var last_frame = await Window.next_frame(), ticks_due = 0.0
+  var last_frame = await Window.next_frame(), ticks_due = 0.0, last_kept = 0.0
   loop {
     now = await Window.next_frame()
 
@@ -79,6 +79,10 @@ task keep_time {
     ticks = ticks_due.floor()
     ticks_due -= ticks
     if @go.phase != :home { advance(ticks.to_int_clamped()) }
+    if @go.phase is not :waiting | :home and now - last_kept >= 1000.0 {
+      fridge.keep(drawing_so_far())
+      last_kept = now
+    }
 
     // The camera keeps still while a piece is held, or it would slide the sky under the pointer.
     if not @is_sky_held and not Window.matches_media("(prefers-reduced-motion: reduce)") {
@@ -103,9 +107,11 @@ fn announce(event: Event) {
   speech.hear(event, @go)
   wish_list.hear(event)
   sound.hear(event, sum.sum_for(@go.swing.rider).reach)
-  if event == :came_home {
-    fridge.pin(@highlights.drawing(@line.strokes(), @go.pushes, Clock.now()))
-  }
+  if event == :came_home { fridge.pin(drawing_so_far()) }
+}
+
+fn drawing_so_far() -> Drawing {
+  @highlights.drawing(@line.strokes(), @go.pushes, Clock.now())
 }
 
 fn drape_rope() {
