@@ -1,5 +1,7 @@
 import ./rope
 import ./sky { Piece }
+import ./swing { launched_at }
+import ./trail { distance_to_line }
 
 fn expect_whole_rope(line: [Vector], swing: Swing) {
   var measured = 0.0
@@ -35,5 +37,16 @@ test "the drawn rope keeps its length: taut, slack, wound or slipping off" (
   for step in 0..=10 {
     swing.drift(swing.seat().toward(Vector(0.0, F64(swing.length)), F64(step)))
     expect_whole_rope(slipping_line(wound, swing, F64(step) / 10.0), swing)
+  }
+}
+
+test "a rope that goes slack over the moon sags through neither that nor a star beside it" {
+  piece = each(Piece.green_star, Piece.moon)
+  var swing = launched_at(:moon, 330.0, 620)
+  wanted = swing.sky.moved(:green_star, Vector(-30.0, 330.0))
+  for _ in 0..600 {
+    _ = swing.arrange(wanted)
+    _ = swing.fly()
+    expect distance_to_line(swing.sky.place(piece), rope_line(swing)) > piece.radius - 1.0
   }
 }

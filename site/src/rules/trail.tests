@@ -1,6 +1,6 @@
 import ./ride { Trial }
 
-fn distance_to_line(place: Vector, points: [Vector]) -> F64 {
+pub fn distance_to_line(place: Vector, points: [Vector]) -> F64 {
   var nearest = F64.infinity()
   for i in 1..points.size {
     run = points[i] - points[i - 1]
