@@ -1,6 +1,7 @@
+import random
 import ./rope
 import ./sky { Piece }
-import ./swing { launched_at }
+import ./swing { launched, launched_at, walked }
 import ./trail { distance_to_line }
 
 fn expect_whole_rope(line: [Vector], swing: Swing) {
@@ -49,4 +50,38 @@ test "a rope that goes slack over the moon sags through neither that nor a star 
     _ = swing.fly()
     expect distance_to_line(swing.sky.place(piece), rope_line(swing)) > piece.radius - 1.0
   }
+}
+
+fn winding(line: [Vector], center: Vector) -> F64 {
+  var total = 0.0
+  for i in 1..line.size { total += (line[i - 1] - center).angle_to(line[i] - center) }
+  total
+}
+
+test "however it sags, the drawn rope keeps out of every piece, and on the route's side of it" {
+  set_time_limit(120s)
+  var most_slack = 0.0
+  for seed in 0..30 {
+    var rng = random.new(seed), swing = launched(800, rng.between(100, 800)), wanted = sky.Sky {}
+    for tick in 0..3000 {
+      if tick % 100 == 0 {
+        place = Vector(F64(rng.between(-300, 300)), F64(rng.between(-50, 750)))
+        wanted = wanted.moved(Piece.all[rng.below(4)], place)
+      }
+
+      _ = swing.arrange(wanted)
+      _ = swing.fly()
+      if tick % 20 != 0 { continue }
+      most_slack = max(most_slack, swing.slack())
+      (line, tight) = (rope_line(swing), walked(swing.route))
+      expect_whole_rope(line, swing)
+      for piece in Piece.all {
+        center = swing.sky.place(piece)
+        expect distance_to_line(center, line) > piece.radius - 1.0
+        expect winding(line, center).is_near(winding(tight, center), 0.001)
+      }
+    }
+  }
+
+  expect most_slack > 200.0
 }

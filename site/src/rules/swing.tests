@@ -197,7 +197,7 @@ test "no meddling gets the rope through a piece or makes her jump" (
 fn sweep(center: Vector, from: Vector, to: Vector) -> F64 { (from - center).angle_to(to - center) }
 
 // Walks the route as a turtle would, by its lengths and angles alone, and lists where that goes.
-fn walked(route: Route) -> List<Vector> {
+pub fn walked(route: Route) -> List<Vector> {
   var at = Vector {}, heading = route.spans[0].to.angle(), path: List<Vector> = [at]
   for i, span in route.spans {
     at += Vector.at_angle(heading) * span.length()
