@@ -34,7 +34,7 @@ Some rules are *checked on every move*: the code tests a move and refuses it if 
 - Proved: the rope's route begins at the star, ends at her seat, and is laid round its pieces where they are now.
 - Checked on every move: the route never needs more rope than is out, give or take a ten-thousandth of a hand. Until the rope slips off for her to come down, no straight stretch of it cuts through a piece.
 - Only tested: the geometry that those claims take on trust, which is where a line touches or cuts a circle, and how far round each piece the rope is wound. One test retraces the route from its lengths and angles, and compares it with how often she has gone round each piece, which also shows that the rope doesn't jump across one.
-- Only tested: that crowded pieces soon come to rest, where the rope goes slack, and that the drawn rope, sag and all, measures its true length. The sag is only drawn, so it can pass behind a piece without catching.
+- Only tested: that crowded pieces soon come to rest, where the rope goes slack, and that the drawn rope, sag and all, measures its true length and hangs over any piece that it meets. The sag has no weight or motion of its own, so it's the rope's tight route that decides which side of a piece it's on.
 
 **She always comes down safely to him.** The rope slips off whatever it's on, and she floats down under her umbrella. That happens after she has waved, when you call her, after 15 seconds with no push or adjustment, or when the pens run dry after three minutes.
 - Proved: whatever you do, a go ends within 190 seconds of the swing's own time. Grandpa is then back at his place, and she's sitting still, within a fifth of a hand of where the swing hangs and within six hands of his chest.

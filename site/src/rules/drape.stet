@@ -1,18 +1,22 @@
 // The rope as it's drawn. Slack shows as sag, so that the line on the paper is as long as the rope.
 import math { tau }
 import ./rope { Span }
+import ./sky { Piece, Sky }
 import ./swing { Swing }
 import ./valley
 import ./vector { Vector }
 
-// A point of the tight rope, and the way that it moves as the rope sags.
-data Knot { place: Vector, droop: Vector = Vector {} }
-
 const knots_per_span = 48
+const deepest_sag = 64.0
+
+// A point of the tight rope, the way that it moves as the rope sags, and the sag at which it stops.
+data Knot { place: Vector, droop: Vector = Vector {}, most_sag: F64 = deepest_sag }
 
 pub fn rope_line(swing: Swing) -> List<Vector> {
-  knots = knots_of(swing)
-  if swing.is_taut() { sagged(knots, 0.0) } else { sagged_to_length(knots, F64(swing.length)) }
+  var knots = knots_of(swing)
+  if swing.is_taut() { return sagged(knots, 0.0) }
+  catch_on_pieces(edit knots, swing.sky)
+  sagged_to_length(knots, F64(swing.length))
 }
 
 // The rope while it slips off the pieces. It goes from the shape `wound` to hanging free as `share`
@@ -61,18 +65,56 @@ fn knot_on(span: Span, along: F64) -> Knot {
   Knot { place: span.from + run * along, droop: belly + wriggle }
 }
 
+// Stops both ends of each little stretch before it can meet a piece, so the rest hangs from there.
+fn catch_on_pieces(edit knots: List<Knot>, sky: Sky) {
+  for i in 1..knots.size {
+    for piece in Piece.all {
+      // The rope already touches the pieces that it's wound on, so it may sink in a little.
+      room = room_to_sag(knots[i - 1], knots[i], sky.place(piece), piece.radius - 0.5)
+      for end in [i - 1, i] { knots[end].most_sag = min(knots[end].most_sag, room) }
+    }
+  }
+}
+
+// Either end may be stopped sooner by something else, so all that lies between them must be clear.
+fn room_to_sag(one: Knot, other: Knot, center: Vector, radius: F64) -> F64 {
+  most_sag_where(sag => {
+    corners = [one.place, other.place, one.place + one.droop * sag, other.place + other.droop * sag]
+    encloses_none_of(corners, center, radius)
+  })
+}
+
+// Whether a band that's stretched round these corners would have the whole circle outside it.
+fn encloses_none_of(corners: [Vector], center: Vector, radius: F64) -> Bool {
+  var nearest = corners[0] - center
+  for i, from in corners {
+    for to in corners[..i] {
+      offset = Span { from, to }.nearest_to(center) - center
+      if offset.length() < nearest.length() { nearest = offset }
+    }
+  }
+
+  // If the center is inside the band, some corner lies on its other side.
+  nearest.length() >= radius and corners.all(corner => (corner - center).dot(nearest) > 0.0)
+}
+
 fn sagged(knots: [Knot], sag: F64) -> List<Vector> {
-  knots.map(knot => knot.place + knot.droop * sag)
+  knots.map(knot => knot.place + knot.droop * min(sag, knot.most_sag))
 }
 
 fn sagged_to_length(knots: [Knot], length: F64) -> List<Vector> {
-  var too_little = 0.0, too_much = 64.0
+  sagged(knots, most_sag_where(sag => line_length(sagged(knots, sag)) < length))
+}
+
+fn most_sag_where(is_allowed: fn(F64) -> Bool) -> F64 {
+  if is_allowed(deepest_sag) { return deepest_sag }
+  var allowed = 0.0, too_much = deepest_sag
   for _ in 0..20 {
-    sag = (too_little + too_much) / 2.0
-    if line_length(sagged(knots, sag)) < length { too_little = sag } else { too_much = sag }
+    sag = (allowed + too_much) / 2.0
+    if is_allowed(sag) { allowed = sag } else { too_much = sag }
   }
 
-  sagged(knots, too_little)
+  allowed
 }
 
 fn line_length(points: [Vector]) -> F64 {

@@ -20,6 +20,10 @@ pub data Span { from: Vector, to: Vector }
 pub fn Span.length(self) -> F64 { @from.distance_to(@to) }
 pub fn Span.direction(self) -> Vector { (@to - @from).with_length(1.0) }
 
+pub fn Span.nearest_to(self, place: Vector) -> Vector {
+  @from.toward(@to, max((place - @from).dot(@direction()), 0.0))
+}
+
 // How far to the rope's right a place is.
 fn Span.across(self, place: Vector) -> F64 { (place - @from).dot(@direction().turned()) }
 
