@@ -25,6 +25,16 @@ test "a star above the moon bends the rope on her way over" {
   expect granted(trial) == [:sit, :by_a_star]
 }
 
+test "twice over the moon is twice, even if she takes in a star on the way round" {
+  var trial = Trial()
+  trial.put(:green_star, 200.0, -60.0)
+  trial.work_up_to(780.0)
+  trial.put(:moon, 0.0, 440.0)
+  trial.put(:green_star, -70.0, 440.0)
+  trial.run(10)
+  expect granted(trial).has(:twice) and trial.ride.moon_turns == 2
+}
+
 test "winding in at the bottom and letting out at the top earns a third turn" {
   var trial = Trial()
   trial.work_up_to(500.0)
