@@ -166,6 +166,40 @@ test "in wild play she never freezes in mid-air, and sits only on the moon's ver
   expect sittings > 0
 }
 
+test "among any stars, she's given every turn that she's seen to make over the moon" {
+  set_time_limit(120s)
+  var fast = Trial(), tangles = 0
+  fast.put(:green_star, 200.0, -60.0)
+  fast.work_up_to(780.0)
+  for seed in 0..300 {
+    var rng = random.new(seed), trial = copy fast, passes = 0
+    y = rng.between(400, 560)
+    for piece in [Piece.moon, Piece.green_star, Piece.all[rng.below(4)]] {
+      trial.put(piece, F64(rng.between(-70, 70)), F64(y + rng.between(-70, 70)))
+    }
+
+    for _ in 0..8 * 240 {
+      was = trial.ride.swing.seat() - trial.ride.swing.sky.place(:moon)
+      was_swinging = trial.ride.phase == :swinging
+      trial.tick()
+      now = trial.ride.swing.seat() - trial.ride.swing.sky.place(:moon)
+      moon_bends = trial.ride.swing.route.bends.count(bend => bend.piece == :moon)
+      if was_swinging and moon_bends == 0 {
+        passes = 0
+      } else if was_swinging and now.y < 0.0 and (was.x < 0.0) != (now.x < 0.0) {
+        passes += if was.x < 0.0 { 1 } else { -1 }
+      } else if trial.ride.phase == :sitting {
+        // She may have made her first pass just before the rope touched the moon.
+        expect passes.abs() <= trial.ride.moon_turns <= passes.abs() + 1
+        if moon_bends > 1 { tangles += 1 }
+        break
+      }
+    }
+  }
+
+  expect tangles > 10
+}
+
 test "hanging from a star that's lifted high isn't going over it" {
   var trial = Trial()
   for (x, y) in [(-100.0, 100.0), (150.0, 100.0), (150.0, -80.0)] {
