@@ -48,7 +48,7 @@ pub type Ride {
   // How many times she went over the moon before she sat on it. It's zero if she didn't sit.
   pub readonly moon_turns: Int = 0,
   idle_ticks: Int = 0,
-  // The turns over the last piece that have been announced.
+  // The turns in the rope's last bend that have been announced. Once she climbs, it's all of them.
   turns_seen: Int = 0,
   // How far clockwise from the moon's top she caught hold of it.
   climb_angle: F64 = 0.0,
@@ -265,6 +265,7 @@ fn Ride.begin_climb(edit self) {
   way = @swing.route.bends[@swing.route.bends.size - 1].way
   from_top = Vector(0.0, -1.0).angle_to(@swing.seat() - @swing.sky.place(:moon))
   @climb_angle = (from_top * way.sign).floor_mod(tau) * way.sign
+  @turns_seen += @swing.route.earlier_turns(@swing.sky)
   @begin(:climbing, climbing_ticks)
 }
 
