@@ -45,3 +45,14 @@ test "he says so if the moon comes too soon, or he can't reach her" {
   trial.run(8)
   expect advice(trial.ride) == :out_of_reach
 }
+
+test "at 92 hands he lets her go by, and doesn't say that he can't reach her" {
+  var trial = Trial()
+  while trial.ride.ticks_since_push < 10 * 240 {
+    expect trial.ride.phase == :swinging
+    trial.plan.length = if trial.ride.swing.seat().x.abs() < 450.0 { 800 } else { 860 }
+    trial.tick()
+  }
+
+  expect trial.reach() > 800.0 and advice(trial.ride) == :bring_the_moon
+}
