@@ -56,3 +56,19 @@ test "at 92 hands he lets her go by, and doesn't say that he can't reach her" {
 
   expect trial.reach() > 800.0 and advice(trial.ride) == :bring_the_moon
 }
+
+test "he's said to be out of reach just when she has swung for seven seconds beyond his arms" {
+  set_time_limit(120s)
+  var trial = Trial { ride: Ride(860), plan: ride.Plan { length: 860 } }, ticks_away = 0
+  trial.run(each(0, 10))
+  trial.ride.start()
+  trial.plan.spot = each(-56, -400, 680)
+  wound_in = each(860, 800, 560)
+  while trial.ride.phase == :swinging {
+    expect (advice(trial.ride) == :out_of_reach) == (ticks_away > 7 * 240)
+    trial.plan.length = if trial.ride.swing.seat().x.abs() < 450.0 { wound_in } else { 860 }
+    trial.tick()
+    chest = grandpa.chest(trial.ride.spot, trial.ride.swing.length)
+    ticks_away = if chest.distance_to(trial.ride.swing.seat()) > 80.0 { ticks_away + 1 } else { 0 }
+  }
+}
