@@ -21,6 +21,8 @@ pub fn chest(spot: Spot, length: rope.Length) -> Vector {
   Vector(x, max(valley.arc_y(length, x), valley.arc_y(valley.longest_rope, x) - tallest_ladder))
 }
 
+pub fn can_reach(from: Vector, seat: Vector) -> Bool { from.distance_to(seat) <= arms_reach }
+
 // The height that a push is worth. His old arms can't keep up with her when she's fast, so the best
 // spot is near where she turns round, and that moves up the hill as she gets higher.
 fn strength(motion: Motion) -> F64 { 42.0 / (1.0 + motion.lift() / 190.0) }
@@ -30,7 +32,7 @@ pub fn push(from: Vector, motion: Motion) -> Vector? {
   claim result is none or from.distance_to(motion.position) <= 80.0
 
   away = motion.position - from
-  is_in_reach = away.length() <= arms_reach
+  is_in_reach = can_reach(from, motion.position)
   is_still = motion.lift() < 0.01
   if not is_in_reach or (away.dot(motion.velocity) < 0.0 and not is_still) { return none }
 

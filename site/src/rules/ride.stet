@@ -45,6 +45,7 @@ pub type Ride {
   pub readonly ticks_left: Int = 1,
   pub readonly pushes: Int = 0,
   pub readonly ticks_since_push: Int = breather,
+  pub readonly ticks_out_of_reach: Int = 0,
   // How many times she went over the moon before she sat on it. It's zero if she didn't sit.
   pub readonly moon_turns: Int = 0,
   idle_ticks: Int = 0,
@@ -197,6 +198,8 @@ fn Ride.swing_on(edit self, plan: Plan, edit events: List<Event>) {
   if @try_push() { events.push(:pushed) }
   was_fast = @swing.rider.motion.lift() > 10.0
   bumped = @swing.fly()
+  is_in_reach = grandpa.can_reach(grandpa.chest(@spot, @swing.length), @swing.seat())
+  @ticks_out_of_reach = if is_in_reach { 0 } else { @ticks_out_of_reach + 1 }
 
   if @swing.route.bends.last() is some(bend) and @swing.route.bends.size > bends_before {
     events.push(:caught(bend.piece))
