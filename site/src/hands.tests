@@ -97,6 +97,19 @@ test "time runs at half speed while a piece is held" {
   expect child(tab).y.is_near(780.0, 1.0)
 }
 
+test "time also runs at half speed while the arrows move the moon, and soon picks up again" {
+  tab = open_page()
+  tab.click("Push, Grandpa!")
+  for _ in 0..13 {
+    tab.press_in("The moon", "shift+right")
+    wait(200ms)
+  }
+
+  expect child(tab).y.is_near(738.0, 1.0)
+  wait(1500ms)
+  expect child(tab).y.is_near(780.0, 1.0)
+}
+
 test "going again puts the sky and Grandpa back, and keeps the rope" {
   tab = open_page()
   tab.click("Push, Grandpa!")
