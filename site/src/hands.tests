@@ -110,6 +110,33 @@ test "time also runs at half speed while the arrows move the moon, and soon pick
   expect child(tab).y.is_near(780.0, 1.0)
 }
 
+type Means = mouse | finger | arrows
+
+test "by any means, moving a piece slows time, and moving Grandpa doesn't" {
+  set_time_limit(120s)
+  (label, selector, quarter_swing) = each(
+    ("The moon", "#scene .moon", 2600ms),
+    ("The pink star", "#scene .pink_star", 2600ms),
+    ("Grandpa", "#scene .grandpa", 1300ms),
+  )
+  means = each(Means.all)
+  tab = open_page()
+  place = looking.place_of(tab, selector)
+  if means == :finger { tab.finger_down(css("#scene"), place.x, place.y) }
+  if means == :mouse {
+    point_to(tab, place)
+    tab.pointer_down()
+  }
+
+  tab.press_in("Push, Grandpa!", "enter")
+  for _ in 0..5 {
+    if means == :arrows { tab.press_in(label, "shift+left") }
+    wait(quarter_swing / 5)
+  }
+
+  expect child(tab).y.is_near(738.0, 1.0)
+}
+
 test "going again puts the sky and Grandpa back, and keeps the rope" {
   tab = open_page()
   tab.click("Push, Grandpa!")
