@@ -14,7 +14,7 @@ It's HTML and SVG, written in Stet. Stet's pages are experimental, and this one 
 2. When a dotted box appears, wait until she swings away, and drag the moon into it. Time slows while you hold the moon or a star.
 3. Try the rest of her wishes. Stars bend the rope too, and winding in at the bottom and letting out at the top pumps the swing.
 
-W and S work the rope, and A and D move Grandpa. Tab to the moon or a star to move it with the arrows. **Again!** takes a fresh sheet and puts the sky back. Drawings and gold stars are kept in the browser. A go that's under way is saved every second, so if you leave the page, it's on the fridge when you come back.
+W and S work the rope, and A and D move Grandpa. Tab to the moon or a star to move it with the arrows, which slows time too. **Again!** takes a fresh sheet and puts the sky back. Drawings and gold stars are kept in the browser. A go that's under way is saved every second, so if you leave the page, it's on the fridge when you come back.
 
 ## The rules that it keeps
 

@@ -14,6 +14,7 @@ data Grip { handle: Handle, offset: Vector }
 
 // What each pointer holds, so that two fingers can move two things.
 var grips = Map<Int, Grip>()
+var is_held_by_key = false
 
 fn place_of(handle: Handle, go: Ride) -> Vector {
   match handle {
@@ -56,7 +57,18 @@ fn release_all() {
 }
 
 fn report_grips() {
-  play.hold_sky(@grips.any((_, grip) => grip.handle != :grandpa))
+  play.hold_sky(@is_held_by_key or @grips.any((_, grip) => grip.handle != :grandpa))
+}
+
+// A piece counts as held from one press of an arrow to the next.
+action hold_by_key() {
+  restart if running
+
+  @is_held_by_key = true
+  report_grips()
+  await sleep(600ms)
+  @is_held_by_key = false
+  report_grips()
 }
 
 // A button that's let go in another window may never be reported.
@@ -96,6 +108,7 @@ fn nudge(handle: Handle, event: KeyEvent) {
   }
 
   event.prevent_default()
+  if handle != :grandpa { hold_by_key() }
   send(handle, planned + direction * if event.shift { 10.0 } else { 50.0 })
 }
 
