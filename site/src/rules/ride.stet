@@ -55,6 +55,8 @@ pub type Ride {
   climb_angle: F64 = 0.0,
 }
   claim @ticks_left >= 1
+  // This holds however the go was begun.
+  claim @ticks_to_home() <= 190 * ticks_per_second
   claim if @phase is not :floating | :home { @swing.is_threaded() }
   // He always has time to get back to where she'll land.
   claim if @phase == :floating { (@spot - grandpa.home).abs() <= @ticks_left }
@@ -65,6 +67,11 @@ pub proof fn ends_in_his_arms(ride: Ride) {
   require ride.phase == :home
 
   claim grandpa.chest(ride.spot, ride.swing.length).distance_to(ride.swing.seat()) <= 60.0
+
+  // His chest is almost level with the seat, so the distance is nearly all sideways.
+  spec gap = ride.swing.seat() - grandpa.chest(ride.spot, ride.swing.length)
+  prove gap.x.abs() <= 58.0
+  prove gap.y.abs() <= 10.0
 }
 
 pub fn Ride.new(length: rope.Length) -> Ride { Ride { swing: Swing(length) } }
@@ -96,9 +103,7 @@ pub spec fn Ride.ticks_to_home(self) -> Int {
 
 pub fn Ride.start(edit self) {
   claim identical(@swing, old @swing)
-  claim if old @phase == :waiting {
-    @phase == :swinging and @ticks_to_home() <= 190 * ticks_per_second
-  }
+  claim if old @phase == :waiting { @phase == :swinging } else { identical(self, old self) }
 
   if @phase == :waiting { @begin(:swinging, longest_swinging) }
 }
@@ -115,7 +120,8 @@ pub fn Ride.let_go(edit self) {
 }
 
 fn Ride.begin(edit self, phase: Phase, ticks: Int) {
-  require ticks >= 1 and phase != :floating and phase != :home
+  proved require 1 <= ticks <= longest_swinging
+  require phase != :floating and phase != :home
   require @phase is not :floating | :home
 
   @phase = phase
@@ -130,6 +136,12 @@ pub fn Ride.tick(edit self, plan: Plan, edit events: List<Event>) {
   }
 
   claim (@ticks_to_home() == 0) == (@phase == :home)
+  claim if old @phase == :home { @phase == :home }
+
+  // He goes a step at a time, and only toward where he's sent, until he goes back to catch her.
+  spec destination = if old @phase == :floating { grandpa.home } else { plan.spot }
+  claim (@spot - old @spot).abs() <= 1
+  claim (@spot - destination).abs() <= (old @spot - destination).abs()
 
   // Energy is put down to Grandpa only when he pushes, and to the player only when asked for.
   claim @swing.rider.start == old @swing.rider.start
