@@ -41,7 +41,7 @@ Some rules are *checked on every move*: the code tests a move and refuses it if 
 - Checked on every move: she's never further from the star than the rope is long, give or take the same ten-thousandth.
 - Only tested: that the ground is everywhere further off than that, and that she sinks gently, with no jump on the way.
 
-The proofs are about site/src/rules, and don't rule out a panic or a tick that never ends. That the page runs the clock and passes on what you ask is only tested, as are the hints, the wishes, the marker, the fridge and everything that the page draws. The music box is tested to run, and not for how it sounds.
+The proofs are about site/src/rules. They show that every tick ends, but don't rule out a panic. That the page runs the clock and passes on what you ask is only tested, as are the hints, the wishes, the marker, the fridge and everything that the page draws. The music box is tested to run, and not for how it sounds.
 
 ## The code
 

@@ -130,6 +130,8 @@ fn Ride.begin(edit self, phase: Phase, ticks: Int) {
 
 // Lets one tick pass, and adds what happened in it to `events`.
 pub fn Ride.tick(edit self, plan: Plan, edit events: List<Event>) {
+  claim terminates
+
   // Once a go has begun, every tick brings her nearer to home, whatever the player does.
   claim if old @phase is not :waiting | :home {
     @phase != :waiting and 0 <= @ticks_to_home() < old @ticks_to_home()

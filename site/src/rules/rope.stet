@@ -108,6 +108,8 @@ fn unwind(take bends: List<Bend>, sky: Sky, seat: Vector) -> Route {
 
   var route = lay(bends, sky, seat)
   while route.bends.any(bend => bend.angle < 0.0) {
+    decreases route.bends.size
+
     // A spent bend can make its neighbor look spent too, so the most unwound one goes first.
     var rest = route.bends, spent = 0
     for i, bend in rest {
@@ -123,7 +125,7 @@ fn unwind(take bends: List<Bend>, sky: Sky, seat: Vector) -> Route {
 
 // Pulls the rope tight round these bends, and brings their angles up to date.
 fn lay(take bends: List<Bend>, sky: Sky, seat: Vector) -> Route {
-  claim result.leads_to(seat, sky)
+  claim result.leads_to(seat, sky) and result.bends.size == bends.size
 
   var spans = List<Span>(), last = Post { center: valley.anchor }
   for done, bend in bends {
