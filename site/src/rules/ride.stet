@@ -112,6 +112,7 @@ pub fn Ride.start(edit self) {
 pub fn Ride.let_go(edit self) {
   claim identical(@swing, old @swing) and @ticks_to_home() <= old @ticks_to_home()
   claim (@phase == :waiting) == (old @phase == :waiting)
+  claim if @phase != :waiting { @ticks_to_home() <= 4 * ticks_per_second }
 
   if @phase is :swinging | :climbing | :sitting {
     @ticks_left = floating_ticks
