@@ -25,23 +25,23 @@ Some rules are *checked on every move*: the code tests a move and refuses it if 
 - Checked on every move: each step of the rope or of a piece either leaves her alone, or changes her energy by the work that it does on the rope, to a millionth of a hand.
 - Proved: a step that leaves the rope long enough to reach her gives her nothing. If the rope was already slack, it doesn't affect her at all.
 - Proved: you're credited with nothing unless the rope's length changes or a piece really moves. So a piece that has stopped short of where you put it earns nothing.
-- Proved: he pushes only when she's within eight hands of him, at most once in 0.6 seconds, and he's credited with nothing between pushes.
+- Proved: he pushes only when she's within eight hands of him, at most once in 0.6 seconds, and he's credited with nothing between pushes. He walks a step at a time, and only toward where you send him, until he goes back to catch her.
 - Proved: the sum that's worked out for the note adds up, and each line is within a hand of the account.
 - Only tested: the formulas for energy and work, which those claims take on trust, and that she moves as a real pendulum does. The work is compared with the rope's force on a piece, times how far that's moved.
 
 **The rope wraps and unwraps without changing its length, and goes slack when she's too slow.**
-- Proved: the amount of rope that's out changes only when you ask, and a piece only ever moves nearer to where you put it.
+- Proved: the amount of rope that's out changes only when you ask, and a piece only ever moves nearer to where you put it. Its middle never leaves the paper.
 - Proved: the rope's route begins at the star, ends at her seat, and is laid round its pieces where they are now.
 - Checked on every move: the route never needs more rope than is out, give or take a ten-thousandth of a hand. Until the rope slips off for her to come down, no straight stretch of it cuts through a piece.
 - Only tested: the geometry that those claims take on trust, which is where a line touches or cuts a circle, and how far round each piece the rope is wound. One test retraces the route from its lengths and angles, and compares it with how often she has gone round each piece, which also shows that the rope doesn't jump across one.
-- Only tested: that crowded pieces soon come to rest, where the rope goes slack, and that the drawn rope, sag and all, measures its true length and hangs over any piece that it meets. The sag has no weight or motion of its own, so it's the rope's tight route that decides which side of a piece it's on.
+- Only tested: that a piece gets round any one other (it can be wedged between two), that crowded pieces soon come to rest, where the rope goes slack, and that the drawn rope, sag and all, measures its true length and hangs over any piece that it meets. The sag has no weight or motion of its own, so it's the rope's tight route that decides which side of a piece it's on.
 
 **She always comes down safely to him.** The rope slips off whatever it's on, and she floats down under her umbrella. That happens after she has waved, when you call her, after 15 seconds with no push or adjustment, or when the pens run dry after three minutes.
-- Proved: whatever you do, a go ends within 190 seconds of the swing's own time. Grandpa is then back at his place, and she's sitting still, within a fifth of a hand of where the swing hangs and within six hands of his chest.
+- Proved: whatever you do, a go ends within 190 seconds of the swing's own time, and within four seconds of your calling her. Grandpa is then back at his place, and she's sitting still, within a fifth of a hand of where the swing hangs and within six hands of his chest.
 - Checked on every move: she's never further from the star than the rope is long, give or take the same ten-thousandth.
 - Only tested: that the ground is everywhere further off than that, and that she sinks gently, with no jump on the way.
 
-The proofs are about site/src/rules. They show that every tick ends, but don't rule out a panic. That the page runs the clock and passes on what you ask is only tested, as are the hints, the wishes, the marker, the fridge and everything that the page draws. The music box is tested to run, and not for how it sounds.
+The proofs are about site/src/rules. They show that every tick ends, but don't rule out a panic. That the page runs the clock and passes on what you ask is only tested, as are her sitting on the moon's very top, the count of her turns, the hints, the wishes, the marker, the fridge and everything that the page draws. The music box is tested to run, and not for how it sounds.
 
 ## The code
 
