@@ -59,7 +59,9 @@ pub type Ride {
   claim @ticks_to_home() <= 190 * ticks_per_second
   claim if @phase is not :floating | :home { @swing.is_threaded() }
   // He always has time to get back to where she'll land.
-  claim if @phase == :floating { (@spot - grandpa.home).abs() <= @ticks_left }
+  claim if @phase == :floating {
+    (@spot - grandpa.home).abs() <= @ticks_left <= floating_ticks
+  }
   claim if @phase == :home { @spot == grandpa.home and @swing.has_landed() }
 
 // However a go ends, she's left within six hands of his chest. His arms reach eight.
