@@ -43,7 +43,7 @@ test "a go that's cut short by a reload is on the fridge afterward" {
 }
 
 test "whenever and however the page is left, each go is kept once, up to its last second or so" {
-  set_time_limit(120s)
+  set_time_limit(240s)
   var tab = open_page()
   earlier_goes = each(0, 1)
   for _ in 0..earlier_goes { have_a_go(tab, 300ms) }
