@@ -16,6 +16,19 @@ It's HTML and SVG, written in Stet. Stet's pages are experimental, and this one 
 
 W and S work the rope, and A and D move Grandpa. Tab to the moon or a star to move it with the arrows, which slows time too. **Again!** takes a fresh sheet and puts the sky back. Drawings and gold stars are kept in the browser. A go that's under way is saved every second, so if you leave the page, it's on the fridge when you come back.
 
+## Going back
+
+The **Go back** slider spans this go's swinging, in tenths of a second of the swing's own time, and works from the go's beginning until **Again!** A ring marks where the rope caught, and a squiggle where it went slack. Its arrows step a tenth, and Z goes back five seconds, or to the beginning. It ends at the last tenth at which she was still swinging, so Z counts from there once she has stopped.
+
+- **Using it stops time,** and shows that moment on the whole paper, with the later line faint. Sliding loses nothing, and there's no speech or music. **Never mind**, or Escape, returns to the present, which goes on as if never stopped.
+- **While time is stopped, you only plan.** Dragging or keying a piece or Grandpa moves a chalk outline, which can be picked up too, and the rope's controls set the length wanted. Choosing another moment, or Never mind, drops the plans and lets go of whatever you hold.
+- **With Hints on, a dotted line** shows her next five seconds under the plans, pushes included. It stops early if she'd stop swinging, and ends in a star if she'd take hold of the moon.
+- **Carry on from here** rubs out the faint line, and things travel to their outlines under the usual rules. Whatever was already on its way has an outline too, and goes on unless you plan otherwise. Later moves aren't replayed, and that includes plans that you once carried on with from this very moment. The ink and her patience stand as they did then. You can go back any number of times.
+- **The fridge.** If she had sat on the moon or come home before you carry on, that drawing is kept unchanged, and the new try makes another. Otherwise the go still makes one. Nothing rubbed out counts toward the new try's line, portrait, title, height or pushes. Leaving the page while time is stopped keeps the whole drawing, once, and a reload doesn't resume the go.
+- **Gold stars** are never taken back, and neither sliding nor the dotted line earns one.
+
+Speech bubbles keep clear of the moon, her umbrella and the last spiral that she drew. Only if there's no room in view, as in a close-up of a big spiral, does one cover part of that spiral, and then as little as it can.
+
 ## The rules that it keeps
 
 Some rules are *checked on every move*: the code tests a move and refuses it if it would break the rule, and what's proved is that no move gets past that test. That a fair move is allowed, so that she doesn't freeze in mid-air and pieces don't stick, is only tested.
