@@ -2,29 +2,29 @@
 import ./fridge
 import ./rules/camera { Camera }
 import ./rules/drape
-import ./rules/drawing { Drawing, Highlights }
+import ./rules/drawing { Drawing }
 import ./rules/grandpa
-import ./rules/ride { Event, Plan, Ride }
+import ./rules/history { History }
+import ./rules/ride { Event, Plan }
 import ./rules/sky { Piece }
 import ./rules/sum
 import ./rules/swing
-import ./rules/trail { Trail }
 import ./rules/valley
 import ./rules/vector { Vector }
 import ./sound
 import ./speech
 import ./wish_list
 
-const first_go = Ride(Plan {}.length)
+const first_go = History(Plan {}.length)
 
 pub var plan = Plan {}
-pub var go = first_go
-pub var line = Trail()
+var story = first_go
+pub live go = @story.now.go
+pub live line = @story.now.line
 pub var lens = Camera {}
-var highlights = Highlights(first_go)
 
 // The rope as it's drawn, and the shape that it had when she let go.
-pub var rope_line = drape.rope_line(first_go.swing)
+pub var rope_line = drape.rope_line(first_go.now.go.swing)
 var wound_line = List<Vector>()
 
 var is_sky_held = false
@@ -49,21 +49,19 @@ pub fn shuffle_to(spot: Int) {
 // If he has been sent too far off to give the first push, he comes back for it.
 pub fn start() {
   @plan.spot = @plan.spot.clamp(grandpa.home, -grandpa.home)
-  @go.start()
+  @story.start(@plan)
 }
 
 pub fn bring_her_down() {
   if @go.phase == :floating { return }
-  @go.let_go()
+  @story.let_go()
   announce(:let_go(:called))
 }
 
 pub fn again() {
   @plan = Plan { length: @go.swing.length }
-  @go = Ride(@plan.length)
-  @line = Trail()
+  @story = History(@plan.length)
   @lens = Camera {}
-  @highlights = Highlights(@go)
   start()
 }
 
@@ -93,10 +91,7 @@ task keep_time {
 
 fn advance(ticks: Int) {
   for _ in 0..ticks {
-    var events = List<Event>()
-    @go.tick(@plan, edit events)
-    @line.follow(@go, events)
-    @highlights.follow(@go)
+    events = @story.tick(@plan)
     for event in events { announce(event) }
   }
 
@@ -110,9 +105,7 @@ fn announce(event: Event) {
   if event == :came_home { fridge.pin(drawing_so_far()) }
 }
 
-fn drawing_so_far() -> Drawing {
-  @highlights.drawing(@line.strokes(), @go.pushes, Clock.now())
-}
+fn drawing_so_far() -> Drawing { @story.now.drawing(Clock.now()) }
 
 fn drape_rope() {
   if @go.phase == :floating {

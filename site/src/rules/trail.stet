@@ -33,6 +33,23 @@ pub fn Trail.new() -> Trail { Trail {} }
 
 pub fn Trail.strokes(self) -> List<Stroke> { @finished + [@wet] }
 
+// How far a line had got. Finished strokes never change, so it's enough to count them.
+pub type Bookmark { pub readonly finished: Size, wet: Stroke, hand: Vector, is_clockwise: Bool }
+
+pub fn Trail.bookmark(self) -> Bookmark {
+  Bookmark { finished: @finished.size, wet: @wet, hand: @hand, is_clockwise: @is_clockwise }
+}
+
+// The line as it was when the bookmark was made.
+pub fn Trail.up_to(self, bookmark: Bookmark) -> Trail {
+  Trail {
+    finished: @finished[..bookmark.finished],
+    wet: bookmark.wet,
+    hand: bookmark.hand,
+    is_clockwise: bookmark.is_clockwise,
+  }
+}
+
 // Carries the line on after a tick that had these events. She takes the next pen whenever she turns
 // back, or goes over the top of something.
 pub fn Trail.follow(edit self, go: Ride, events: [Event]) {

@@ -1,0 +1,95 @@
+// A go, with every moment of it that the player can go back to.
+import ./drawing { Drawing, Highlights }
+import ./ride { Event, Plan, Ride }
+import ./rope
+import ./swing
+import ./trail { Bookmark, Trail }
+
+const ticks_per_tenth = swing.ticks_per_second / 10
+
+// All that a go has come to at one moment.
+pub data Sheet { go: Ride, line: Trail, highlights: Highlights }
+
+pub fn Sheet.drawing(self, made: Moment) -> Drawing {
+  @highlights.drawing(@line.strokes(), @go.pushes, made)
+}
+
+// A sheet without the bulk of its line, and where things had been sent by then.
+data Snapshot { go: Ride, bookmark: Bookmark, highlights: Highlights, plan: Plan }
+
+pub type Happening = caught | slack
+
+// `tenth` is the first moment by which it had happened to the rope.
+pub data Mark { tenth: Int, happening: Happening }
+
+pub type History {
+  pub readonly now: Sheet,
+  pub readonly marks: List<Mark> = [],
+  // There's one for each tenth of a second at which she was swinging, from the go's beginning.
+  snapshots: List<Snapshot> = [],
+}
+
+pub fn History.new(length: rope.Length) -> History {
+  go = Ride(length)
+  History { now: Sheet { go, line: Trail(), highlights: Highlights(go) } }
+}
+
+// How many moments there are to go back to.
+pub fn History.size(self) -> Int { @snapshots.size }
+
+pub fn History.sheet_at(self, tenth: Int) -> Sheet {
+  then = @snapshots[tenth]
+  Sheet { go: then.go, line: @now.line.up_to(then.bookmark), highlights: then.highlights }
+}
+
+pub fn History.plan_at(self, tenth: Int) -> Plan { @snapshots[tenth].plan }
+
+pub fn History.start(edit self, plan: Plan) {
+  if @now.go.phase != :waiting { return }
+  @now.go.start()
+  @remember(plan)
+}
+
+pub fn History.let_go(edit self) { @now.go.let_go() }
+
+// Lets one tick pass, and returns what happened in it.
+pub fn History.tick(edit self, plan: Plan) -> List<Event> {
+  var events = List<Event>()
+  @now.go.tick(plan, edit events)
+  @now.line.follow(@now.go, events)
+  @now.highlights.follow(@now.go)
+
+  // A go can begin with the rope being hooked, which has no event.
+  is_swinging = @now.go.phase == :swinging
+  is_hooked = is_swinging and @snapshots.is_empty()
+  if is_hooked or events.any(event => event is :caught(_)) { @mark(:caught) }
+  if events.has(:went_slack) { @mark(:slack) }
+  if is_swinging and (ride.longest_swinging - @now.go.ticks_left) % ticks_per_tenth == 0 {
+    @remember(plan)
+  }
+
+  events
+}
+
+fn History.mark(edit self, happening: Happening) {
+  mark = Mark { tenth: @snapshots.size, happening }
+  if not @marks.has(mark) { @marks.push(mark) }
+}
+
+fn History.remember(edit self, plan: Plan) {
+  @snapshots.push(Snapshot {
+    go: @now.go,
+    bookmark: @now.line.bookmark(),
+    highlights: @now.highlights,
+    plan,
+  })
+}
+
+// Makes that moment the present.
+pub fn History.rub_out_after(edit self, tenth: Int) {
+  require 0 <= tenth < @size()
+
+  @now = @sheet_at(tenth)
+  @snapshots.truncate(tenth + 1)
+  @marks.retain(mark => mark.tenth <= tenth)
+}

@@ -1,0 +1,100 @@
+import random
+import ./sky { Piece, Sky }
+import ./vector { Vector }
+
+// A go on 78 hands of rope that has been left to itself for this many tenths of a second.
+pub fn left_alone(tenths: Int) -> History {
+  var story = History(780)
+  story.start(Plan {})
+  story.run(Plan {}, tenths)
+  story
+}
+
+fn History.run(edit self, plan: Plan, tenths: Int) {
+  for _ in 0..tenths * 24 { _ = @tick(plan) }
+}
+
+pub fn moon_at(x: F64, y: F64) -> Plan { Plan { sky: Sky {}.moved(:moon, Vector(x, y)) } }
+
+pub fn meddle(edit plan: Plan, seed: Int) {
+  var rng = random.new(seed)
+  place = Vector(F64(rng.between(-400, 400)), F64(rng.between(-50, 800)))
+  plan.sky = plan.sky.moved(Piece.all[rng.below(4)], place)
+  if rng.below(2) == 0 { plan.length = rng.between(560, 860) }
+  if rng.below(3) == 0 { plan.spot = rng.between(-680, 680) }
+}
+
+test "there's a moment for each tenth of a second of swinging, and none before or after" {
+  var waiting = History(780)
+  waiting.run(Plan {}, 10)
+  expect waiting.size() == 0 and left_alone(0).size() == 1
+
+  var story = left_alone(200)
+  expect story.size() == 201 and story.sheet_at(200) == story.now
+  story.let_go()
+  story.run(Plan {}, 50)
+  expect story.size() == 201 and story.sheet_at(100) == left_alone(100).now
+}
+
+test "a go that's begun by hooking the rope has that as its first moment, and marks it" {
+  var story = History(780)
+  plan = moon_at(-400.0, 500.0)
+  while story.now.go.phase == :waiting { _ = story.tick(plan) }
+  expect story.size() == 1 and story.sheet_at(0) == story.now and story.plan_at(0) == plan
+  expect story.marks == [Mark { tenth: 0, happening: :caught }]
+}
+
+test "marks show where the rope caught and went slack, until they're rubbed out" {
+  var story = left_alone(600)
+  story.run(moon_at(0.0, 480.0), 90)
+  [catching, slackening, ..] = copy story.marks else panic("there should be two marks")
+  expect (catching.happening, slackening.happening) == (:caught, :slack)
+  expect story.sheet_at(catching.tenth - 1).go.swing.route.bends.size == 0
+  expect story.sheet_at(catching.tenth).go.swing.route.bends.size == 1
+  expect not story.sheet_at(slackening.tenth - 1).go.swing.is_loose()
+  expect story.sheet_at(slackening.tenth).go.swing.is_loose()
+
+  story.rub_out_after(catching.tenth)
+  expect story.marks == [catching]
+  story.rub_out_after(catching.tenth - 1)
+  expect story.marks.is_empty()
+}
+
+test "however often you go back, the go is the one that the kept moves play straight through" {
+  set_time_limit(120s)
+  var rng = random.new(each(0..40))
+  var story = left_alone(0), plan = Plan {}, kept = List<Plan>()
+  for _ in 0..12 {
+    if rng.below(3) > 0 { meddle(edit plan, rng.below(1_000_000)) }
+    for _ in 0..rng.below(2000) {
+      _ = story.tick(plan)
+      kept.push(plan)
+    }
+
+    if rng.below(2) == 0 { continue }
+    if rng.below(3) == 0 {
+      story.let_go()
+      story.run(plan, rng.below(50))
+    }
+
+    tenth = max(story.size() - 1 - rng.below(80), 0)
+    story.rub_out_after(tenth)
+    kept.truncate(tenth * 24)
+    plan = story.plan_at(tenth)
+    expect plan == (kept.last() else Plan {})
+  }
+
+  // One replay knows nothing of histories. The other shows that no old moment or mark is left.
+  var go = Ride(780), line = Trail(), highlights = Highlights(go), straight = left_alone(0)
+  go.start()
+  for move in kept {
+    var events = List<Event>()
+    go.tick(move, edit events)
+    line.follow(go, events)
+    highlights.follow(go)
+    expect straight.tick(move) == events
+  }
+
+  expect story.now == Sheet { go, line, highlights }
+  expect story == straight
+}
