@@ -21,7 +21,7 @@ body {
 /* The picture is as wide as it can be while all of it stays in the window. */
 main {
   display: grid;
-  grid-template-columns: minmax(0, max(30rem, (100svh - 9.5rem) * 1.628)) 17rem;
+  grid-template-columns: minmax(0, max(30rem, (100svh - 11.7rem) * 1.628)) 17rem;
   justify-content: center;
   align-items: start;
   gap: 0.9rem 1.4rem;
@@ -56,8 +56,21 @@ aside { display: grid; gap: 1.1rem }
 
 #scene { display: block; width: 100%; aspect-ratio: 1840 / 1130; touch-action: none; user-select: none }
 
+/* The slider is a stroke of marker, with a bare range input laid over it. */
+.go-back { display: flex; align-items: center; gap: 0.5rem; height: 2.4rem; margin: 0.3rem 0.5rem 0; --thumb: 1.3rem }
+.go-back label, .go-back .time { flex: none; font-size: 1.1rem; font-weight: 700; color: inherit }
+.go-back .time { width: 4.2em; text-align: end; white-space: nowrap; font-variant-numeric: tabular-nums }
+.go-back:has(:disabled) { opacity: 0.5 }
+.go-back .track { position: relative; flex: 1; height: 100% }
+.go-back .track > svg { position: absolute; top: 50%; left: calc(var(--thumb) / 2); width: calc(100% - var(--thumb)); height: 1px; overflow: visible; fill: none; stroke-linecap: round }
+.go-back input { position: absolute; inset: 0; width: 100%; height: 100%; margin: 0; appearance: none; background: none; touch-action: none }
+.go-back input::-webkit-slider-runnable-track { height: var(--thumb); background: none }
+.go-back input::-moz-range-track { background: none }
+.go-back input::-webkit-slider-thumb { appearance: none; box-sizing: border-box; width: var(--thumb); height: var(--thumb); margin: 0; border: 3px solid var(--ink); border-radius: 55% 45% 50% 42%; background: #ffd83d }
+.go-back input::-moz-range-thumb { box-sizing: border-box; width: var(--thumb); height: var(--thumb); border: 3px solid var(--ink); border-radius: 55% 45% 50% 42%; background: #ffd83d }
+
 .sideways { display: none; text-align: center }
-.advice { min-height: 2.8em; margin: 0.7rem 0.5rem 0; font-size: 1.1rem; font-weight: 700; line-height: 1.4; text-align: center; text-wrap: balance }
+.advice { min-height: 2.8em; margin: 0.2rem 0.5rem 0; font-size: 1.1rem; font-weight: 700; line-height: 1.4; text-align: center; text-wrap: balance }
 
 @media (prefers-reduced-motion: no-preference) {
   #scene .wave { transform-origin: -7px -26px; animation: wave 0.3s ease-in-out infinite alternate }
@@ -75,7 +88,10 @@ aside { display: grid; gap: 1.1rem }
 .handle:focus-visible { stroke: var(--paper); stroke-width: 6; stroke-dasharray: none }
 .handle.held { cursor: grabbing }
 
-.go {
+.buttons { display: flex; gap: 0.5rem; outline: none }
+
+.go, .never-mind {
+  flex: 1;
   height: 2.9rem;
   margin-bottom: 0.3rem;
   border: 3px solid var(--ink);
@@ -87,9 +103,11 @@ aside { display: grid; gap: 1.1rem }
   font-weight: 700;
 }
 
-.go:hover { rotate: -1.5deg }
-.go:active { translate: 0 3px; box-shadow: none }
-.go.quiet { background: var(--paper) }
+.buttons > :hover { rotate: -1.5deg }
+.buttons > :active { translate: 0 3px; box-shadow: none }
+.go.quiet, .never-mind { background: var(--paper) }
+.buttons:has(.never-mind) > * { padding: 0 0.5rem; font-size: 1rem; line-height: 1.05; white-space: normal; text-wrap: balance }
+.never-mind { flex: 0 0 5rem }
 
 .controls .row { gap: 1.4rem }
 .slider { display: flex; flex-wrap: wrap; justify-content: space-between; align-items: baseline }
@@ -140,9 +158,10 @@ aside { display: grid; gap: 1.1rem }
 
 /* On a phone that's sideways, the picture takes the whole height. */
 @media (max-height: 30rem) and (orientation: landscape) {
-  main { grid-template-columns: minmax(0, calc((100svh - 3.2rem) * 1.628)) 14.5rem; padding-top: 0.5rem; gap: 0.8rem }
+  main { grid-template-columns: minmax(0, calc((100svh - 5.2rem) * 1.628)) 14.5rem; padding-top: 0.5rem; gap: 0.8rem }
   h1 { position: absolute; visibility: hidden }
   h1 .sr-only { visibility: visible }
   aside { grid-template-columns: minmax(0, 1fr); padding-inline: 0 }
-  .advice { margin-top: 0.2rem; font-size: 0.85rem }
+  .go-back { height: 2rem; margin-top: 0.2rem }
+  .advice { margin-top: 0; font-size: 0.85rem }
 }

@@ -15,6 +15,7 @@ table button_label(phase: Phase) -> Str {
 fn press(event: PointerEvent) {
   if event.click_count > 1 { return }
   match play.go.phase {
+    _ if play.is_stopped => play.carry_on()
     :waiting => play.start()
     :home => play.again()
     else => play.bring_her_down()
@@ -23,10 +24,15 @@ fn press(event: PointerEvent) {
 
 pub view Controls(edit shows_hints: Bool) {
   <section class="note controls" aria-label="Controls">
-    // It's never disabled, so that it keeps the focus from one go to the next.
-    <button class="go" class.quiet={play.go.phase is not :waiting | :home} on.click={press(event)}>
-      {button_label(play.go.phase)}
-    </button>
+    <div class="buttons" tabindex="-1">
+      // It's never disabled, so that it keeps the focus from one go to the next.
+      <button class="go" class.quiet={play.go.phase is not :waiting | :home and not play.is_stopped} on.click={press(event)}>
+        if play.is_stopped { "Carry on from here" } else { {button_label(play.go.phase)} }
+      </button>
+      if play.is_stopped {
+        <button class="never-mind" on.click={play.never_mind()}>"Never mind"</button>
+      }
+    </div>
     <div class="slider">
       <label for="rope">"Let out rope"</label>
       <span id="rope-out">"{play.go.swing.length / valley.hand} hands"</span>

@@ -86,6 +86,14 @@ task release_when_swinging_ends {
   release_all()
 }
 
+// Nor into another moment, where it would bring back a plan that was dropped.
+task release_when_time_jumps {
+  restart on play.stopped_at
+
+  @is_held_by_key = false
+  release_all()
+}
+
 fn send(handle: Handle, place: Vector) {
   match handle {
     :piece(piece) => play.put(piece, place)

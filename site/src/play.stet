@@ -17,11 +17,25 @@ import ./wish_list
 
 const first_go = History(Plan {}.length)
 
+// The moment that's on show while time is stopped, and the plan to return to the present with.
+data Stop { tenth: Int, present_plan: Plan }
+
 pub var plan = Plan {}
-var story = first_go
-pub live go = @story.now.go
-pub live line = @story.now.line
-pub var lens = Camera {}
+pub var story = first_go
+var stop: Stop? = none
+var moving_lens = Camera {}
+
+pub live stopped_at = @stop?.tenth
+pub live is_stopped = @stop is not none
+pub live last_tenth = max(@story.size() - 1, 0)
+pub live shown_tenth = @stopped_at else @last_tenth
+
+live shown = if @stopped_at is some(tenth) { @story.sheet_at(tenth) } else { @story.now }
+pub live go = @shown.go
+pub live line = @shown.line
+
+// Planning needs the whole sky in view.
+pub live lens = if @is_stopped { Camera {} } else { @moving_lens }
 
 // The rope as it's drawn, and the shape that it had when she let go.
 pub var rope_line = drape.rope_line(first_go.now.go.swing)
@@ -61,8 +75,37 @@ pub fn bring_her_down() {
 pub fn again() {
   @plan = Plan { length: @go.swing.length }
   @story = History(@plan.length)
-  @lens = Camera {}
+  @moving_lens = Camera {}
   start()
+}
+
+// Stops time at this moment, or the nearest that there is.
+pub fn go_back_to(wanted: Int) {
+  tenth = wanted.clamp(0, @last_tenth)
+  if @story.size() == 0 or @stopped_at == tenth { return }
+  if not @is_stopped and @go.phase != :home { fridge.keep(drawing_so_far()) }
+  @stop = Stop { tenth, present_plan: @stop?.present_plan else @plan }
+  @plan = @story.plan_at(tenth)
+  @rope_line = drape.rope_line(@go.swing)
+}
+
+pub fn never_mind() {
+  @plan = @stop?.present_plan else return
+  @stop = none
+  drape_rope()
+}
+
+pub fn carry_on() {
+  tenth = @stopped_at else return
+  if @story.now.go.moon_turns > 0 and @story.now.go.phase != :home { fridge.pin(drawing_so_far()) }
+  @story.rub_out_after(tenth)
+  @stop = none
+  @moving_lens = Camera {}
+  drape_rope()
+  speech.hush()
+
+  // What was saved when time stopped mustn't outlast the rubbing out.
+  fridge.keep(drawing_so_far())
 }
 
 task keep_time {
@@ -73,6 +116,8 @@ task keep_time {
     // A hidden tab gets no frames, so a long gap counts as a short one.
     seconds = min(now - last_frame, 100.0) / 1000.0
     last_frame = now
+    if @is_stopped { continue }
+    speech.fade(seconds)
     ticks_due += seconds * @pace * F64(swing.ticks_per_second)
     ticks = ticks_due.floor()
     ticks_due -= ticks
@@ -84,7 +129,7 @@ task keep_time {
 
     // The camera keeps still while a piece is held, or it would slide the sky under the pointer.
     if not @is_sky_held and not Window.matches_media("(prefers-reduced-motion: reduce)") {
-      @lens.follow(@go, seconds)
+      @moving_lens.follow(@go, seconds)
     }
   }
 }

@@ -40,12 +40,16 @@ pub view Scene(shows_hints: Bool) {
     on.pointercancel={hands.release(event)}
   >
     <Scenery/>
+    // The line up to the moment on show is drawn over this, which leaves the later part faint.
+    if play.is_stopped {
+      <g class="faint" opacity="0.25"><Strokes strokes={play.story.now.line.strokes()}/></g>
+    }
     <Strokes strokes={play.line.finished}/>
     <Marker stroke={play.line.wet}/>
     if shows_hints { <chalk.Hints go={play.go}/> }
     <Grandpa chest={@chest} her={@swing.seat()} stretch={@stretch}/>
     <Rope points={play.rope_line}/>
-    if speech.remark is some(remark) {
+    if not play.is_stopped and speech.remark is some(remark) {
       speaker = if remark.speaker == :child { @swing.seat() } else { @chest }
       <speech.Bubble words={remark.words} speaker={speaker} lens={play.lens}/>
     }

@@ -8,20 +8,26 @@ import ./rules/vector { Vector }
 
 pub var remark: Remark? = talk.opening
 
+// How long the remark has left, if it's one that fades. This doesn't run while time is stopped.
+var seconds_left: F64? = none
+
 pub fn hear(event: Event, go: Ride) {
   next = talk.remark_on(event, go) else return
-  if fade.running and not next.is_urgent { return }
+  if @seconds_left is not none and not next.is_urgent { return }
   @remark = next
 
   // She goes on asking until she's given another go.
-  if event is :came_home | :sat_down(_, _) { fade.stop() } else { fade() }
+  @seconds_left = if event is :came_home | :sat_down(_, _) { none } else { 2.8 }
 }
 
-action fade() {
-  restart if running
+pub fn fade(seconds: F64) {
+  left = @seconds_left else return
+  if left > seconds { @seconds_left = left - seconds } else { hush() }
+}
 
-  await sleep(2800ms)
+pub fn hush() {
   @remark = none
+  @seconds_left = none
 }
 
 // A bubble goes above and to the right of its speaker, unless that's out of view.
@@ -65,8 +71,8 @@ pub view Bubble(words: Str, speaker: Vector, lens: Camera) {
 }
 
 // The same words as text, for a screen reader.
-pub view Subtitle() {
+pub view Subtitle(is_silent: Bool) {
   <p id="subtitle" class="sr-only" aria-live="polite">
-    if @remark is some(remark) { "{remark.speaker.label}: {remark.words.replace("\n", " ")}" }
+    if not is_silent and @remark is some(remark) { "{remark.speaker.label}: {remark.words.replace("\n", " ")}" }
   </p>
 }

@@ -57,6 +57,7 @@ pub table Advice | words: Str {
   on_top         | "Over the moon, and every bit of it earned."
   coming_down    | "She always comes down safely to him."
   finished       | "That’s one for the fridge. She’d like to go again."
+  stopped        | "Time has stopped. Plan where the moon, the stars and Grandpa should go, and then carry on."
 }
 
 pub fn advice(go: Ride) -> Advice {

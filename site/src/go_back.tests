@@ -1,0 +1,218 @@
+import test_tabs { BrowserTab, css, wait }
+import ./looking { child, open_page, place_of }
+import ./rules/vector { Vector }
+
+with test_tabs
+
+pub fn begin() -> BrowserTab {
+  tab = open_page()
+  tab.click("Push, Grandpa!")
+  tab
+}
+
+pub fn tenth_on(tab: BrowserTab) -> Int { tab.value("Go back").to_int() else panic("no number") }
+
+// The swing's own time never runs faster than the clock.
+pub fn play_until(tab: BrowserTab, tenth: Int) {
+  while tenth_on(tab) < tenth {
+    expect tab.is_visible("Bring her down")
+    wait(100ms * max(tenth - tenth_on(tab) - 1, 1))
+  }
+
+  expect tenth_on(tab) == tenth
+}
+
+pub fn expect_note(tab: BrowserTab, pushes: Int, reach: Int) {
+  expect tab.texts(css(".sum dt"))[1] == "{pushes} small pushes"
+  expect tab.texts(css(".sum dd"))[4] == "{reach}"
+}
+
+pub fn wait_for(tab: BrowserTab, button: Str) {
+  for _ in 0..60 {
+    if tab.is_visible(button) { return }
+    wait(500ms)
+  }
+
+  panic("the button never came")
+}
+
+// The path of each stroke in a picture.
+pub fn line_in(tab: BrowserTab, picture: Str) -> List<Text> {
+  List.filled_by(tab.count(css("{picture} > g > .trail")), i => {
+    stroke = css("{picture} > g:nth-child({i + 1} of g:has(> .trail)) > .trail")
+    tab.attribute(stroke, "d") else panic("it isn't a path")
+  })
+}
+
+test "Z stops time five seconds back, and Never mind returns to the present" {
+  tab = begin()
+  play_until(tab, 100)
+  (then, line_then) = (child(tab), line_in(tab, "#scene"))
+  play_until(tab, 200)
+  (now, line_now) = (child(tab), line_in(tab, "#scene"))
+  expect_note(tab, 8, 30)
+
+  tab.press("z")
+  tab.press("z")
+  for pause in [0s, 1m] {
+    wait(pause)
+    expect tab.texts(css(".time")) == ["10.0 s"] and tab.is_visible("Carry on from here")
+    expect_note(tab, 4, 21)
+    expect child(tab) == then and line_in(tab, "#scene") == line_then
+    expect looking.points_of(tab, "#scene .rope").last() == then
+    expect line_in(tab, ".faint") == line_now
+  }
+
+  tab.click("Never mind")
+  expect tenth_on(tab) == 200 and child(tab) == now and line_in(tab, "#scene") == line_now
+  expect_note(tab, 8, 30)
+  expect tab.count(css(".faint")) == 0 and not tab.is_visible("Never mind")
+  wait(1s)
+  expect tenth_on(tab) == 210
+}
+
+test "a tab that's stopped and returned goes on just like one that wasn't, speech and all" {
+  is_floating = each(false, true)
+  seen = [false, true].map(stops => {
+    tab = begin()
+    play_until(tab, 5)
+    tab.type("Shuffle Grandpa", "-680")
+    if is_floating { tab.click("Bring her down") }
+    wait(300ms)
+    if stops {
+      tab.press("z")
+      expect tenth_on(tab) == 0 and tab.value("Shuffle Grandpa") == "-56"
+      expect tab.count(css(".bubble")) == 0 and not tab.has_text(css("#subtitle"), "Grandpa")
+      wait(10s)
+      tab.press("escape")
+    }
+
+    var frames = List<(Text, Vector, Text?)>()
+    for _ in 0..10 {
+      frames.push(
+        (
+          tab.texts(css("#subtitle")).join(""),
+          place_of(tab, "#scene .grandpa"),
+          tab.attribute(css("#scene .rope"), "d"),
+        )
+      )
+      wait(300ms)
+    }
+
+    tab.close()
+    frames
+  })
+
+  expect seen[0] == seen[1] and seen[0][0].0.starts_with("Grandpa")
+}
+
+test "the slider's arrows step a tenth, and a mouse or a finger slides it" {
+  set_time_limit(120s)
+  tab = begin()
+  wait(3s)
+  last = tenth_on(tab)
+  for key in ["left", "left", "left", "right"] { tab.press_in("Go back", key) }
+  wait(1s)
+  expect tenth_on(tab) == last - 2
+  tab.press_in("Go back", "escape")
+
+  box = tab.bounding_box("Go back")
+  (end, middle, y) = (box.width - 10.0, box.width / 2.0, box.height / 2.0)
+  if each(true, false) {
+    tab.point_at("Go back", end, y)
+    tab.pointer_down()
+    wait(1s)
+    tab.point_at("Go back", middle, y)
+    tab.pointer_up()
+  } else {
+    tab.finger_down("Go back", end, y)
+    wait(1s)
+    tab.finger_move("Go back", middle, y)
+    tab.finger_up()
+  }
+
+  expect (tenth_on(tab) * 2 - last).abs() <= 1 and tab.is_visible("Never mind")
+}
+
+test "he walks on to where he'd been sent, and she gives up at the same moment as before" {
+  tab = begin()
+  play_until(tab, 2)
+  tab.type("Shuffle Grandpa", "-680")
+  wait_for(tab, "Coming down…")
+  gave_up = tenth_on(tab)
+  expect 175 <= gave_up <= 185
+
+  tab.type("Go back", "20")
+  expect -600.0 < place_of(tab, "#scene .grandpa").x < -400.0
+  expect tab.value("Shuffle Grandpa") == "-680"
+  tab.click("Carry on from here")
+  wait(2s)
+  expect place_of(tab, "#scene .grandpa").x == -680.0
+  wait_for(tab, "Again!")
+  expect tenth_on(tab) == gave_up and tab.count(css(".keepsake")) == 1
+}
+
+test "the slider marks a catch and a slack rope, and later moves aren't replayed" {
+  set_time_limit(120s)
+  tab = begin()
+  play_until(tab, 600)
+  for key in ["left"; 8] { tab.press_in("The moon", key) }
+  for key in ["down"; 10] { tab.press_in("The moon", key) }
+  play_until(tab, 640)
+  tab.type("Go back", "590")
+  for happening in ["caught", "slack"] {
+    place = tab.attribute(css(".mark:nth-child(1 of .{happening})"), "x") else ""
+    expect 94.0 < (place.replace("%", "").to_float() else 0.0) < 99.0
+  }
+
+  tab.click("Carry on from here")
+  play_until(tab, 640)
+  expect tab.count(css(".mark")) == 0 and place_of(tab, "#scene .moon") == Vector(400.0, -10.0)
+}
+
+test "a reload while time is stopped keeps the whole drawing once, and nothing to go back to" {
+  tab = begin()
+  play_until(tab, 200)
+  whole = line_in(tab, "#scene")
+  tab.type("Go back", "50")
+  wait(each(0s, 3s))
+  tab.reload()
+  wait(1s)
+  expect tab.count(css(".keepsake")) == 1 and line_in(tab, ".keepsake") == whole
+  expect tab.texts(css(".fridge small"))[0].ends_with(" 8 pushes")
+  tab.press("z")
+  expect tab.is_disabled("Go back") and tab.is_visible("Push, Grandpa!")
+}
+
+test "a reload just after carrying on keeps nothing that was rubbed out" {
+  tab = begin()
+  play_until(tab, 100)
+  tab.type("Go back", "20")
+  kept = line_in(tab, "#scene")
+  tab.click("Carry on from here")
+  tab.reload()
+  wait(1s)
+  expect tab.texts(css(".fridge small")) == ["12 hands high, 1 push"]
+  expect line_in(tab, ".keepsake") == kept
+}
+
+test "the ink stands as it did then, and Again! begins a new slider" {
+  set_time_limit(300s)
+  tab = begin()
+  wait(185s)
+  expect tab.is_visible("Again!")
+  tab.type("Go back", "1700")
+  expect tab.is_visible("60 small pushes")
+  tab.click("Carry on from here")
+  wait(9800ms)
+  expect tab.is_visible("Bring her down")
+  wait(400ms)
+  expect tab.has_text(css("#subtitle"), "The pens are dry.")
+  wait(5s)
+  [second, first] = tab.texts(css(".fridge small")) else panic("there should be two drawings")
+  expect first == second and first.ends_with(" 63 pushes")
+  expect line_in(tab, "li:first-child .keepsake") == line_in(tab, "li:last-child .keepsake")
+
+  tab.click("Again!")
+  expect tab.attribute("Go back", "max") == some("0")
+}
