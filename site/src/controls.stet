@@ -35,7 +35,10 @@ pub view Controls(edit shows_hints: Bool) {
     </div>
     <div class="slider">
       <label for="rope">"Let out rope"</label>
-      <span id="rope-out">"{play.go.swing.length / valley.hand} hands"</span>
+      <span id="rope-out">
+        (out, wanted) = (play.go.swing.length / valley.hand, play.plan.length / valley.hand)
+        if play.is_stopped and wanted != out { "{out} → {wanted} hands" } else { "{out} hands" }
+      </span>
       <input
         id="rope"
         type="range"

@@ -216,3 +216,73 @@ test "the ink stands as it did then, and Again! begins a new slider" {
   tab.click("Again!")
   expect tab.attribute("Go back", "max") == some("0")
 }
+
+test "a drag moves only the moon's outline, and the moon follows when time runs" {
+  set_time_limit(180s)
+  tab = begin()
+  looking.point_to(tab, Vector(400.0, -10.0))
+  wait(20s)
+  tab.type("Go back", "100")
+  her = child(tab)
+
+  // It's pulled from the moon, pulled from the moon again, and then picked up by its outline.
+  looking.drag_between(tab, Vector(400.0, -10.0), Vector(600.0, 200.0))
+  looking.drag_between(tab, Vector(400.0, -10.0), Vector(200.0, 200.0))
+  looking.drag_between(tab, Vector(200.0, 200.0), Vector(-400.0, 500.0))
+  wait(1s)
+  expect place_of(tab, ".for-moon").distance_to(Vector(-400.0, 500.0)) < 4.0
+  expect place_of(tab, "#scene .moon") == Vector(400.0, -10.0) and child(tab) == her
+  expect tab.texts(css(".sum dd"))[2] == "+ 0"
+
+  tab.click("Carry on from here")
+  expect tab.count(css(".outline")) == 0 and tab.count(css(".faint")) == 0
+  wait(400ms)
+  expect tab.count(css(".mark.caught")) == 1
+  wait(3s)
+  expect place_of(tab, "#scene .moon").distance_to(Vector(-400.0, 500.0)) < 4.0
+  expect tab.texts(css(".sum dd"))[2] is "+ 39" | "+ 40" | "+ 41"
+}
+
+test "keys and sliders only plan, and another moment or Never mind drops the plans" {
+  tab = begin()
+  play_until(tab, 30)
+  tab.type("Go back", "20")
+  (her, sum) = (child(tab), tab.texts(css(".sum dd")))
+  tab.type("Let out rope", "700")
+  tab.press("w")
+  tab.press("a")
+  tab.press_in("Grandpa", "left")
+  tab.press_in("The pink star", "down")
+  wait(200ms)
+  expect child(tab) == her and tab.texts(css(".sum dd")) == sum
+  expect tab.texts(css("#rope-out")) == ["78 → 68 hands"] and tab.count(css(".outline")) == 2
+  expect place_of(tab, ".for-grandpa").x == -146.0 and place_of(tab, "#scene .grandpa").x == -56.0
+  expect place_of(tab, ".for-pink_star").y == 30.0 and place_of(tab, "#scene .pink_star").y == -20.0
+
+  if each(true, false) {
+    tab.click("Never mind")
+  } else {
+    tab.type("Go back", "30")
+    expect tab.count(css(".outline")) == 0
+    tab.click("Carry on from here")
+  }
+
+  wait(1s)
+  expect tenth_on(tab) == 40 and tab.texts(css("#rope-out")) == ["78 hands"]
+  expect place_of(tab, "#scene .grandpa").x == -56.0
+    and place_of(tab, "#scene .pink_star").y == -20.0
+}
+
+test "an outline that's still held when its plan is dropped doesn't drag the real moon" {
+  tab = begin()
+  wait(1s)
+  tab.press("z")
+  looking.point_to(tab, Vector(400.0, -10.0))
+  tab.pointer_down()
+  looking.point_to(tab, Vector(600.0, 200.0))
+  expect tab.count(css(".for-moon")) == 1
+  tab.press("escape")
+  looking.point_to(tab, Vector(610.0, 200.0))
+  wait(1s)
+  expect place_of(tab, "#scene .moon") == Vector(400.0, -10.0)
+}

@@ -23,6 +23,15 @@ fn place_of(handle: Handle, go: Ride) -> Vector {
   }
 }
 
+// While time is stopped, a thing's handle is on its outline.
+fn handle_place(handle: Handle) -> Vector {
+  match handle {
+    _ if not play.is_stopped => place_of(handle, play.go)
+    :piece(piece) => play.plan.sky.place(piece)
+    :grandpa => grandpa.chest(play.plan.spot, play.plan.length)
+  }
+}
+
 fn pixel_size(event: PointerEvent) -> F64 { play.lens.size().x / event.width }
 
 fn pointed_at(event: PointerEvent) -> Vector {
@@ -32,8 +41,11 @@ fn pointed_at(event: PointerEvent) -> Vector {
 pub fn grab(event: PointerEvent) {
   if event.button != 0 or not play.go.is_adjustable() { return }
   pointer = pointed_at(event)
-  handle = handles.min_by(each => place_of(each, play.go).distance_to(pointer)) else return
-  offset = place_of(handle, play.go) - pointer
+
+  // An outline can be picked up where it is, or pulled afresh from the thing itself.
+  holds = handles.map(it => (it, handle_place(it))) + handles.map(it => (it, place_of(it, play.go)))
+  (handle, place) = holds.min_by(hold => hold.1.distance_to(pointer)) else return
+  offset = place - pointer
 
   // However small the picture is, anything within a fingertip of 30 pixels can be picked up.
   if offset.length() > max(64.0, 30.0 * pixel_size(event)) { return }
@@ -123,7 +135,7 @@ fn nudge(handle: Handle, event: KeyEvent) {
 // These are unseen until they're pointed at or have the focus.
 pub view Handles() {
   for i, handle in handles key i {
-    place = place_of(handle, play.go)
+    place = handle_place(handle)
     <circle
       class="handle"
       class.held={@grips.any((_, grip) => grip.handle == handle)}

@@ -1,12 +1,13 @@
-// Hints, chalked on the sky. They aren't part of the finished drawing.
+// Hints and plans, chalked on the sky. They aren't part of the finished drawing.
 import ../rules/grandpa
 import ../rules/hints { Zone, zone_half_width }
-import ../rules/ride { Ride }
-import ../rules/sky { Sky }
+import ../rules/ride { Plan, Ride }
+import ../rules/sky { Piece, Sky }
 import ../rules/valley
 import ../rules/vector { Vector }
 import ./felt
 import ./lettering { Words }
+import ./pieces
 
 pub view Hints(go: Ride) {
   live zone = hints.moon_zone(go.swing)
@@ -39,6 +40,31 @@ pub view Hints(go: Ride) {
       }
     }
   </g>
+}
+
+// Where things are to go, for those that aren't there yet.
+pub view Outlines(go: Ride, plan: Plan) {
+  for piece in Piece.all {
+    place = plan.sky.place(piece)
+    if place == go.swing.sky.place(piece) { continue }
+    <g class="outline for-{piece.name}" transform={felt.at(place)}>
+      <Outline d={if piece == :moon { moon_outline } else { felt.star(33.0, Int(piece) * 17) }} color={pieces.color(piece)}/>
+    </g>
+  }
+  if plan.spot != go.spot {
+    <g class="outline for-grandpa" transform={felt.at(grandpa.chest(plan.spot, plan.length))}>
+      <Outline d={grandpa_outline} color={felt.paper}/>
+    </g>
+  }
+}
+
+const moon_outline = "M0 -35C47 -36 47 36 0 35S-47 -34 3 -35M8 -32C-18 -16 -16 26 16 28"
+const grandpa_outline = "M-8 -22C-34 -64 34 -64 8 -22Q26 -14 20 30L14 64H4L0 34L-4 64H-14L-20 30Q-26 -14 -8 -22Z"
+
+// The dark edge lets it show on her marker too.
+view Outline(d: Str, color: Literal) {
+  <path d={d} stroke={felt.ink} stroke-width="11" stroke-opacity="0.5"/>
+  <path d={d} stroke={color} stroke-width="5" stroke-dasharray="17 8"/>
 }
 
 view MoonBox(zone: Zone) {

@@ -2,7 +2,7 @@
 import ../rules/sky { Piece, Sky }
 import ./felt
 
-table color(piece: Piece) -> Literal {
+pub table color(piece: Piece) -> Literal {
   :moon        => felt.cream
   :pink_star   => felt.pink
   :orange_star => felt.orange
