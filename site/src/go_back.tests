@@ -286,3 +286,106 @@ test "an outline that's still held when its plan is dropped doesn't drag the rea
   wait(1s)
   expect place_of(tab, "#scene .moon") == Vector(400.0, -10.0)
 }
+
+test "the dotted line follows the plans, and she then follows it" {
+  tab = begin()
+  play_until(tab, 100)
+  tab.press("z")
+  unplanned = looking.points_of(tab, ".forecast")
+  tab.type("Let out rope", "700")
+  tab.type("Shuffle Grandpa", "-200")
+  key_moon_below_the_star(tab, 40)
+  dotted = looking.points_of(tab, ".forecast")
+  expect dotted != unplanned and dotted.size == 5 * 240 and tab.count(css(".takes-hold")) == 0
+
+  tab.click("Hints")
+  expect tab.count(css(".forecast")) == 0 and tab.count(css(".outline")) == 2
+  tab.click("Carry on from here")
+  for tenth in 1..=50 {
+    wait(100ms)
+    expect child(tab) == dotted[tenth * 24 - 1]
+  }
+}
+
+// The moon begins 40 hands to the right of the star, and one above it.
+pub fn key_moon_below_the_star(tab: BrowserTab, hands: Int) {
+  for (key, presses) in [("left", 8), ("down", (hands + 1) / 5), ("shift+down", (hands + 1) % 5)] {
+    for _ in 0..presses { tab.press_in("The moon", key) }
+  }
+}
+
+fn gold_stars(tab: BrowserTab) -> List<Text> { tab.texts(css(".wishes .granted span")) }
+
+fn titles(tab: BrowserTab) -> List<Text> {
+  List.filled_by(tab.count(css(".keepsake")), i => {
+    tab.attribute(css("li:nth-child({i + 1}) .keepsake"), "aria-label") else panic("no title")
+  })
+}
+
+fn wait_until_she_sits(tab: BrowserTab) {
+  expect test_tabs.becomes_true(8s, () => tab.count(css("#scene .child.waving")) == 1)
+}
+
+test "a miss is rubbed out and tried again, and a try after she's home is a new drawing" {
+  set_time_limit(300s)
+  tab = begin()
+  play_until(tab, 600)
+  key_moon_below_the_star(tab, 38)
+  play_until(tab, 690)
+  expect tab.count(css(".mark.caught")) > 0
+
+  tab.type("Go back", "590")
+  expect place_of(tab, "#scene .moon") == Vector(400.0, -10.0)
+  expect_note(tab, 22, 49)
+  key_moon_below_the_star(tab, 62)
+  dotted = looking.points_of(tab, ".forecast")
+  var passes = 0
+  for i in 1..dotted.size {
+    if dotted[i].y < 620.0 and (dotted[i].x < 0.0) != (dotted[i - 1].x < 0.0) { passes += 1 }
+  }
+
+  expect passes == 1 and dotted.last() == place_of(tab, ".takes-hold")
+  expect gold_stars(tab).is_empty()
+
+  tab.click("Carry on from here")
+  wait_until_she_sits(tab)
+
+  // She sits three quarters of a second after she stops swinging.
+  expect 617 <= tenth_on(tab) <= 619 and gold_stars(tab) == ["Sit on the moon"]
+  wait_for(tab, "Again!")
+  (first, caption) = (line_in(tab, ".keepsake"), tab.texts(css(".fridge small"))[0])
+  expect titles(tab) == ["Over the moon!"] and caption.ends_with(" 23 pushes")
+
+  var straight = history.left_alone(590)
+  while straight.now.go.phase != :home { _ = straight.tick(history.moon_at(0.0, 620.0)) }
+  expect first == straight.now.line.strokes().map(stroke => felt.line(stroke.points))
+
+  tab.type("Go back", "300")
+  tab.click("Carry on from here")
+  tab.click("Bring her down")
+  wait_for(tab, "Again!")
+  expect titles(tab) == ["Over the rooftops", "Over the moon!"]
+  expect line_in(tab, "li:last-child .keepsake") == first
+  expect tab.texts(css(".fridge small"))[1] == caption and gold_stars(tab) == ["Sit on the moon"]
+}
+
+test "a drawing in which she has sat on the moon is kept, though she hadn't come home" {
+  set_time_limit(180s)
+  tab = begin()
+  play_until(tab, 590)
+  key_moon_below_the_star(tab, 62)
+  wait_until_she_sits(tab)
+  if each(false, true) { wait_for(tab, "Coming down…") }
+  (line, view_box) = (line_in(tab, "#scene"), tab.attribute(css("#scene"), "viewBox"))
+  tab.press("z")
+  expect tab.attribute(css("#scene"), "viewBox") == some("-920.0 -130.0 1840.0 1130.0")
+  tab.press("escape")
+  expect titles(tab).is_empty() and tab.attribute(css("#scene"), "viewBox") == view_box
+
+  tab.type("Go back", "10")
+  tab.click("Carry on from here")
+  expect titles(tab) == ["Over the moon!"] and line_in(tab, ".keepsake") == line
+  tab.click("Bring her down")
+  wait_for(tab, "Again!")
+  expect titles(tab) == ["A little swing", "Over the moon!"]
+}

@@ -56,6 +56,7 @@ pub view Scene(shows_hints: Bool) {
     <Pieces sky={@swing.sky} awake={@swing.route.bends.map(bend => bend.piece)}/>
     <Child seat={@swing.seat()} pose={pose(play.go)} tilt={play.go.tilt()}/>
     if play.is_stopped { <chalk.Outlines go={play.go} plan={play.plan}/> }
+    if play.is_stopped and shows_hints { <chalk.DottedLine go={play.go} plan={play.plan}/> }
     if play.go.is_adjustable() { <hands.Handles/> }
   </svg>
 }

@@ -1,4 +1,5 @@
 // Hints and plans, chalked on the sky. They aren't part of the finished drawing.
+import ../rules/forecast { Forecast }
 import ../rules/grandpa
 import ../rules/hints { Zone, zone_half_width }
 import ../rules/ride { Plan, Ride }
@@ -40,6 +41,19 @@ pub view Hints(go: Ride) {
       }
     }
   </g>
+}
+
+pub view DottedLine(go: Ride, plan: Plan) {
+  live ahead = Forecast(go, plan)
+  live path = felt.line(@ahead.seats)
+
+  <g stroke-dasharray="0.1 17">
+    <path d={@path} stroke={felt.ink} stroke-width="13" stroke-opacity="0.75"/>
+    <path class="forecast" d={@path} stroke={felt.paper} stroke-width="7.5"/>
+  </g>
+  if @ahead.takes_hold and @ahead.seats.last() is some(end) {
+    <path class="takes-hold" d={felt.star(22.0, 5)} transform={felt.at(end)} fill={felt.paper} stroke={felt.ink} stroke-width="3.5"/>
+  }
 }
 
 // Where things are to go, for those that aren't there yet.
