@@ -33,6 +33,7 @@ pub live shown_tenth = @stopped_at else @last_tenth
 live shown = if @stopped_at is some(tenth) { @story.sheet_at(tenth) } else { @story.now }
 pub live go = @shown.go
 pub live line = @shown.line
+pub live spiral = @shown.spiral.area
 
 // Planning needs the whole sky in view.
 pub live lens = if @is_stopped { Camera {} } else { @moving_lens }

@@ -1,6 +1,8 @@
 // The speech bubble, and how long each remark stays in it.
 import ./art/felt
 import ./art/lettering
+import ./rules/area { Area }
+import ./rules/bubble
 import ./rules/camera { Camera }
 import ./rules/ride { Event, Ride }
 import ./rules/talk { Remark }
@@ -30,30 +32,30 @@ pub fn hush() {
   @seconds_left = none
 }
 
-// A bubble goes above and to the right of its speaker, unless that's out of view.
-fn bubble_center(speaker: Vector, half: Vector, lens: Camera) -> Vector {
-  margin = half + Vector(24.0, 10.0)
-  (least, most) = (lens.corner() + margin, lens.corner() + lens.size() - margin)
-  above = speaker.y - 90.0 - half.y
-  Vector(
-    (speaker.x + half.x + 20.0).clamp(least.x, most.x),
-    if above < least.y { speaker.y + 60.0 + half.y } else { above },
-  )
-}
+const tail_length = 17.0
 
-// The outline has half a width of x and half a height of y, and a tail on its lower edge.
-fn bubble_outline(x: F64, y: F64, speaker_x: F64) -> Text {
-  tail = speaker_x.clamp(24.0 - x, x - 24.0)
-  "M{tail + 7.0} {y}L{tail + if speaker_x < tail { -18.0 } else { 4.0 }} {y + 16.0}L{tail - 5.0} {y}"
-    + "Q{-x - 2.0} {y + 1.0} {-x} 0Q{-x} {-y - 1.0} {20.0 - x} {-y}Q0 {-y - 4.0} {x - 18.0} {-y}"
+// The outline has half a width of x and half a height of y.
+fn bubble_outline(x: F64, y: F64) -> Text {
+  "M{20.0 - x} {y}Q{-x - 2.0} {y + 1.0} {-x} 0Q{-x} {-y - 1.0} {20.0 - x} {-y}Q0 {-y - 4.0} {x - 18.0} {-y}"
     + "Q{x + 1.0} {-y} {x} 0Q{x + 1.0} {y + 1.0} {x - 16.0} {y}Z"
 }
 
-pub view Bubble(words: Str, speaker: Vector, lens: Camera) {
+// The tail begins on the bubble's middle line, and comes out of whichever side faces the speaker.
+fn tail_outline(half: Vector, speaker: Vector) -> Text {
+  straight = max(half.x - half.y - 4.0, 0.0)
+  root = Vector(speaker.x.clamp(-straight, straight), 0.0)
+  aim = (speaker - root).with_length(half.y + tail_length)
+  side = aim.turned() * 0.36
+  felt.line([root + side, root + aim, root - side])
+}
+
+pub view Bubble(words: Str, speaker: Vector, lens: Camera, go: Ride, spiral: Area?) {
   live writing = lettering.write(words)
   live half = Vector(@writing.width / 2.0 + 14.0, @writing.height / 2.0 + 11.0)
   live scale = 1.6 / lens.zoom.sqrt()
-  live center = bubble_center(speaker, @half * @scale, lens)
+  live center =
+    bubble.center(speaker, @half * @scale, tail_length * @scale, lens, bubble.obstacles(go), spiral)
+  live tail = tail_outline(@half, (speaker - @center) / @scale)
 
   <g
     class="bubble"
@@ -61,11 +63,9 @@ pub view Bubble(words: Str, speaker: Vector, lens: Camera) {
     stroke={felt.ink}
     stroke-width="2.1"
   >
-    <path
-      d={bubble_outline(@half.x, @half.y, (speaker.x - @center.x) / @scale)}
-      transform="scale(1 {if @center.y > speaker.y { -1 } else { 1 }})"
-      fill={felt.paper}
-    />
+    <path d={@tail} stroke-width="4.2"/>
+    <path d={bubble_outline(@half.x, @half.y)} fill={felt.paper}/>
+    <path d={@tail} fill={felt.paper} stroke="none"/>
     <path d={@writing.path}/>
   </g>
 }
@@ -73,6 +73,8 @@ pub view Bubble(words: Str, speaker: Vector, lens: Camera) {
 // The same words as text, for a screen reader.
 pub view Subtitle(is_silent: Bool) {
   <p id="subtitle" class="sr-only" aria-live="polite">
-    if not is_silent and @remark is some(remark) { "{remark.speaker.label}: {remark.words.replace("\n", " ")}" }
+    if not is_silent and @remark is some(remark) {
+      "{remark.speaker.label}: {remark.words.replace("\n", " ")}"
+    }
   </p>
 }

@@ -27,3 +27,26 @@ test "remarks fade, but she keeps asking to go again" with test_tabs {
   wait(20s)
   expect tab.texts(css("#subtitle")) == ["Pip: Again! Again!"] and tab.count(css(".bubble")) == 1
 }
+
+test "as they're drawn, her bubbles are clear of the moon, her umbrella and her spiral"
+    with test_tabs {
+  set_time_limit(300s)
+  tab = open_page()
+  expect not tab.bounding_box(css(".bubble")).overlaps(tab.bounding_box(css("#scene .moon")))
+  tab.click("Push, Grandpa!")
+  looking.follow_the_chalk(tab)
+  looking.key_moon_into_box(tab)
+  var umbrellas = 0
+  while not tab.is_visible("Again!") {
+    wait(500ms)
+    if tab.count(css(".bubble")) == 1 {
+      words = tab.bounding_box(css(".bubble"))
+      expect not tab.bounding_boxes(css("#scene .moon, .brolly")).any(box => box.overlaps(words))
+      umbrellas += tab.count(css(".brolly"))
+    }
+  }
+
+  // The stroke before the dotted one is the end of the spiral.
+  inner_turn = tab.bounding_box(css("#scene > g:nth-last-child(2 of g:has(> .trail))"))
+  expect umbrellas > 0 and not tab.bounding_box(css(".bubble")).overlaps(inner_turn)
+}

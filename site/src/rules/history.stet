@@ -2,20 +2,21 @@
 import ./drawing { Drawing, Highlights }
 import ./ride { Event, Plan, Ride }
 import ./rope
+import ./spiral { Spiral }
 import ./swing
 import ./trail { Bookmark, Trail }
 
 const ticks_per_tenth = swing.ticks_per_second / 10
 
 // All that a go has come to at one moment.
-pub data Sheet { go: Ride, line: Trail, highlights: Highlights }
+pub data Sheet { go: Ride, line: Trail, highlights: Highlights, spiral: Spiral }
 
 pub fn Sheet.drawing(self, made: Moment) -> Drawing {
   @highlights.drawing(@line.strokes(), @go.pushes, made)
 }
 
 // A sheet without the bulk of its line, and where things had been sent by then.
-data Snapshot { go: Ride, bookmark: Bookmark, highlights: Highlights, plan: Plan }
+data Snapshot { go: Ride, bookmark: Bookmark, highlights: Highlights, spiral: Spiral, plan: Plan }
 
 pub type Happening = caught | slack
 
@@ -31,7 +32,7 @@ pub type History {
 
 pub fn History.new(length: rope.Length) -> History {
   go = Ride(length)
-  History { now: Sheet { go, line: Trail(), highlights: Highlights(go) } }
+  History { now: Sheet { go, line: Trail(), highlights: Highlights(go), spiral: Spiral() } }
 }
 
 // How many moments there are to go back to.
@@ -39,7 +40,12 @@ pub fn History.size(self) -> Int { @snapshots.size }
 
 pub fn History.sheet_at(self, tenth: Int) -> Sheet {
   then = @snapshots[tenth]
-  Sheet { go: then.go, line: @now.line.up_to(then.bookmark), highlights: then.highlights }
+  Sheet {
+    go: then.go,
+    line: @now.line.up_to(then.bookmark),
+    highlights: then.highlights,
+    spiral: then.spiral,
+  }
 }
 
 pub fn History.plan_at(self, tenth: Int) -> Plan { @snapshots[tenth].plan }
@@ -58,6 +64,7 @@ pub fn History.tick(edit self, plan: Plan) -> List<Event> {
   @now.go.tick(plan, edit events)
   @now.line.follow(@now.go, events)
   @now.highlights.follow(@now.go)
+  @now.spiral.follow(@now.go, events)
 
   // A go can begin with the rope being hooked, which has no event.
   is_swinging = @now.go.phase == :swinging
@@ -81,6 +88,7 @@ fn History.remember(edit self, plan: Plan) {
     go: @now.go,
     bookmark: @now.line.bookmark(),
     highlights: @now.highlights,
+    spiral: @now.spiral,
     plan,
   })
 }

@@ -85,16 +85,18 @@ test "however often you go back, the go is the one that the kept moves play stra
   }
 
   // One replay knows nothing of histories. The other shows that no old moment or mark is left.
-  var go = Ride(780), line = Trail(), highlights = Highlights(go), straight = left_alone(0)
+  var go = Ride(780), line = Trail(), highlights = Highlights(go), spiral = Spiral()
+  var straight = left_alone(0)
   go.start()
   for move in kept {
     var events = List<Event>()
     go.tick(move, edit events)
     line.follow(go, events)
     highlights.follow(go)
+    spiral.follow(go, events)
     expect straight.tick(move) == events
   }
 
-  expect story.now == Sheet { go, line, highlights }
+  expect story.now == Sheet { go, line, highlights, spiral }
   expect story == straight
 }

@@ -1,0 +1,57 @@
+// Where a speech bubble goes.
+import ./area { Area }
+import ./camera { Camera }
+import ./ride { Ride }
+import ./vector { Vector }
+
+// What's drawn over a bubble, and so would hide its words.
+pub fn obstacles(go: Ride) -> List<Area> {
+  var areas: List<Area> = [Area.around(go.swing.sky.place(:moon), Vector(62.0, 62.0))]
+  if go.phase == :floating {
+    // This holds the umbrella however it sways.
+    areas.push(Area.around(go.swing.seat() + Vector(14.0, -70.0), Vector(70.0, 56.0)))
+  }
+
+  areas
+}
+
+// A bubble goes above and to the right of its speaker, or below if that's out of view. If something
+// is in the way there, it takes the nearest clear place, which is always hard by some edge.
+// `half` is half of its size, and `tail` is how far its tail sticks out.
+pub fn center(
+  speaker: Vector,
+  half: Vector,
+  tail: F64,
+  lens: Camera,
+  in_the_way: [Area],
+  spiral: Area?,
+) -> Vector {
+  margin = half + Vector(24.0, 10.0)
+  (least, most) = (lens.corner() + margin, lens.corner() + lens.size() - margin)
+  above = speaker.y - 90.0 - half.y
+  usual = Vector(
+    speaker.x + half.x + 20.0,
+    if above < least.y { speaker.y + 60.0 + half.y } else { above },
+  )
+
+  room = Vector(tail, tail)
+  body = Area.around(speaker - Vector(0.0, 15.0), Vector(100.0, 75.0))
+  solid = in_the_way.map(area => area.grown(room)) + [body]
+  soft: List<Area> = if spiral is some(area) { [area.grown(room)] } else { [] }
+  var xs: List<F64> = [usual.x], ys: List<F64> = [usual.y]
+  for area in solid + soft {
+    xs.extend([area.most.x + half.x, area.least.x - half.x])
+    ys.extend([area.least.y - half.y, area.most.y + half.y])
+  }
+
+  places = xs.flat_map(x => ys.map(y => Vector(x.clamp(least.x, most.x), y.clamp(least.y, most.y))))
+  places.min_by(place => {
+    bubble = Area.around(place, half)
+    (covered(solid, bubble), covered(soft, bubble), place.distance_to(usual).to_int_clamped())
+  }) else panic("there's always the usual place")
+}
+
+// It's a whole number, so that an edge that's only touched counts for nothing.
+fn covered(areas: [Area], bubble: Area) -> Int {
+  areas.sum(area => area.overlap(bubble)).to_int_clamped()
+}

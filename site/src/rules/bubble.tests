@@ -1,0 +1,61 @@
+import ./grandpa
+import ./history { History }
+import ./hints
+import ./ride { Plan }
+
+// Half of the biggest bubble, before it's scaled.
+const biggest = Vector(144.0, 29.0)
+
+test "with nothing in the way, a bubble is above and to the right of its speaker" {
+  half = Vector(100.0, 40.0)
+  expect center(Vector(0.0, 780.0), half, 26.0, Camera {}, obstacles(Ride(780)), none)
+    == Vector(120.0, 650.0)
+}
+
+test "all through a go, bubbles stay in view and off the moon, the umbrella and, at home, the spiral" {
+  set_time_limit(120s)
+  var plan = Plan { length: each(560, 780, 860) }
+  var story = History(plan.length), lens = Camera {}, spiral = List<Vector>()
+  (moon_x, box_height) = (each(-55.0, 0.0, 55.0), each(0.0, 117.0))
+  var is_moon_put = false
+  story.start(plan)
+  while story.now.go.phase != :home {
+    for _ in 0..4 { _ = story.tick(plan) }
+    go = story.now.go
+    (seat, moon) = (go.swing.seat(), go.swing.sky.place(:moon))
+    if not is_moon_put { plan.spot = hints.best_spot(go) }
+    is_turning = seat.x < 0.0 and go.swing.rider.motion.lift() < 40.0
+    if not is_moon_put
+        and is_turning
+        and hints.moon_zone(go.swing) is some(zone)
+        and zone.bottom - zone.top > box_height {
+      plan.sky = plan.sky.moved(:moon, Vector(moon_x, zone.top))
+      is_moon_put = true
+    }
+
+    if go.phase == :swinging and not go.swing.route.bends.is_empty() { spiral.push(seat) }
+    lens.follow(go, 1.0 / 60.0)
+
+    // Each of these is a place, and how far the bubble has to be from it.
+    var musts: List<(Vector, F64)> = [(moon, 60.0)]
+    if go.phase == :floating { musts.push((seat + Vector(14.0, -85.0), 55.0)) }
+    if go.phase == :home { musts.append(spiral.map(place => (place, 20.0))) }
+    half = biggest * (1.6 / lens.zoom.sqrt())
+    for speaker in [seat, grandpa.chest(go.spot, go.swing.length)] {
+      middle = center(speaker, half, 18.0, lens, obstacles(go), story.now.spiral.area)
+      (least, most) = (middle - half, middle + half)
+      (corner, far_corner) = (lens.corner(), lens.corner() + lens.size())
+      expect corner.x < least.x
+        and corner.y < least.y
+        and most.x < far_corner.x
+        and most.y < far_corner.y
+      for (place, gap) in musts {
+        expect place.distance_to(
+          Vector(place.x.clamp(least.x, most.x), place.y.clamp(least.y, most.y))
+        ) > gap
+      }
+    }
+  }
+
+  expect story.now.go.moon_turns > 0
+}
