@@ -130,7 +130,9 @@ test "a go plays through with the music box on" {
 
 test "the picture, its slider and the big button fit the first screen, on a laptop or a phone" {
   tab = open_page()
-  for (width, height) in [(1366, 768), (1366, 660), (1920, 960), (390, 750), (844, 390), (667, 375)] {
+  for (width, height) in [
+    (1366, 768), (1366, 660), (1920, 960), (390, 750), (844, 390), (667, 375),
+  ] {
     tab.resize(width, height)
     expect not tab.overflows_horizontally(css("html"))
     for part in ["#scene", ".go", ".go-back", ".advice"] {

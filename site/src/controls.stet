@@ -26,7 +26,11 @@ pub view Controls(edit shows_hints: Bool) {
   <section class="note controls" aria-label="Controls">
     <div class="buttons" tabindex="-1">
       // It's never disabled, so that it keeps the focus from one go to the next.
-      <button class="go" class.quiet={play.go.phase is not :waiting | :home and not play.is_stopped} on.click={press(event)}>
+      <button
+        class="go"
+        class.quiet={play.go.phase is not :waiting | :home and not play.is_stopped}
+        on.click={press(event)}
+      >
         if play.is_stopped { "Carry on from here" } else { {button_label(play.go.phase)} }
       </button>
       if play.is_stopped {

@@ -51,7 +51,13 @@ pub view Scene(shows_hints: Bool) {
     <Rope points={play.rope_line}/>
     if not play.is_stopped and speech.remark is some(remark) {
       speaker = if remark.speaker == :child { @swing.seat() } else { @chest }
-      <speech.Bubble words={remark.words} speaker={speaker} lens={play.lens} go={play.go} spiral={play.spiral}/>
+      <speech.Bubble
+        words={remark.words}
+        speaker={speaker}
+        lens={play.lens}
+        go={play.go}
+        spiral={play.spiral}
+      />
     }
     <Pieces sky={@swing.sky} awake={@swing.route.bends.map(bend => bend.piece)}/>
     <Child seat={@swing.seat()} pose={pose(play.go)} tilt={play.go.tilt()}/>

@@ -52,7 +52,14 @@ pub view DottedLine(go: Ride, plan: Plan) {
     <path class="forecast" d={@path} stroke={felt.paper} stroke-width="7.5"/>
   </g>
   if @ahead.takes_hold and @ahead.seats.last() is some(end) {
-    <path class="takes-hold" d={felt.star(22.0, 5)} transform={felt.at(end)} fill={felt.paper} stroke={felt.ink} stroke-width="3.5"/>
+    <path
+      class="takes-hold"
+      d={felt.star(22.0, 5)}
+      transform={felt.at(end)}
+      fill={felt.paper}
+      stroke={felt.ink}
+      stroke-width="3.5"
+    />
   }
 }
 
@@ -62,7 +69,10 @@ pub view Outlines(go: Ride, plan: Plan) {
     place = plan.sky.place(piece)
     if place == go.swing.sky.place(piece) { continue }
     <g class="outline for-{piece.name}" transform={felt.at(place)}>
-      <Outline d={if piece == :moon { moon_outline } else { felt.star(33.0, Int(piece) * 17) }} color={pieces.color(piece)}/>
+      <Outline
+        d={if piece == :moon { moon_outline } else { felt.star(33.0, Int(piece) * 17) }}
+        color={pieces.color(piece)}
+      />
     </g>
   }
   if plan.spot != go.spot {
@@ -73,7 +83,9 @@ pub view Outlines(go: Ride, plan: Plan) {
 }
 
 const moon_outline = "M0 -35C47 -36 47 36 0 35S-47 -34 3 -35M8 -32C-18 -16 -16 26 16 28"
-const grandpa_outline = "M-8 -22C-34 -64 34 -64 8 -22Q26 -14 20 30L14 64H4L0 34L-4 64H-14L-20 30Q-26 -14 -8 -22Z"
+
+const grandpa_outline =
+  "M-8 -22C-34 -64 34 -64 8 -22Q26 -14 20 30L14 64H4L0 34L-4 64H-14L-20 30Q-26 -14 -8 -22Z"
 
 // The dark edge lets it show on her marker too.
 view Outline(d: Str, color: Literal) {
