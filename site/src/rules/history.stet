@@ -29,6 +29,27 @@ pub type History {
   // There's one for each tenth of a second at which she was swinging, from the go's beginning.
   snapshots: List<Snapshot> = [],
 }
+  claim every then in @snapshots { then.go.phase == :swinging }
+  // No moment needs a stroke that could be rubbed out without it.
+  claim every then in @snapshots { then.bookmark.finished <= @now.line.finished.size }
+  claim every later in 0..@snapshots.size {
+    every earlier in 0..later {
+      @snapshots[earlier].bookmark.finished <= @snapshots[later].bookmark.finished
+    }
+  }
+
+// The first `count` moments are just as they were.
+spec fn History.keeps(self, before: History, count: Int) -> Bool {
+  count <= @size() and count <= before.size() and every tenth in 0..count {
+    identical(@sheet_at(tenth), before.sheet_at(tenth))
+      and identical(@plan_at(tenth), before.plan_at(tenth))
+  }
+}
+
+// Its last moment is the present, with this plan.
+spec fn History.ends_now(self, plan: Plan) -> Bool {
+  @size() > 0 and identical(@sheet_at(@size() - 1), @now) and identical(@plan_at(@size() - 1), plan)
+}
 
 pub fn History.new(length: rope.Length) -> History {
   go = Ride(length)
@@ -51,17 +72,28 @@ pub fn History.sheet_at(self, tenth: Int) -> Sheet {
 pub fn History.plan_at(self, tenth: Int) -> Plan { @snapshots[tenth].plan }
 
 pub fn History.start(edit self, plan: Plan) {
+  claim @keeps(old self, old @size())
+  claim if old @now.go.phase == :waiting { @ends_now(plan) } else { identical(self, old self) }
+
   if @now.go.phase != :waiting { return }
   @now.go.start()
   @remember(plan)
 }
 
-pub fn History.let_go(edit self) { @now.go.let_go() }
+pub fn History.let_go(edit self) {
+  claim @keeps(old self, old @size()) and @size() == old @size()
+
+  @now.go.let_go()
+}
 
 // Lets one tick pass, and returns what happened in it.
 pub fn History.tick(edit self, plan: Plan) -> List<Event> {
-  var events = List<Event>()
-  @now.go.tick(plan, edit events)
+  claim identical(@now.go, (old @now.go).ticked(plan).0)
+  claim @keeps(old self, old @size())
+  claim @size() == old @size() or (@size() == old @size() + 1 and @ends_now(plan))
+
+  (go, events) = @now.go.ticked(plan)
+  @now.go = go
   @now.line.follow(@now.go, events)
   @now.highlights.follow(@now.go)
   @now.spiral.follow(@now.go, events)
@@ -84,6 +116,8 @@ fn History.mark(edit self, happening: Happening) {
 }
 
 fn History.remember(edit self, plan: Plan) {
+  require @now.go.phase == :swinging
+
   @snapshots.push(Snapshot {
     go: @now.go,
     bookmark: @now.line.bookmark(),
@@ -96,6 +130,10 @@ fn History.remember(edit self, plan: Plan) {
 // Makes that moment the present.
 pub fn History.rub_out_after(edit self, tenth: Int) {
   require 0 <= tenth < @size()
+
+  claim identical(@now, (old self).sheet_at(tenth))
+  claim @size() == tenth + 1 and @keeps(old self, tenth + 1)
+  claim every mark in @marks { mark.tenth <= tenth }
 
   @now = @sheet_at(tenth)
   @snapshots.truncate(tenth + 1)

@@ -193,6 +193,13 @@ pub fn Ride.tick(edit self, plan: Plan, edit events: List<Event>) {
   }
 }
 
+// The go one tick later, and what happened in that tick.
+pub fn Ride.ticked(take self, plan: Plan) -> (Ride, List<Event>) {
+  var events = List<Event>()
+  @tick(plan, edit events)
+  (self, events)
+}
+
 // Moves everything one step toward the plan, and says whether anything moved.
 fn Ride.follow(edit self, plan: Plan) -> Bool {
   require @is_adjustable()

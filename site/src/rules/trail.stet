@@ -53,6 +53,9 @@ pub fn Trail.up_to(self, bookmark: Bookmark) -> Trail {
 // Carries the line on after a tick that had these events. She takes the next pen whenever she turns
 // back, or goes over the top of something.
 pub fn Trail.follow(edit self, go: Ride, events: [Event]) {
+  claim @finished.size >= old @finished.size
+  claim every i in 0..old @finished.size { identical(@finished[i], (old @finished)[i]) }
+
   if go.phase is not :swinging | :floating { return }
   span = go.swing.route.free_span()
   was_clockwise =
