@@ -12,7 +12,8 @@ It's HTML and SVG, written in Stet. Stet's pages are experimental, and this one 
 
 1. Press **Push, Grandpa!** and drag him up the hill as she gets higher. He pushes best where she's slowest.
 2. When a dotted box appears, wait until she swings away, and drag the moon into it. Time slows while you hold the moon or a star.
-3. Try the rest of her wishes. Stars bend the rope too, and winding in at the bottom and letting out at the top pumps the swing.
+3. If she misses, press Z or slide **Go back**, and try another sky from there.
+4. Try the rest of her wishes. Stars bend the rope too, and winding in at the bottom and letting out at the top pumps the swing.
 
 W and S work the rope, and A and D move Grandpa. Tab to the moon or a star to move it with the arrows, which slows time too. **Again!** takes a fresh sheet and puts the sky back. Drawings and gold stars are kept in the browser. A go that's under way is saved every second, so if you leave the page, it's on the fridge when you come back.
 
@@ -54,10 +55,19 @@ Some rules are *checked on every move*: the code tests a move and refuses it if 
 - Checked on every move: she's never further from the star than the rope is long, give or take the same ten-thousandth.
 - Only tested: that the ground is everywhere further off than that, and that she sinks gently, with no jump on the way.
 
-The proofs are about site/src/rules. They show that every tick ends, but don't rule out a panic. That the page runs the clock and passes on what you ask is only tested, as are her sitting on the moon's very top, the count of her turns, the hints, the wishes, the marker, the fridge and everything that the page draws. The music box is tested to run, and not for how it sounds.
+**Going back leaves no trace.** The go is always one that you could have played straight through with the moves that you kept.
+- Proved: a moment is remembered exactly as it was, with her line, the best of the go so far and where things had been sent. Nothing that happens later changes it, unless it's rubbed out.
+- Proved: carrying on makes that very moment the present, keeps the earlier ones and forgets the later ones. The go then takes the same ticks as any other, so the rules above hold of it, and the 190 seconds count only time that's kept.
+- Only tested: that there's a moment for every tenth, where the slider's marks are, and that goes with many rewinds equal their straight replays. So are planning, Never mind, and what goes on the fridge.
+
+**If you carry on and touch nothing, she does what the dotted line showed.**
+- Proved: the line's points are exactly where her seat is after each tick under the plans, for five seconds or until she stops swinging. It has the mark just when she'd take hold of the moon.
+- Only tested: that the page draws that line, and carries on with the same moment and plans.
+
+The proofs are about site/src/rules. They show that every tick ends, but don't rule out a panic. That the page runs the clock and passes on what you ask is only tested, as are her sitting on the moon's very top, the count of her turns, the hints, the wishes, the marker, the bubbles, the fridge and everything that the page draws. The music box is tested to run, and not for how it sounds.
 
 ## The code
 
-site/src/rules has the rules, with no vars or views. Begin with ride.stet, which plays out a go by way of swing.stet, rope.stet and rider.stet. site/src/art has the drawings, and the files beside those two folders have the page's state and controls.
+site/src/rules has the rules, with no vars or views. Begin with ride.stet, which plays out a go by way of swing.stet, rope.stet and rider.stet. history.stet remembers its moments, and forecast.stet looks ahead. site/src/art has the drawings, and the files beside those two folders have the page's state and controls.
 
 The page uses Stet's look, dialog, toasts, shortcuts and zoomable. It leaves out extra/gestures, which pans a whole picture where each finger here holds its own piece; extra/sortable, since the fridge is in order of date; and extra/data_table, since the note is a sum with nothing to sort or filter.
