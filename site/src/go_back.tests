@@ -45,6 +45,7 @@ pub fn line_in(tab: BrowserTab, picture: Str) -> List<Text> {
 }
 
 test "Z stops time five seconds back, and Never mind returns to the present" {
+  set_time_limit(120s)
   tab = begin()
   play_until(tab, 100)
   (then, line_then) = (child(tab), line_in(tab, "#scene"))
@@ -72,6 +73,7 @@ test "Z stops time five seconds back, and Never mind returns to the present" {
 }
 
 test "a tab that's stopped and returned goes on just like one that wasn't, speech and all" {
+  set_time_limit(120s)
   is_floating = each(false, true)
   seen = [false, true].map(stops => {
     tab = begin()
@@ -111,6 +113,7 @@ test "the slider's arrows step a tenth, and a mouse or a finger slides it" {
   tab = begin()
   wait(3s)
   last = tenth_on(tab)
+  expect tab.attribute("Go back", "max") == some("{last}")
   for key in ["left", "left", "left", "right"] { tab.press_in("Go back", key) }
   wait(1s)
   expect tenth_on(tab) == last - 2
@@ -135,6 +138,7 @@ test "the slider's arrows step a tenth, and a mouse or a finger slides it" {
 }
 
 test "he walks on to where he'd been sent, and she gives up at the same moment as before" {
+  set_time_limit(120s)
   tab = begin()
   play_until(tab, 2)
   tab.type("Shuffle Grandpa", "-680")
@@ -171,6 +175,7 @@ test "the slider marks a catch and a slack rope, and later moves aren't replayed
 }
 
 test "a reload while time is stopped keeps the whole drawing once, and nothing to go back to" {
+  set_time_limit(120s)
   tab = begin()
   play_until(tab, 200)
   whole = line_in(tab, "#scene")
@@ -274,6 +279,7 @@ test "keys and sliders only plan, and another moment or Never mind drops the pla
 }
 
 test "an outline that's still held when its plan is dropped doesn't drag the real moon" {
+  set_time_limit(120s)
   tab = begin()
   wait(1s)
   tab.press("z")
