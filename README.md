@@ -13,15 +13,26 @@ It's HTML and SVG, written in Stet. Stet's pages are experimental, and this one 
 1. Press **Push, Grandpa!** and drag him up the hill as she gets higher. He pushes best where she's slowest.
 2. When a dotted box appears, wait until she swings away, and drag the moon into it. Time slows while you hold the moon or a star.
 3. If she misses, press Z or slide **Go back**, and try another sky from there.
-4. Try the rest of her wishes. Stars bend the rope too, and winding in at the bottom and letting out at the top pumps the swing.
+4. Once she's on the moon, fetch someone to look. She stays until you press **Bring her down**.
+5. Try the rest of her wishes. Stars bend the rope too, and winding in at the bottom and letting out at the top pumps the swing.
 
 W and S work the rope, and A and D move Grandpa. Tab to the moon or a star to move it with the arrows, which slows time too. **Again!** takes a fresh sheet and puts the sky back. Drawings and gold stars are kept in the browser. A go that's under way is saved every second, so if you leave the page, it's on the fridge when you come back.
+
+The chalk words "Moon here" are left out while the moon, glow and all, or its outline overlaps them. The box stays.
+
+## On the moon
+
+She sits and waves for as long as you like. She doesn't lose patience, the pens don't run dry, and sitting longer changes nothing in the note or in her drawing. Gold stars come as she sits down, and the sky, the rope and Grandpa can't be moved.
+
+- **For four seconds** the view stays close, and she calls down to him. Then it eases out to the whole paper.
+- **They chat** from then on, Grandpa first, taking turns. Each line stays up for five seconds, until the next, and they begin again after twelve. These bubbles keep off both of them too.
+- **The big button is yellow** from the moment that she sits. Press it, and she says "Catch me!" and floats down. If she's still scooting up to the top, it's Grandpa who speaks, as at any other time.
 
 ## Going back
 
 The **Go back** slider spans this go's swinging, in tenths of a second of the swing's own time, and works from the go's beginning until **Again!** A ring marks where the rope caught, and a squiggle where it went slack. Its arrows step a tenth, and Z goes back five seconds, or to the beginning. It ends at the last tenth at which she was still swinging, so Z counts from there once she has stopped.
 
-- **Using it stops time,** and shows that moment on the whole paper, with the later line faint. Sliding loses nothing, and there's no speech or music. **Never mind**, or Escape, returns to the present, which goes on as if never stopped.
+- **Using it stops time,** and shows that moment on the whole paper, with the later line faint. Sliding loses nothing, and there's no speech or music. **Never mind**, or Escape, returns to the present, which goes on as if never stopped, and so does a chat on the moon.
 - **While time is stopped, you only plan.** Dragging or keying a piece or Grandpa moves a chalk outline, which can be picked up too, and the rope's controls set the length wanted. Choosing another moment, or Never mind, drops the plans and lets go of whatever you hold.
 - **With Hints on, a dotted line** shows her next five seconds under the plans, pushes included. It stops early if she'd stop swinging, and ends in a star if she'd take hold of the moon.
 - **Carry on from here** rubs out the faint line, and things travel to their outlines under the usual rules. Whatever was already on its way has an outline too, and goes on unless you plan otherwise. Later moves aren't replayed, and that includes plans that you once carried on with from this very moment. The ink and her patience stand as they did then. You can go back any number of times.
@@ -50,7 +61,7 @@ Some rules are *checked on every move*: the code tests a move and refuses it if 
 - Only tested: the geometry that those claims take on trust, which is where a line touches or cuts a circle, and how far round each piece the rope is wound. One test retraces the route from its lengths and angles, and compares it with how often she has gone round each piece, which also shows that the rope doesn't jump across one.
 - Only tested: that a piece gets round any one other (it can be wedged between two), that crowded pieces soon come to rest, where the rope goes slack, and that the drawn rope, sag and all, measures its true length and hangs over any piece that it meets. The sag has no weight or motion of its own, so it's the rope's tight route that decides which side of a piece it's on.
 
-**She always comes down safely to him.** The rope slips off whatever it's on, and she floats down under her umbrella. That happens after she has waved, when you call her, after 15 seconds with no push or adjustment, or when the pens run dry after three minutes.
+**She always comes down safely to him.** The rope slips off whatever it's on, and she floats down under her umbrella. That happens when you call her, and while she's swinging it also happens after 15 seconds with no push or adjustment, or when the pens run dry after three minutes. From the moon, she comes only when she's called.
 - Proved: whatever you do, a go ends within 190 seconds of the swing's own time, and within four seconds of your calling her. Grandpa is then back at his place, and she's sitting still, within a fifth of a hand of where the swing hangs and within six hands of his chest.
 - Checked on every move: she's never further from the star than the rope is long, give or take the same ten-thousandth.
 - Only tested: that the ground is everywhere further off than that, and that she sinks gently, with no jump on the way.
