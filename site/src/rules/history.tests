@@ -100,3 +100,26 @@ test "however often you go back, the go is the one that the kept moves play stra
   expect story.now == Sheet { go, line, highlights, spiral }
   expect story == straight
 }
+
+// How many ticks pass until she sits or lets go, and how far she travels in them.
+fn journey(take story: History, seed: Int?) -> (Int, Text) {
+  var plan = moon_at(0.0, 620.0), ticks = 0, distance = 0.0
+  while story.now.go.phase is :swinging | :climbing {
+    if seed is some(first) and ticks % 600 == 0 { meddle(edit plan, first + ticks) }
+    before = story.now.go.swing.seat()
+    _ = story.tick(plan)
+    ticks += 1
+    distance += story.now.go.swing.seat().distance_to(before)
+  }
+
+  (ticks, distance.to_fixed(6))
+}
+
+// These figures were recorded while she still came down from the moon by herself.
+test "until she sits or lets go, she moves as she always has" {
+  set_time_limit(120s)
+  expect journey(left_alone(590), none) == (858, "1707.998314")
+  expect journey(left_alone(0), none) == (43200, "65797.960096")
+  expect [0, 1, 2, 3].map(seed => journey(left_alone(300), seed))
+    == [(2726, "4615.206529"), (36000, "60377.082751"), (918, "1608.025409"), (1877, "4591.389275")]
+}
