@@ -96,6 +96,7 @@ test "doing as the hints say sits her on top of the moon, waving" {
   expect child(tab) == place_of(tab, "#scene .moon") - Vector(0.0, 32.0)
   expect tab.count(css("#scene .child.waving")) == 1
   expect tab.attribute(css("#scene"), "viewBox") != some(whole_paper)
+  tab.click("Bring her down")
   wait(8s)
   expect tab.attribute(css("#scene"), "viewBox") == some(whole_paper)
   expect child(tab) == Vector(0.0, 780.0) and place_of(tab, "#scene .grandpa").x == -56.0

@@ -28,7 +28,7 @@ pub view Controls(edit shows_hints: Bool) {
       // It's never disabled, so that it keeps the focus from one go to the next.
       <button
         class="go"
-        class.quiet={play.go.phase is not :waiting | :home and not play.is_stopped}
+        class.quiet={play.go.phase is not :waiting | :sitting | :home and not play.is_stopped}
         on.click={press(event)}
       >
         if play.is_stopped { "Carry on from here" } else { {button_label(play.go.phase)} }

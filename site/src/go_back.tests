@@ -320,15 +320,15 @@ pub fn key_moon_below_the_star(tab: BrowserTab, hands: Int) {
   }
 }
 
-fn gold_stars(tab: BrowserTab) -> List<Text> { tab.texts(css(".wishes .granted span")) }
+pub fn gold_stars(tab: BrowserTab) -> List<Text> { tab.texts(css(".wishes .granted span")) }
 
-fn titles(tab: BrowserTab) -> List<Text> {
+pub fn titles(tab: BrowserTab) -> List<Text> {
   List.filled_by(tab.count(css(".keepsake")), i => {
     tab.attribute(css("li:nth-child({i + 1}) .keepsake"), "aria-label") else panic("no title")
   })
 }
 
-fn wait_until_she_sits(tab: BrowserTab) {
+pub fn wait_until_she_sits(tab: BrowserTab) {
   expect test_tabs.becomes_true(8s, () => tab.count(css("#scene .child.waving")) == 1)
 }
 
@@ -358,11 +358,13 @@ test "a miss is rubbed out and tried again, and a try after she's home is a new 
 
   // She sits three quarters of a second after she stops swinging.
   expect 617 <= tenth_on(tab) <= 619 and gold_stars(tab) == ["Sit on the moon"]
+  tab.click("Bring her down")
   wait_for(tab, "Again!")
   (first, caption) = (line_in(tab, ".keepsake"), tab.texts(css(".fridge small"))[0])
   expect titles(tab) == ["Over the moon!"] and caption.ends_with(" 23 pushes")
 
-  var straight = history.left_alone(590)
+  var straight = history.the_win()
+  straight.let_go()
   while straight.now.go.phase != :home { _ = straight.tick(history.moon_at(0.0, 620.0)) }
   expect first == straight.now.line.strokes().map(stroke => felt.line(stroke.points))
 
@@ -381,7 +383,11 @@ test "a drawing in which she has sat on the moon is kept, though she hadn't come
   play_until(tab, 590)
   key_moon_below_the_star(tab, 62)
   wait_until_she_sits(tab)
-  if each(false, true) { wait_for(tab, "Coming down…") }
+  if each(false, true) {
+    tab.click("Bring her down")
+    wait(500ms)
+  }
+
   (line, view_box) = (line_in(tab, "#scene"), tab.attribute(css("#scene"), "viewBox"))
   tab.press("z")
   expect tab.attribute(css("#scene"), "viewBox") == some("-920.0 -130.0 1840.0 1130.0")

@@ -36,9 +36,11 @@ test "as they're drawn, her bubbles are clear of the moon, her umbrella and her 
   tab.click("Push, Grandpa!")
   looking.follow_the_chalk(tab)
   looking.key_moon_into_box(tab)
-  var umbrellas = 0
+  var umbrellas = 0, waves = 0
   while not tab.is_visible("Again!") {
     wait(500ms)
+    waves += tab.count(css("#scene .waving"))
+    if waves == 30 and tab.is_visible("Bring her down") { tab.click("Bring her down") }
     if tab.count(css(".bubble")) == 1 {
       words = tab.bounding_box(css(".bubble"))
       expect not tab.bounding_boxes(css("#scene .moon, .brolly")).any(box => box.overlaps(words))

@@ -17,10 +17,13 @@ test "all through a go, bubbles stay in view and off the moon, the umbrella and,
   var plan = Plan { length: each(560, 780, 860) }
   var story = History(plan.length), lens = Camera {}, spiral = List<Vector>()
   (moon_x, box_height) = (each(-55.0, 0.0, 55.0), each(0.0, 117.0))
-  var is_moon_put = false
+  ticks_to_sit = each(1, 8) * 240
+  var is_moon_put = false, ticks_sat = 0
   story.start(plan)
   while story.now.go.phase != :home {
     for _ in 0..4 { _ = story.tick(plan) }
+    ticks_sat += if story.now.go.phase == :sitting { 4 } else { 0 }
+    if ticks_sat >= ticks_to_sit { story.let_go() }
     go = story.now.go
     (seat, moon) = (go.swing.seat(), go.swing.sky.place(:moon))
     if not is_moon_put { plan.spot = hints.best_spot(go) }

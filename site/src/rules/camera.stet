@@ -22,9 +22,9 @@ pub fn is_whirling(go: Ride) -> Bool {
     and go.swing.rider.motion.lift() > 40.0
 }
 
-// Moves in for her big moment, and back out afterward.
+// Moves in for her big moment, and back out once she has settled on the moon or left it.
 pub fn Camera.follow(edit self, go: Ride, seconds: F64) {
-  is_close = is_whirling(go) or go.phase is :climbing | :sitting
+  is_close = is_whirling(go) or (go.phase is :climbing | :sitting and not go.has_settled())
   if is_close { @focus = go.swing.sky.place(:moon) }
   wanted = if is_close { closest } else { 1.0 }
   gap = (@zoom - wanted) * (-3.0 * seconds).exp()

@@ -55,6 +55,7 @@ pub table Advice | words: Str {
   bring_the_moon | "She’s fast enough! While she’s swinging away from the moon, drag it into the dotted box. The higher it is, the more she’ll wind round."
   hold_tight     | "That’s the spot. Hold tight, Pip!"
   on_top         | "Over the moon, and every bit of it earned."
+  stay_a_while   | "Over the moon, and every bit of it earned. Bring her down when you’re ready."
   coming_down    | "She always comes down safely to him."
   finished       | "That’s one for the fridge. She’d like to go again."
   stopped        | "Time has stopped. Plan where the moon, the stars and Grandpa should go, and then carry on."
@@ -64,7 +65,8 @@ pub fn advice(go: Ride) -> Advice {
   match go.phase {
     :waiting => :begin
     :swinging => advice_while_swinging(go)
-    :climbing | :sitting => :on_top
+    :climbing => :on_top
+    :sitting => :stay_a_while
     :floating => :coming_down
     :home => :finished
   }

@@ -123,3 +123,31 @@ test "until she sits or lets go, she moves as she always has" {
   expect [0, 1, 2, 3].map(seed => journey(left_alone(300), seed))
     == [(2726, "4615.206529"), (36000, "60377.082751"), (918, "1608.025409"), (1877, "4591.389275")]
 }
+
+// The moon was put 62 hands below the star at 59 seconds, and she has just sat down on it.
+pub fn the_win() -> History {
+  var story = left_alone(590)
+  while story.now.go.phase != :sitting {
+    expect story.now.go.phase is :swinging | :climbing
+    _ = story.tick(moon_at(0.0, 620.0))
+  }
+
+  story
+}
+
+test "however long she sits, and whatever is asked for, she comes down to the same drawing" {
+  set_time_limit(120s)
+  made = Clock.now()
+  var brief = the_win(), long = copy brief, plan = Plan {}
+  meddle(edit plan, each(0..3))
+  long.run(plan, each(1, 40, 150, 6000))
+  expect long.now.go.phase == :sitting and long.size() == brief.size()
+  brief.let_go()
+  long.let_go()
+  while brief.now.go.phase != :home {
+    expect long.tick(plan) == brief.tick(moon_at(0.0, 620.0))
+    expect long.now.go.swing == brief.now.go.swing
+  }
+
+  expect long.now.drawing(made) == brief.now.drawing(made)
+}

@@ -17,8 +17,10 @@ const patience = 15 * ticks_per_second
 const breather = ticks_per_second * 3 / 5
 
 const climbing_ticks = ticks_per_second * 3 / 4
-const sitting_ticks = 4 * ticks_per_second
 pub const floating_ticks = 4 * ticks_per_second
+
+// For her first moments on the moon, she only waves and calls down to him.
+const greeting_ticks = 4 * ticks_per_second
 
 pub type Phase = waiting | swinging | climbing | sitting | floating | home
 
@@ -35,19 +37,20 @@ pub type Event =
   | let_go(Reason)
   | came_home
 
-pub type Reason = called | stranded | out_of_ink | done_waving
+pub type Reason = called | stranded | out_of_ink
 
 pub type Ride {
   pub readonly swing: Swing,
   pub readonly spot: grandpa.Spot = grandpa.home,
   pub readonly phase: Phase = :waiting,
-  // How long the phase has left, at the most.
+  // How long the phase has left, at the most. Waiting and sitting have no limit.
   pub readonly ticks_left: Int = 1,
   pub readonly pushes: Int = 0,
   pub readonly ticks_since_push: Int = breather,
   pub readonly ticks_out_of_reach: Int = 0,
   // How many times she went over the moon before she sat on it. It's zero if she didn't sit.
   pub readonly moon_turns: Int = 0,
+  ticks_sat: Int = 0,
   idle_ticks: Int = 0,
   // The turns in the rope's last bend that have been announced. Once she climbs, it's all of them.
   turns_seen: Int = 0,
@@ -56,7 +59,7 @@ pub type Ride {
 }
   claim @ticks_left >= 1
   // This holds however the go was begun.
-  claim @ticks_to_home() <= 190 * ticks_per_second
+  claim @ticks_to_home() <= 185 * ticks_per_second
   claim if @phase is not :floating | :home { @swing.is_threaded() }
   // He always has time to get back to where she'll land.
   claim if @phase == :floating {
@@ -81,6 +84,9 @@ pub fn Ride.new(length: rope.Length) -> Ride { Ride { swing: Swing(length) } }
 // Whether the player may change the rope, the sky and Grandpa's spot.
 pub fn Ride.is_adjustable(self) -> Bool { @phase is :waiting | :swinging }
 
+// Whether she's on the moon, and has finished saying hello.
+pub fn Ride.has_settled(self) -> Bool { @phase == :sitting and @ticks_sat >= greeting_ticks }
+
 // Her head points up the rope, or away from the moon once she has hold of that.
 pub fn Ride.tilt(self) -> F64 {
   down = Vector(0.0, 1.0)
@@ -91,13 +97,13 @@ pub fn Ride.tilt(self) -> F64 {
   }
 }
 
-// The longest that it can be until she's back with him.
+// The longest that it can be until she's back with him, not counting any time on the moon.
 pub spec fn Ride.ticks_to_home(self) -> Int {
   match @phase {
-    :waiting => longest_swinging + climbing_ticks + sitting_ticks + floating_ticks
-    :swinging => @ticks_left + climbing_ticks + sitting_ticks + floating_ticks
-    :climbing => @ticks_left + sitting_ticks + floating_ticks
-    :sitting => @ticks_left + floating_ticks
+    :waiting => longest_swinging + climbing_ticks + floating_ticks
+    :swinging => @ticks_left + climbing_ticks + floating_ticks
+    :climbing => @ticks_left + floating_ticks
+    :sitting => floating_ticks
     :floating => @ticks_left
     :home => 0
   }
@@ -114,7 +120,9 @@ pub fn Ride.start(edit self) {
 pub fn Ride.let_go(edit self) {
   claim identical(@swing, old @swing) and @ticks_to_home() <= old @ticks_to_home()
   claim (@phase == :waiting) == (old @phase == :waiting)
-  claim if @phase != :waiting { @ticks_to_home() <= 4 * ticks_per_second }
+  claim if @phase != :waiting {
+    @phase is :floating | :home and @ticks_to_home() <= 4 * ticks_per_second
+  }
 
   if @phase is :swinging | :climbing | :sitting {
     @ticks_left = floating_ticks
@@ -135,9 +143,18 @@ fn Ride.begin(edit self, phase: Phase, ticks: Int) {
 pub fn Ride.tick(edit self, plan: Plan, edit events: List<Event>) {
   claim terminates
 
-  // Once a go has begun, every tick brings her nearer to home, whatever the player does.
-  claim if old @phase is not :waiting | :home {
+  // Once a go has begun, every tick off the moon brings her nearer to home, whatever the player
+  // does.
+  claim if old @phase is not :waiting | :sitting | :home {
     @phase != :waiting and 0 <= @ticks_to_home() < old @ticks_to_home()
+  }
+
+  claim if old @phase == :floating { @phase is :floating | :home }
+
+  // On the moon, nothing changes but the time, whatever the plan is. So she stays until she's
+  // called.
+  claim if old @phase == :sitting {
+    identical(self, Ride { ..old self, ticks_sat: @ticks_sat, ticks_since_push: @ticks_since_push })
   }
 
   claim (@ticks_to_home() == 0) == (@phase == :home)
@@ -187,7 +204,7 @@ pub fn Ride.tick(edit self, plan: Plan, edit events: List<Event>) {
     }
     :swinging => @swing_on(plan, edit events)
     :climbing => @climb(edit events)
-    :sitting => @count_down_to(:done_waving, edit events)
+    :sitting => @ticks_sat += 1
     :floating => @float_down(edit events)
     :home => {}
   }
@@ -238,7 +255,7 @@ fn Ride.swing_on(edit self, plan: Plan, edit events: List<Event>) {
     events.push(:let_go(:stranded))
   } else {
     if bumped is some(piece) and was_fast { events.push(:bumped(piece)) }
-    @count_down_to(:out_of_ink, edit events)
+    @use_ink(edit events)
   }
 }
 
@@ -311,18 +328,18 @@ fn Ride.climb(edit self, edit events: List<Event>) {
 
   @swing.coast(Motion { position: @swing.seat() })
   @moon_turns = @turns_seen
-  @begin(:sitting, sitting_ticks)
+  @phase = :sitting
   events.push(:sat_down(@moon_turns, @swing.route.bends.any(bend => bend.piece != :moon)))
 }
 
-fn Ride.count_down_to(edit self, reason: Reason, edit events: List<Event>) {
-  require @phase is :swinging | :sitting
+fn Ride.use_ink(edit self, edit events: List<Event>) {
+  require @phase == :swinging
 
   if @ticks_left > 1 {
     @ticks_left -= 1
   } else {
     @let_go()
-    events.push(:let_go(reason))
+    events.push(:let_go(:out_of_ink))
   }
 }
 

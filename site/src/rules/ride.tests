@@ -46,17 +46,21 @@ test "following her up the hill gets her much higher than staying at the bottom"
   expect keen.seconds() < 50 and lazy.reach() < 340.0
 }
 
-test "small pushes carry her over the moon, where she sits, and then she comes home" {
+test "small pushes carry her over the moon, where she sits until she's called home" {
   var trial = Trial()
   trial.work_up_to(450.0)
   trial.put(:moon, 27.0, 680.0)
   while trial.ride.phase is :swinging | :climbing { trial.tick() }
   expect trial.ride.swing.seat().distance_to(Vector(27.0, 648.0)) < 0.001
   expect trial.ride.swing.rider.adjusted == 0
-  trial.run(8)
-  expect trial.events.filter(event => event != :pushed) == [
-    :caught(:moon), :went_over(:moon, 1), :sat_down(1, false), :let_go(:done_waving), :came_home,
-  ]
+
+  // This outlasts her patience and the pens.
+  trial.run(200)
+  expect trial.ride.phase == :sitting
+  trial.ride.let_go()
+  trial.run(4)
+  expect trial.events.filter(event => event != :pushed)
+    == [:caught(:moon), :went_over(:moon, 1), :sat_down(1, false), :came_home]
 }
 
 test "a moon that's too high leaves the rope slack, and she gets no help" {

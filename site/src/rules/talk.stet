@@ -44,10 +44,10 @@ pub fn remark_on(event: Event, go: Ride) -> Remark? {
     :went_over(_, _) => none
     :sat_down(1, _) => urgent(:child, "Hello down there!\nYou’re ever so small!")
     :sat_down(_, _) => urgent(:child, "Round and round!\nDid you see me?")
+    :let_go(:called) if go.moon_turns > 0 => urgent(:child, "Catch me!")
     :let_go(:called) => urgent(:grandpa, "Umbrella up, Pip.\nI’ve got you.")
     :let_go(:stranded) => urgent(:grandpa, "I can’t reach you.\nDown you come.")
     :let_go(:out_of_ink) => urgent(:grandpa, "The pens are dry.\nDown you come.")
-    :let_go(:done_waving) => urgent(:child, "Catch me!")
     :came_home =>
       urgent(:child, if go.moon_turns > 0 { "Once more,\nGrandpa?" } else { "Again! Again!" })
   }
