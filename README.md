@@ -25,7 +25,7 @@ The chalk words "Moon here" are left out while the moon, glow and all, or its ou
 She sits and waves for as long as you like. She doesn't lose patience, the pens don't run dry, and sitting longer changes nothing in the note or in her drawing. Gold stars come as she sits down, and the sky, the rope and Grandpa can't be moved.
 
 - **For four seconds** the view stays close, and she calls down to him. Then it eases out to the whole paper.
-- **They chat** from then on, Grandpa first, taking turns. Each line stays up for five seconds, until the next, and they begin again after twelve. These bubbles keep off both of them too.
+- **They chat** from then on, Grandpa first, taking turns. Each line stays up for five seconds, until the next, and they begin again after twelve. These bubbles keep off both of them too, and his go below him when she's above him.
 - **The big button is yellow** from the moment that she sits. Press it, and she says "Catch me!" and floats down. If she's still scooting up to the top, it's Grandpa who speaks, as at any other time.
 
 ## Going back

@@ -1,7 +1,8 @@
 // Her stay on the moon, as the page shows it.
 import test_tabs { BrowserTab, css, wait }
 import ./go_back { begin, expect_note, gold_stars, line_in, play_until, tenth_on, titles }
-import ./looking { child, place_of }
+import ./looking { child, place_of, points_of }
+import ./rules/area { Area }
 
 with test_tabs
 
@@ -50,12 +51,107 @@ test "she stays on the moon, and after four seconds the view eases out" {
   expect said(tab) == "Pip: Hello down there! You’re ever so small!"
   wait(400ms)
   expect is_close(tab) and tab.attribute(css("#scene"), "viewBox") != close_up
+  expect said(tab) == "Grandpa: What can you see from up there?"
 
   wait(5800ms)
-  expect is_on_the_moon(tab) and not is_close(tab)
+  expect is_on_the_moon(tab)
+    and not is_close(tab)
+    and said(tab) == "Pip: Our house! And Gran’s slippers!"
   expect is_yellow(tab) and tab.texts(css(".go")) == ["Bring her down"] and titles(tab).is_empty()
   expect tab.texts(css(".advice"))
     == ["Over the moon, and every bit of it earned. Bring her down when you’re ready."]
+}
+
+test "they take turns, with a new line every five seconds, until she's called" {
+  set_time_limit(120s)
+  tab = win()
+  wait(4100ms)
+  var lines = List<Text>()
+  for turn in 0..7 {
+    words = said(tab)
+    expect words.starts_with(if turn % 2 == 0 { "Grandpa: " } else { "Pip: " })
+      and not lines.has(words)
+    lines.push(words)
+    wait(4700ms)
+    expect said(tab) == words and is_on_the_moon(tab) and tab.texts(css(".time")) == ["61.8 s"]
+    expect_note(tab, 23, 27)
+    wait(300ms)
+  }
+
+  tab.click("Bring her down")
+  expect said(tab) == "Pip: Catch me!"
+  wait(4100ms)
+  expect tab.is_visible("Again!") and child(tab) == Vector(0.0, 780.0)
+  wait(10s)
+  expect said(tab) == "Pip: Once more, Grandpa?"
+}
+
+// The part of the paper that something is drawn on.
+fn area_of(tab: BrowserTab, selector: Str) -> Area {
+  view_box = tab.attribute(css("#scene"), "viewBox") else panic("there's no view")
+  [x, y, width, _] =
+    view_box.split(' ').list().filter_map(it => it.to_float()) else panic("it has four numbers")
+  (scene, box) = (tab.bounding_box(css("#scene")), tab.bounding_box(css(selector)))
+  least = Vector(x, y) + Vector(box.x - scene.x, box.y - scene.y) * (width / scene.width)
+  Area { least, most: least + Vector(box.width, box.height) * (width / scene.width) }
+}
+
+test "as they're drawn, no bubble of the chat covers the moon, her spiral or either of them" {
+  set_time_limit(300s)
+  tab = win()
+  wait(4100ms)
+
+  // The spiral is the last stroke, and the one before it from where she passed under the moon.
+  stroke = "#scene > g:nth-last-child(N of g:has(> .trail)) > .trail"
+  coil = points_of(tab, stroke.replace("N", "2")).filter(point => point.x >= 0.0)
+    + points_of(tab, stroke.replace("N", "1"))
+  expect coil.size > 20
+
+  // The first line is looked at while the view eases out, too.
+  for pause in [0s, 300ms, 500ms, 2s, 5s, 5s, 5s, 5s, 5s, 5s] {
+    wait(pause)
+    words = area_of(tab, ".bubble")
+    things = [".moon", ".child", ".grandpa"].map(part => area_of(tab, "#scene {part}"))
+    ink = coil.map(point => Area.around(point, Vector(14.0, 14.0)))
+    expect (things + ink).all(area => area.overlap(words) == 0.0)
+
+    // His words are under the moon and hers are over it, so that it's plain who's speaking.
+    expect if said(tab).starts_with("Pip") { words.most.y < 588.0 } else { words.least.y > 682.0 }
+  }
+}
+
+test "Never mind returns to the chat where it was, and carrying on leaves it behind" {
+  set_time_limit(120s)
+  tab = win()
+  wait(20s)
+  words = said(tab)
+  tab.press("z")
+  wait(7s)
+  expect tenth_on(tab) == 568 and tab.count(css(".bubble")) == 0 and said(tab) == ""
+
+  // The fourth line began at 19 seconds, and the fifth is due at 24.
+  tab.click("Never mind")
+  expect is_on_the_moon(tab) and not is_close(tab) and said(tab) == words
+  wait(3800ms)
+  expect said(tab) == "Pip: No. It’s more like a biscuit."
+  wait(400ms)
+  expect said(tab) == "Grandpa: Just look at what you drew."
+  wait(5800ms)
+  expect is_on_the_moon(tab) and titles(tab).is_empty()
+
+  tab.press("z")
+  tab.click("Carry on from here")
+  expect titles(tab) == ["Over the moon!"] and said(tab) == ""
+  expect place_of(tab, "#scene .moon") == Vector(400.0, -10.0)
+  expect tab.count(css("#scene .waving")) == 0
+
+  // If she gets there again, the chat begins afresh.
+  set_up_the_win(tab)
+  go_back.wait_until_she_sits(tab)
+  wait(2s)
+  expect is_close(tab)
+  wait(2100ms)
+  expect said(tab) == "Grandpa: What can you see from up there?"
 }
 
 test "nothing can be moved while she sits" {
@@ -83,7 +179,7 @@ test "a second on the moon and half a minute there make the same drawing" {
     portrait = [".child.waving", ".grandpa", ".moon"].map(
       part => tab.attribute(css("{newest} {part}"), "transform")
     )
-    drawn = (line_in(tab, newest), portrait, looking.points_of(tab, "{newest} .rope"))
+    drawn = (line_in(tab, newest), portrait, points_of(tab, "{newest} .rope"))
     note = tab.texts(css(".sum dd"))
     tab.close()
     (drawn, note)

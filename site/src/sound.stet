@@ -21,6 +21,7 @@ fn tune(event: Event, hands_high: Int) -> List<Int> {
     :bumped(_) => [-5]
     :went_over(_, turns) => [5, 7, 8 + min(turns, 4)]
     :sat_down(_, _) => [5, 7, 8, 10, 8, 10, 12, 15]
+    :chatted(_) => []
     :let_go(_) => [9, 8, 7, 6]
     :came_home => [3, 5]
   }

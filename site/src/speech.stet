@@ -18,8 +18,9 @@ pub fn hear(event: Event, go: Ride) {
   if @seconds_left is not none and not next.is_urgent { return }
   @remark = next
 
-  // She goes on asking until she's given another go.
-  @seconds_left = if event is :came_home | :sat_down(_, _) { none } else { 2.8 }
+  // She goes on asking until she's given another go, and what's said on the moon stays until the
+  // next line.
+  @seconds_left = if event is :came_home | :sat_down(_, _) | :chatted(_) { none } else { 2.8 }
 }
 
 pub fn fade(seconds: F64) {
@@ -53,8 +54,15 @@ pub view Bubble(words: Str, speaker: Vector, lens: Camera, go: Ride, spiral: Are
   live writing = lettering.write(words)
   live half = Vector(@writing.width / 2.0 + 14.0, @writing.height / 2.0 + 11.0)
   live scale = 1.6 / lens.zoom.sqrt()
-  live center =
-    bubble.center(speaker, @half * @scale, tail_length * @scale, lens, bubble.obstacles(go), spiral)
+  live center = bubble.center(
+    speaker,
+    @half * @scale,
+    tail_length * @scale,
+    lens,
+    bubble.obstacles(go),
+    spiral,
+    is_below: bubble.goes_below(speaker, go),
+  )
   live tail = tail_outline(@half, (speaker - @center) / @scale)
 
   <g

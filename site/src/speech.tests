@@ -14,6 +14,15 @@ test "so can all of the chatter in a long go" {
   }
 }
 
+test "and the chat on the moon, in which they take turns and say twelve lines before any again" {
+  chat = List.filled_by(30, line => talk.remark_on(:chatted(line), Ride(800)) else panic("silence"))
+  for line, said in chat {
+    expect lettering.write(said.words).width < 260.0
+    expect (said.speaker == :grandpa) == (line % 2 == 0)
+    expect chat.find_where(other => other.words == said.words) == line % 12
+  }
+}
+
 test "remarks fade, but she keeps asking to go again" with test_tabs {
   tab = open_page()
   expect tab.texts(css("#subtitle")) == ["Pip: Push me over the moon, Grandpa!"]

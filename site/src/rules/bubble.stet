@@ -1,10 +1,11 @@
 // Where a speech bubble goes.
 import ./area { Area }
 import ./camera { Camera }
+import ./grandpa
 import ./ride { Ride }
 import ./vector { Vector }
 
-// What's drawn over a bubble, and so would hide its words.
+// What's drawn over a bubble, and so would hide its words, or what a bubble mustn't hide.
 pub fn obstacles(go: Ride) -> List<Area> {
   var areas: List<Area> = [Area.around(go.swing.sky.place(:moon), Vector(62.0, 62.0))]
   if go.phase == :floating {
@@ -12,12 +13,24 @@ pub fn obstacles(go: Ride) -> List<Area> {
     areas.push(Area.around(go.swing.seat() + Vector(14.0, -70.0), Vector(70.0, 56.0)))
   }
 
+  // While they chat, the one who's listening stays in sight too.
+  if go.has_settled() {
+    for middle in [go.swing.seat() - Vector(0.0, 25.0), grandpa.chest(go.spot, go.swing.length)] {
+      areas.push(Area.around(middle, Vector(40.0, 65.0)))
+    }
+  }
+
   areas
 }
 
-// A bubble goes above and to the right of its speaker, or below if that's out of view. If something
-// is in the way there, it takes the nearest clear place, which is always hard by some edge.
-// `half` is half of its size, and `tail` is how far its tail sticks out.
+// While they chat, his words go below him if she's above him, or they'd look like hers.
+pub fn goes_below(speaker: Vector, go: Ride) -> Bool {
+  go.has_settled() and speaker.y > go.swing.seat().y
+}
+
+// A bubble goes above and to the right of its speaker, or below if it's asked to or that's out of
+// view. If something is in the way there, it takes the nearest clear place, which is always hard by
+// some edge. `half` is half of its size, and `tail` is how far its tail sticks out.
 pub fn center(
   speaker: Vector,
   half: Vector,
@@ -25,13 +38,14 @@ pub fn center(
   lens: Camera,
   in_the_way: [Area],
   spiral: Area?,
+  is_below: Bool = false,
 ) -> Vector {
   margin = half + Vector(24.0, 10.0)
   (least, most) = (lens.corner() + margin, lens.corner() + lens.size() - margin)
   above = speaker.y - 90.0 - half.y
   usual = Vector(
     speaker.x + half.x + 20.0,
-    if above < least.y { speaker.y + 60.0 + half.y } else { above },
+    if is_below or above < least.y { speaker.y + 60.0 + half.y } else { above },
   )
 
   room = Vector(tail, tail)

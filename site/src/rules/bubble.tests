@@ -42,10 +42,26 @@ test "all through a go, bubbles stay in view and off the moon, the umbrella and,
     // Each of these is a place, and how far the bubble has to be from it.
     var musts: List<(Vector, F64)> = [(moon, 60.0)]
     if go.phase == :floating { musts.push((seat + Vector(14.0, -85.0), 55.0)) }
-    if go.phase == :home { musts.append(spiral.map(place => (place, 20.0))) }
+    if go.phase == :home or (go.has_settled() and lens.zoom == 1.0) {
+      musts.append(spiral.map(place => (place, 20.0)))
+    }
+
+    if go.has_settled() {
+      chest = grandpa.chest(go.spot, go.swing.length)
+      musts.extend([(seat - Vector(0.0, 30.0), 45.0), (chest, 62.0)])
+    }
+
     half = biggest * (1.6 / lens.zoom.sqrt())
     for speaker in [seat, grandpa.chest(go.spot, go.swing.length)] {
-      middle = center(speaker, half, 18.0, lens, obstacles(go), story.now.spiral.area)
+      middle = center(
+        speaker,
+        half,
+        18.0,
+        lens,
+        obstacles(go),
+        story.now.spiral.area,
+        is_below: goes_below(speaker, go),
+      )
       (least, most) = (middle - half, middle + half)
       (corner, far_corner) = (lens.corner(), lens.corner() + lens.size())
       expect corner.x < least.x

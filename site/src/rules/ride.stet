@@ -22,6 +22,9 @@ pub const floating_ticks = 4 * ticks_per_second
 // For her first moments on the moon, she only waves and calls down to him.
 const greeting_ticks = 4 * ticks_per_second
 
+// After that, one of them says something this often.
+const ticks_per_line = 5 * ticks_per_second
+
 pub type Phase = waiting | swinging | climbing | sitting | floating | home
 
 // How the player wants things. Each thing gets there at its own pace.
@@ -34,6 +37,7 @@ pub type Event =
   | bumped(Piece)
   | went_over(piece: Piece, turns: Int)
   | sat_down(turns: Int, by_way_of_a_star: Bool)
+  | chatted(lines_before: Size)
   | let_go(Reason)
   | came_home
 
@@ -204,7 +208,7 @@ pub fn Ride.tick(edit self, plan: Plan, edit events: List<Event>) {
     }
     :swinging => @swing_on(plan, edit events)
     :climbing => @climb(edit events)
-    :sitting => @ticks_sat += 1
+    :sitting => @sit(edit events)
     :floating => @float_down(edit events)
     :home => {}
   }
@@ -330,6 +334,14 @@ fn Ride.climb(edit self, edit events: List<Event>) {
   @moon_turns = @turns_seen
   @phase = :sitting
   events.push(:sat_down(@moon_turns, @swing.route.bends.any(bend => bend.piece != :moon)))
+}
+
+fn Ride.sit(edit self, edit events: List<Event>) {
+  @ticks_sat += 1
+  ticks_of_chat = @ticks_sat - greeting_ticks
+  if @has_settled() and ticks_of_chat % ticks_per_line == 0 {
+    events.push(:chatted(ticks_of_chat / ticks_per_line))
+  }
 }
 
 fn Ride.use_ink(edit self, edit events: List<Event>) {

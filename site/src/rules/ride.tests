@@ -59,8 +59,11 @@ test "small pushes carry her over the moon, where she sits until she's called ho
   expect trial.ride.phase == :sitting
   trial.ride.let_go()
   trial.run(4)
+  chat = List.filled_by(40, line => Event.chatted(line))
   expect trial.events.filter(event => event != :pushed)
-    == [:caught(:moon), :went_over(:moon, 1), :sat_down(1, false), :came_home]
+    == [Event.caught(:moon), Event.went_over(:moon, 1), Event.sat_down(1, false)]
+      + chat
+      + [Event.came_home]
 }
 
 test "a moon that's too high leaves the rope slack, and she gets no help" {

@@ -26,6 +26,16 @@ const chatter: List<(Speaker, Text)> = [
   (:child, "I’m not even\na bit sleepy."),
 ]
 
+// While she sits on the moon, he asks and she answers.
+const moon_chat: List<(Text, Text)> = [
+  ("What can you see\nfrom up there?", "Our house! And\nGran’s slippers!"),
+  ("Is it made\nof cheese?", "No. It’s more\nlike a biscuit."),
+  ("Just look at\nwhat you drew.", "I used every\nsingle pen!"),
+  ("All that, from\nlittle pushes.", "They were very\ngood pushes."),
+  ("Are you warm\nenough, Pip?", "Yes. The moon\nis toasty."),
+  ("Take your time.\nI’ll be right here.", "Just one more\nwave, then."),
+]
+
 fn urgent(speaker: Speaker, words: Str) -> Remark { Remark { speaker, words, is_urgent: true } }
 
 pub fn remark_on(event: Event, go: Ride) -> Remark? {
@@ -44,6 +54,10 @@ pub fn remark_on(event: Event, go: Ride) -> Remark? {
     :went_over(_, _) => none
     :sat_down(1, _) => urgent(:child, "Hello down there!\nYou’re ever so small!")
     :sat_down(_, _) => urgent(:child, "Round and round!\nDid you see me?")
+    :chatted(lines_before) => {
+      (his, hers) = moon_chat[lines_before / 2 % moon_chat.size]
+      if lines_before % 2 == 0 { urgent(:grandpa, his) } else { urgent(:child, hers) }
+    }
     :let_go(:called) if go.moon_turns > 0 => urgent(:child, "Catch me!")
     :let_go(:called) => urgent(:grandpa, "Umbrella up, Pip.\nI’ve got you.")
     :let_go(:stranded) => urgent(:grandpa, "I can’t reach you.\nDown you come.")
