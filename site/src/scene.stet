@@ -46,7 +46,12 @@ pub view Scene(shows_hints: Bool) {
     }
     <Strokes strokes={play.line.finished}/>
     <Marker stroke={play.line.wet}/>
-    if shows_hints { <chalk.Hints go={play.go}/> }
+    if shows_hints {
+      <chalk.Hints
+        go={play.go}
+        planned_moon={if play.is_stopped { play.plan.sky.place(:moon) } else { none }}
+      />
+    }
     <Grandpa chest={@chest} her={@swing.seat()} stretch={@stretch}/>
     <Rope points={play.rope_line}/>
     if not play.is_stopped and speech.remark is some(remark) {

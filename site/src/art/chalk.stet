@@ -1,4 +1,5 @@
 // Hints and plans, chalked on the sky. They aren't part of the finished drawing.
+import ../rules/area { Area }
 import ../rules/forecast { Forecast }
 import ../rules/grandpa
 import ../rules/hints { Zone, zone_half_width }
@@ -10,7 +11,8 @@ import ./felt
 import ./lettering { Words }
 import ./pieces
 
-pub view Hints(go: Ride) {
+// `planned_moon` is where the moon's outline is, while time is stopped.
+pub view Hints(go: Ride, planned_moon: Vector?) {
   live zone = hints.moon_zone(go.swing)
   live sweep = valley.arc_y(go.swing.length, go.swing.reach_y()) + 40.0
   live spot = hints.best_spot(go)
@@ -32,7 +34,9 @@ pub view Hints(go: Ride) {
         />
         <Words words="she can reach" x={180.0} y={-20.0} scale={1.3}/>
       </g>
-      if @zone is some(zone) { <MoonBox zone={zone}/> }
+      if @zone is some(zone) {
+        <MoonBox zone={zone} moon={go.swing.sky.place(:moon)} planned_moon={planned_moon}/>
+      }
       if (@spot - go.spot).abs() > 70 {
         <g class="best-spot" transform={felt.at(grandpa.chest(@spot, go.swing.length))}>
           <Words words="Grandpa\nhere" x={0.0} y={-168.0} scale={1.5}/>
@@ -93,7 +97,19 @@ view Outline(d: Str, color: Literal) {
   <path d={d} stroke={color} stroke-width="5" stroke-dasharray="17 8"/>
 }
 
-view MoonBox(zone: Zone) {
+// How far the moon is drawn from its middle, glow and all, and how far its outline is.
+const moon_extent = 61.0
+const outline_extent = 41.0
+
+const label = lettering.write("moon here")
+const label_scale = 1.6
+
+view MoonBox(zone: Zone, moon: Vector, planned_moon: Vector?) {
+  live middle = Vector(0.0, zone.top - 28.0)
+  live written_on = Area.around(@middle, Vector(label.width, label.height) * (label_scale / 2.0))
+  live is_covered = @written_on.distance_to(moon) < moon_extent
+    or (planned_moon is some(place) and @written_on.distance_to(place) < outline_extent)
+
   <rect
     class="zone"
     x={-zone_half_width}
@@ -106,7 +122,14 @@ view MoonBox(zone: Zone) {
     stroke-width="5"
     stroke-dasharray="2 12"
   />
-  <Words words="moon here" x={0.0} y={zone.top - 28.0} scale={1.6}/>
+  if not @is_covered {
+    <path
+      class="moon-here"
+      d={label.path}
+      transform="{felt.at(@middle)} scale({label_scale})"
+      stroke-width="2"
+    />
+  }
   if zone.top < zone.twice_above {
     <path d="M{-zone_half_width} {zone.twice_above}H{zone_half_width + 170.0}" stroke-width="3"/>
     <Words words="twice!" x={zone_half_width + 122.0} y={zone.twice_above - 18.0} scale={1.3}/>

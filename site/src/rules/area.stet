@@ -16,6 +16,11 @@ pub fn Area.joined(self, other: Area) -> Area {
   }
 }
 
+// How far a place is from the nearest part of this.
+pub fn Area.distance_to(self, place: Vector) -> F64 {
+  place.distance_to(Vector(place.x.clamp(@least.x, @most.x), place.y.clamp(@least.y, @most.y)))
+}
+
 // How much paper the two have in common.
 pub fn Area.overlap(self, other: Area) -> F64 {
   width = min(@most.x, other.most.x) - max(@least.x, other.least.x)
