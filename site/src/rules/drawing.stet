@@ -41,6 +41,11 @@ pub fn Highlights.new(go: Ride) -> Highlights {
   Highlights { portrait: go, highest_y: go.swing.seat().y }
 }
 
+// There's nothing better about this moment than what has been kept.
+pub spec fn Highlights.has_seen(self, go: Ride) -> Bool {
+  not (go.swing.seat().y < @highest_y) and go.moon_turns <= @portrait.moon_turns
+}
+
 // She's drawn sitting on the moon if she got there, and otherwise at her highest.
 pub fn Highlights.follow(edit self, go: Ride) {
   is_higher = go.phase == :waiting or go.swing.seat().y < @highest_y

@@ -30,6 +30,7 @@ pub type History {
   snapshots: List<Snapshot> = [],
 }
   claim every then in @snapshots { then.go.phase == :swinging }
+  claim if @now.go.phase == :sitting { @now.highlights.has_seen(@now.go) }
   // No moment needs a stroke that could be rubbed out without it.
   claim every then in @snapshots { then.bookmark.finished <= @now.line.finished.size }
   claim every later in 0..@snapshots.size {
@@ -91,6 +92,15 @@ pub fn History.tick(edit self, plan: Plan) -> List<Event> {
   claim identical(@now.go, (old @now.go).ticked(plan).0)
   claim @keeps(old self, old @size())
   claim @size() == old @size() or (@size() == old @size() + 1 and @ends_now(plan))
+
+  // Sitting longer changes nothing that the note, her drawing or the slider's end is made from.
+  claim if old @now.go.phase == :sitting {
+    identical(@now.go.swing, old @now.go.swing)
+      and @now.go.pushes == old @now.go.pushes
+      and identical(@now.line, old @now.line)
+      and identical(@now.highlights, old @now.highlights)
+      and @size() == old @size()
+  }
 
   (go, events) = @now.go.ticked(plan)
   @now.go = go
