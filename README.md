@@ -62,13 +62,18 @@ Some rules are *checked on every move*: the code tests a move and refuses it if 
 - Only tested: that a piece gets round any one other (it can be wedged between two), that crowded pieces soon come to rest, where the rope goes slack, and that the drawn rope, sag and all, measures its true length and hangs over any piece that it meets. The sag has no weight or motion of its own, so it's the rope's tight route that decides which side of a piece it's on.
 
 **She always comes down safely to him.** The rope slips off whatever it's on, and she floats down under her umbrella. That happens when you call her, and while she's swinging it also happens after 15 seconds with no push or adjustment, or when the pens run dry after three minutes. From the moon, she comes only when she's called.
-- Proved: whatever you do, a go ends within 190 seconds of the swing's own time, and within four seconds of your calling her. Grandpa is then back at his place, and she's sitting still, within a fifth of a hand of where the swing hangs and within six hands of his chest.
+- Proved: whatever you do, a go ends within 185 seconds of the swing's own time, not counting her time on the moon, and within four seconds of your calling her. Grandpa is then back at his place, and she's sitting still, within a fifth of a hand of where the swing hangs and within six hands of his chest.
 - Checked on every move: she's never further from the star than the rope is long, give or take the same ten-thousandth.
 - Only tested: that the ground is everywhere further off than that, and that she sinks gently, with no jump on the way.
 
+**She stays on the moon until she's called, and sitting longer changes nothing.**
+- Proved: while she sits, no passing of time and no plan brings her down, or moves her, the sky, the rope or Grandpa.
+- Proved: nor does it change her energy's account, the count of pushes, her line, her portrait, her height or the slider's last moment.
+- Only tested: that her way down, and so the finished drawing, is the same after a stay of any length. So are the chat, the view, and that until she sits she moves as she did before she could stay, for which six recorded goes are played again.
+
 **Going back leaves no trace.** The go is always one that you could have played straight through with the moves that you kept.
 - Proved: a moment is remembered exactly as it was, with her line, the best of the go so far and where things had been sent. Nothing that happens later changes it, unless it's rubbed out.
-- Proved: carrying on makes that very moment the present, keeps the earlier ones and forgets the later ones. The go then takes the same ticks as any other, so the rules above hold of it, and the 190 seconds count only time that's kept.
+- Proved: carrying on makes that very moment the present, keeps the earlier ones and forgets the later ones. The go then takes the same ticks as any other, so the rules above hold of it, and the 185 seconds count only time that's kept.
 - Only tested: that there's a moment for every tenth, where the slider's marks are, and that goes with many rewinds equal their straight replays. So are planning, Never mind, and what goes on the fridge.
 
 **If you carry on and touch nothing, she does what the dotted line showed.**
