@@ -43,44 +43,47 @@ Speech bubbles keep clear of the moon, her umbrella and the last spiral that she
 
 ## The rules that it keeps
 
-Some rules are *checked on every move*: the code tests a move and refuses it if it would break the rule, and what's proved is that no move gets past that test. That a fair move is allowed, so that she doesn't freeze in mid-air and pieces don't stick, is only tested.
+Lengths are in *hands*, and the longest rope is 86 of them. Energy is in hands too, by the height that it would lift her to. A *piece* is the moon or a spare star. Times are the swing's own, which runs in *ticks*, 240 to the second, and is slower than the clock while you hold a piece or she whirls round the moon.
+
+Some rules are *checked on every move*: the code tests a move and refuses it if it would break the rule, and what's proved is that no move gets past that test. It's only tested that fair moves do happen: that Grandpa pushes when he can, that pieces don't stick, and that she doesn't freeze in mid-air.
 
 **All her height is earned.** Her energy is kept in an exact account, which the note beside the picture shows. **She can hold at most 92 hands of it,** speed and height together, which keeps her on the paper. A push or an adjustment that would take her past that is refused: Grandpa lets her go by, and the rope or the piece waits until it can move without doing so.
 - Checked on every move: she's never higher than her starting height, his pushes and your adjustments pay for, even in the last scoot up to the moon's top, and never higher than 92 hands. A push adds at most 4.3 hands, a twentieth of the longest rope.
 - Checked on every move: each step of the rope or of a piece either leaves her alone, or changes her energy by the work that it does on the rope, to a millionth of a hand.
-- Proved: a step that leaves the rope long enough to reach her gives her nothing. If the rope was already slack, it doesn't affect her at all.
-- Proved: you're credited with nothing unless the rope's length changes or a piece really moves. So a piece that has stopped short of where you put it earns nothing.
-- Proved: he pushes only when she's within eight hands of him, at most once in 0.6 seconds, and he's credited with nothing between pushes. He walks a step at a time, and only toward where you send him, until he goes back to catch her.
+- Proved: such a step gives her nothing unless it pulls her in. If the rope is slack and stays slack, she doesn't feel it at all.
+- Proved: you're credited with nothing unless the rope's length changes or a piece really moves. So a piece that's stuck short of where you put it earns nothing while it waits.
+- Proved: he pushes only when she's within eight hands of him, at most once in 0.6 seconds, and he's credited with nothing between pushes.
+- Proved: he walks a step at a time, and only toward where he's sent, until he goes back to catch her. If you've moved him away before the go, **Push, Grandpa!** sends him back to her for the first push.
 - Proved: the sum that's worked out for the note adds up, and each line is within a hand of the account.
 - Only tested: the formulas for energy and work, which those claims take on trust, and that she moves as a real pendulum does. The work is compared with the rope's force on a piece, times how far that's moved.
 
 **The rope wraps and unwraps without changing its length, and goes slack when she's too slow.**
 - Proved: the amount of rope that's out changes only when you ask, and a piece only ever moves nearer to where you put it. Its middle never leaves the paper.
-- Proved: the rope's route begins at the star, ends at her seat, and is laid round its pieces where they are now.
+- Proved: the rope's *route*, which is how it would lie if pulled tight, begins at the swing's star, ends at her seat, and goes round the pieces that it has caught, where they are now.
 - Checked on every move: the route never needs more rope than is out, give or take a ten-thousandth of a hand. Until the rope slips off for her to come down, no straight stretch of it cuts through a piece.
 - Only tested: the geometry that those claims take on trust, which is where a line touches or cuts a circle, and how far round each piece the rope is wound. One test retraces the route from its lengths and angles, and compares it with how often she has gone round each piece, which also shows that the rope doesn't jump across one.
-- Only tested: that a piece gets round any one other (it can be wedged between two), that crowded pieces soon come to rest, where the rope goes slack, and that the drawn rope, sag and all, measures its true length and hangs over any piece that it meets. The sag has no weight or motion of its own, so it's the rope's tight route that decides which side of a piece it's on.
+- Only tested: that a piece gets round any one other (it can be wedged between two), that crowded pieces soon come to rest, where the rope goes slack, and that the drawn rope, sag and all, measures its true length and hangs over any piece that it meets. The sag has no weight or motion of its own, so the route decides which side of a piece the rope is on.
 
 **She always comes down safely to him.** The rope slips off whatever it's on, and she floats down under her umbrella. That happens when you call her, and while she's swinging it also happens after 15 seconds with no push or adjustment, or when the pens run dry after three minutes. From the moon, she comes only when she's called.
-- Proved: whatever you do, a go ends within 185 seconds of the swing's own time, not counting her time on the moon, and within four seconds of your calling her. Grandpa is then back at his place, and she's sitting still, within a fifth of a hand of where the swing hangs and within six hands of his chest.
-- Checked on every move: she's never further from the star than the rope is long, give or take the same ten-thousandth.
-- Only tested: that the ground is everywhere further off than that, and that she sinks gently, with no jump on the way.
+- Proved: whatever you do, a go ends within 185 seconds, not counting her time on the moon or time that you rub out. It ends within four seconds of your calling her. Grandpa is then back at his place, and she's sitting still, within a fifth of a hand of where the swing hangs and within six hands of his chest.
+- Checked on every move: she's never further from the star than the rope is long, give or take a ten-thousandth of a hand.
+- Only tested: that the ground is everywhere further off than that, and that she sinks gently, with no jump on the way. So are the 15 seconds and the three minutes, and that nothing else brings her down before she sits.
 
 **She stays on the moon until she's called, and sitting longer changes nothing.**
 - Proved: while she sits, no passing of time and no plan brings her down, or moves her, the sky, the rope or Grandpa.
 - Proved: nor does it change her energy's account, the count of pushes, her line, her portrait, her height or the slider's last moment.
-- Only tested: that her way down, and so the finished drawing, is the same after a stay of any length. So are the chat, the view, and that until she sits she moves as she did before she could stay, for which six recorded goes are played again.
+- Only tested: that her way down, and so the finished drawing, is the same after a stay of any length. So are the chat and the view. Six recorded goes are played again, to check that the way she moves until she sits hasn't changed.
 
 **Going back leaves no trace.** The go is always one that you could have played straight through with the moves that you kept.
-- Proved: a moment is remembered exactly as it was, with her line, the best of the go so far and where things had been sent. Nothing that happens later changes it, unless it's rubbed out.
-- Proved: carrying on makes that very moment the present, keeps the earlier ones and forgets the later ones. The go then takes the same ticks as any other, so the rules above hold of it, and the 185 seconds count only time that's kept.
-- Only tested: that there's a moment for every tenth, where the slider's marks are, and that goes with many rewinds equal their straight replays. So are planning, Never mind, and what goes on the fridge.
+- Proved: a moment is remembered exactly as it was, with her line, her portrait, her greatest height and where things had been sent. Nothing that happens later changes it, unless it's rubbed out.
+- Proved: carrying on makes that very moment the present, keeps the earlier ones and forgets the later ones. The go then runs like any other, so the rules above hold of it.
+- Only tested: that there's a moment for every tenth, where the slider's marks are, and that after going back many times, the go matches the kept moves played straight through. So are planning, Never mind, and what goes on the fridge.
 
 **If you carry on and touch nothing, she does what the dotted line showed.**
-- Proved: the line's points are exactly where her seat is after each tick under the plans, for five seconds or until she stops swinging. It has the mark just when she'd take hold of the moon.
+- Proved: the line's points are exactly where her seat is after each tick under the plans, for five seconds or until she stops swinging. It ends in a star just when she'd take hold of the moon.
 - Only tested: that the page draws that line, and carries on with the same moment and plans.
 
-The proofs are about site/src/rules. They show that every tick ends, but don't rule out a panic. That the page runs the clock and passes on what you ask is only tested, as are her sitting on the moon's very top, the count of her turns, the hints, the wishes, the marker, the bubbles, the fridge and everything that the page draws. The music box is tested to run, and not for how it sounds.
+The proofs are about site/src/rules. They show that a tick can't hang, but not that it can't stop with an error. That the page runs the clock and passes on what you ask is only tested, as are her going over the moon before she sits, her sitting on its very top, the count of her turns, the hints, the wishes, the marker, the bubbles, the fridge and everything that the page draws. The music box is tested to run, and not for how it sounds. REVIEWS.md has the bugs that reviews have found in these parts.
 
 ## The code
 
