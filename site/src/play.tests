@@ -165,6 +165,15 @@ test "nothing can be moved while she sits" {
   expect tab.texts(css("#rope-out")) == ["78 hands"] and place_of(tab, "#scene .grandpa").x == -56.0
 }
 
+// Its line, its portrait and its rope.
+fn newest_drawing(tab: BrowserTab) -> (List<Text>, List<Text?>, List<Vector>) {
+  newest = "li:first-child .keepsake"
+  portrait = [".child.waving", ".grandpa", ".moon"].map(
+    part => tab.attribute(css("{newest} {part}"), "transform")
+  )
+  (line_in(tab, newest), portrait, points_of(tab, "{newest} .rope"))
+}
+
 test "a second on the moon and half a minute there make the same drawing" {
   set_time_limit(240s)
   seen = [1s, 30s].map(stay => {
@@ -175,11 +184,7 @@ test "a second on the moon and half a minute there make the same drawing" {
     wait(4100ms)
     expect said(tab) == "Pip: Once more, Grandpa?" and titles(tab)[0] == "Over the moon!"
     expect tab.texts(css(".fridge small"))[0] == "49 hands high, 23 pushes"
-    newest = "li:first-child .keepsake"
-    portrait = [".child.waving", ".grandpa", ".moon"].map(
-      part => tab.attribute(css("{newest} {part}"), "transform")
-    )
-    drawn = (line_in(tab, newest), portrait, points_of(tab, "{newest} .rope"))
+    drawn = newest_drawing(tab)
     note = tab.texts(css(".sum dd"))
     tab.close()
     (drawn, note)
@@ -219,4 +224,74 @@ test "until she has scooted to the top, the button, the hint and calling her are
   expect not is_yellow(tab)
   tab.click("Bring her down")
   expect said(tab) == "Grandpa: Umbrella up, Pip. I’ve got you." and gold_stars(tab).is_empty()
+}
+
+// Goes back to this moment, which has to be behind her, and carries on with the moon and the green
+// star planned at these places. They're in hands from the swing's star.
+fn carry_on_from(tab: BrowserTab, tenth: Int, moon: Vector, star: Vector? = none) {
+  tab.type("Go back", "{tenth - 1}")
+  tab.type("Go back", "{tenth}")
+  key_by(tab, "The moon", moon - Vector(40.0, -1.0))
+  if star is some(place) { key_by(tab, "The green star", place - Vector(-27.0, -2.5)) }
+  tab.click("Carry on from here")
+}
+
+// An arrow moves an outline five hands, or one with Shift.
+fn key_by(tab: BrowserTab, piece: Str, hands: Vector) {
+  for (distance, back, forth) in [(hands.x, "left", "right"), (hands.y, "up", "down")] {
+    (key, steps) = (if distance < 0.0 { back } else { forth }, distance.abs().to_int_clamped())
+    for _ in 0..steps / 5 { tab.press_in(piece, key) }
+    for _ in 0..steps % 5 { tab.press_in(piece, "shift+{key}") }
+  }
+}
+
+// She sat down within the last tenth of a second, so this looks just before and just after.
+fn expect_bedtime_in(tab: BrowserTab, time: Duration) {
+  wait(time - 200ms)
+  expect is_on_the_moon(tab) and is_yellow(tab)
+  wait(300ms)
+  expect said(tab) == "Grandpa: Bedtime, Pip. Down you come." and tab.is_visible("Coming down…")
+  wait(3700ms)
+  expect tab.is_visible("Coming down…")
+  wait(300ms)
+  expect child(tab) == Vector(0.0, 780.0) and said(tab) == "Pip: Once more, Grandpa?"
+}
+
+test "left on the moon, she chats until bedtime, and comes home with the same drawing" {
+  set_time_limit(300s)
+  called = win()
+  called.click("Bring her down")
+  wait(4100ms)
+  drawn = newest_drawing(called)
+  called.close()
+
+  tab = win()
+  wait(2m)
+  expect said(tab) == "Pip: Just one more wave, then."
+  expect_bedtime_in(tab, 3400ms)
+  expect titles(tab) == ["Over the moon!"; 2] and newest_drawing(tab) == drawn
+  expect tab.texts(css(".fridge small")) == ["49 hands high, 23 pushes"; 2]
+}
+
+test "if she sits just before bedtime, she gets her gold star and a short stay" {
+  set_time_limit(300s)
+  tab = begin()
+  play_until(tab, 1750)
+  carry_on_from(tab, 1750, Vector(0.0, 62.0))
+  go_back.wait_until_she_sits(tab)
+  expect gold_stars(tab).has("Sit on the moon")
+  expect_bedtime_in(tab, 5800ms)
+}
+
+test "time that's stopped or rubbed out brings bedtime no nearer" {
+  set_time_limit(300s)
+  tab = begin()
+  play_until(tab, 1700)
+  carry_on_from(tab, 590, Vector(0.0, 62.0))
+  go_back.wait_until_she_sits(tab)
+  wait(20s)
+  tab.press("z")
+  wait(3m)
+  tab.click("Never mind")
+  expect_bedtime_in(tab, 103_400ms)
 }
