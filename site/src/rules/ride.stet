@@ -47,6 +47,8 @@ pub type Ride {
   pub readonly swing: Swing,
   pub readonly spot: grandpa.Spot = grandpa.home,
   pub readonly phase: Phase = :waiting,
+  // How many ticks the go has lasted, from its beginning until she's home.
+  pub readonly age: Int = 0,
   // How long the phase has left, at the most. Waiting and sitting have no limit.
   pub readonly ticks_left: Int = 1,
   pub readonly pushes: Int = 0,
@@ -62,8 +64,11 @@ pub type Ride {
   climb_angle: F64 = 0.0,
 }
   claim @ticks_left >= 1
-  // This holds however the go was begun.
-  claim @ticks_to_home() <= 185 * ticks_per_second
+  // She's home within 190 seconds, however the go was begun and wherever she has spent them.
+  claim @age + @ticks_to_home() <= 190 * ticks_per_second
+  claim @age - @ticks_sat + @ticks_to_home() <= 185 * ticks_per_second
+  claim if @phase == :waiting { @age == 0 }
+  claim if @phase is :waiting | :swinging | :climbing { @ticks_sat == 0 }
   claim if @phase is not :floating | :home { @swing.is_threaded() }
   // He always has time to get back to where she'll land.
   claim if @phase == :floating {
@@ -117,7 +122,10 @@ pub fn Ride.start(edit self) {
   claim identical(@swing, old @swing)
   claim if old @phase == :waiting { @phase == :swinging } else { identical(self, old self) }
 
-  if @phase == :waiting { @begin(:swinging, longest_swinging) }
+  if @phase == :waiting {
+    @phase = :swinging
+    @ticks_left = longest_swinging
+  }
 }
 
 // The rope slips off whatever it's on, and she opens her umbrella.
@@ -134,18 +142,12 @@ pub fn Ride.let_go(edit self) {
   }
 }
 
-fn Ride.begin(edit self, phase: Phase, ticks: Int) {
-  proved require 1 <= ticks <= longest_swinging
-  require phase != :floating and phase != :home
-  require @phase is not :floating | :home
-
-  @phase = phase
-  @ticks_left = ticks
-}
-
 // Lets one tick pass, and adds what happened in it to `events`.
 pub fn Ride.tick(edit self, plan: Plan, edit events: List<Event>) {
   claim terminates
+
+  // Every tick of a go counts toward its age, on the moon or off it.
+  claim @age == old @age + if old @phase is :waiting | :home { 0 } else { 1 }
 
   // Once a go has begun, every tick off the moon brings her nearer to home, whatever the player
   // does.
@@ -158,7 +160,12 @@ pub fn Ride.tick(edit self, plan: Plan, edit events: List<Event>) {
   // On the moon, nothing changes but the time, whatever the plan is. So she stays until she's
   // called.
   claim if old @phase == :sitting {
-    identical(self, Ride { ..old self, ticks_sat: @ticks_sat, ticks_since_push: @ticks_since_push })
+    identical(self, Ride {
+      ..old self,
+      age: @age,
+      ticks_sat: @ticks_sat,
+      ticks_since_push: @ticks_since_push,
+    })
   }
 
   claim (@ticks_to_home() == 0) == (@phase == :home)
@@ -197,6 +204,7 @@ pub fn Ride.tick(edit self, plan: Plan, edit events: List<Event>) {
   claim (@swing.length - plan.length).abs() <= (old @swing.length - plan.length).abs()
   claim sky.is_approaching(old @swing.sky, @swing.sky, plan.sky)
 
+  is_under_way = @phase is not :waiting | :home
   @ticks_since_push += 1
   match @phase {
     :waiting => {
@@ -212,6 +220,8 @@ pub fn Ride.tick(edit self, plan: Plan, edit events: List<Event>) {
     :floating => @float_down(edit events)
     :home => {}
   }
+
+  if is_under_way { @age += 1 }
 }
 
 // The go one tick later, and what happened in that tick.
@@ -310,11 +320,14 @@ fn Ride.can_climb(self) -> Bool {
 
 // She climbs the way that unwinds the rope, since there's none left to go the other way.
 fn Ride.begin_climb(edit self) {
+  require @phase == :swinging
+
   way = @swing.route.bends[@swing.route.bends.size - 1].way
   from_top = Vector(0.0, -1.0).angle_to(@swing.seat() - @swing.sky.place(:moon))
   @climb_angle = (from_top * way.sign).floor_mod(tau) * way.sign
   @turns_seen += @swing.route.earlier_turns(@swing.sky)
-  @begin(:climbing, climbing_ticks)
+  @phase = :climbing
+  @ticks_left = climbing_ticks
 }
 
 // She scoots round the moon's rim to its top, on the speed that she has left.
@@ -337,6 +350,8 @@ fn Ride.climb(edit self, edit events: List<Event>) {
 }
 
 fn Ride.sit(edit self, edit events: List<Event>) {
+  require @phase == :sitting
+
   @ticks_sat += 1
   ticks_of_chat = @ticks_sat - greeting_ticks
   if @has_settled() and ticks_of_chat % ticks_per_line == 0 {
