@@ -13,7 +13,7 @@ It's HTML and SVG, written in Stet. Stet's pages are experimental, and this one 
 1. Press **Push, Grandpa!** and drag him up the hill as she gets higher. He pushes best where she's slowest.
 2. When a dotted box appears, wait until she swings away, and drag the moon into it. Time slows while you hold the moon or a star.
 3. If she misses, press Z or slide **Go back**, and try another sky from there.
-4. Once she's on the moon, fetch someone to look. She stays until you press **Bring her down**.
+4. Once she's on the moon, fetch someone to look. She stays until you press **Bring her down**, or until bedtime.
 5. Try the rest of her wishes. Stars bend the rope too, and winding in at the bottom and letting out at the top pumps the swing.
 
 W and S work the rope, and A and D move Grandpa. Tab to the moon or a star to move it with the arrows, which slows time too. **Again!** takes a fresh sheet and puts the sky back. Drawings and gold stars are kept in the browser. A go that's under way is saved every second, so if you leave the page, it's on the fridge when you come back.
@@ -22,11 +22,12 @@ The chalk words "Moon here" are left out while the moon, glow and all, or its ou
 
 ## On the moon
 
-She sits and waves for as long as you like. She doesn't lose patience, the pens don't run dry, and sitting longer changes nothing in the note or in her drawing. Gold stars come as she sits down, and the sky, the rope and Grandpa can't be moved.
+She sits and waves until you call her, or until bedtime. She doesn't lose patience, the pens don't run dry, and sitting longer changes nothing in the note or in her drawing. Gold stars come as she sits down, and the sky, the rope and Grandpa can't be moved.
 
 - **For four seconds** the view stays close, and she calls down to him. Then it eases out to the whole paper.
 - **They chat** from then on, Grandpa first, taking turns. Each line stays up for five seconds, until the next, and they begin again after twelve. These bubbles keep off both of them too, and his go below him when she's above him.
 - **The big button is yellow** from the moment that she sits. Press it, and she says "Catch me!" and floats down. If she's still scooting up to the top, it's Grandpa who speaks, as at any other time.
+- **Bedtime** is when the go is 186 seconds old. That counts her time on the moon, but not time that's stopped or rubbed out. Grandpa says "Bedtime, Pip. Down you come.", and the rest is as if you'd called her.
 
 ## Going back
 
@@ -64,15 +65,15 @@ Some rules are *checked on every move*: the code tests a move and refuses it if 
 - Only tested: the geometry that those claims take on trust, which is where a line touches or cuts a circle, and how far round each piece the rope is wound. One test retraces the route from its lengths and angles, and compares it with how often she has gone round each piece, which also shows that the rope doesn't jump across one.
 - Only tested: that a piece gets round any one other (it can be wedged between two), that crowded pieces soon come to rest, where the rope goes slack, and that the drawn rope, sag and all, measures its true length and hangs over any piece that it meets. The sag has no weight or motion of its own, so the route decides which side of a piece the rope is on.
 
-**She always comes down safely to him.** The rope slips off whatever it's on, and she floats down under her umbrella. That happens when you call her, and while she's swinging it also happens after 15 seconds with no push or adjustment, or when the pens run dry after three minutes. From the moon, she comes only when she's called.
-- Proved: whatever you do, a go ends within 185 seconds, not counting her time on the moon or time that you rub out. It ends within four seconds of your calling her. Grandpa is then back at his place, and she's sitting still, within a fifth of a hand of where the swing hangs and within six hands of his chest.
+**She always comes down safely to him.** The rope slips off whatever it's on, and she floats down under her umbrella. That happens when you call her, and while she's swinging it also happens after 15 seconds with no push or adjustment, or when the pens run dry after three minutes. From the moon, she comes when she's called or at bedtime.
+- Proved: whatever you do or don't do, a go ends within 190 seconds, counting her time on the moon but not time that's stopped or rubbed out. At most 185 of them are spent off the moon. It ends within four seconds of your calling her. Grandpa is then back at his place, and she's sitting still, within a fifth of a hand of where the swing hangs and within six hands of his chest.
 - Checked on every move: she's never further from the star than the rope is long, give or take a ten-thousandth of a hand.
 - Only tested: that the ground is everywhere further off than that, and that she sinks gently, with no jump on the way. So are the 15 seconds and the three minutes, and that nothing else brings her down before she sits.
 
-**She stays on the moon until she's called, and sitting longer changes nothing.**
-- Proved: while she sits, no passing of time and no plan brings her down, or moves her, the sky, the rope or Grandpa.
+**She stays on the moon until she's called or it's bedtime, and sitting longer changes nothing.**
+- Proved: unless you call her, she sits until the go is 186 seconds old, and lets go just then. While she sits, no passing of time and no plan moves her, the sky, the rope or Grandpa.
 - Proved: nor does it change her energy's account, the count of pushes, her line, her portrait, her height or the slider's last moment.
-- Only tested: that her way down, and so the finished drawing, is the same after a stay of any length. So are the chat and the view. Six recorded goes are played again, to check that the way she moves until she sits hasn't changed.
+- Only tested: that her way down, and so the finished drawing, is the same after a stay of any length, whether she's called or it's bedtime. So are the chat and the view. Six recorded goes are played again, to check that the way she moves until she sits hasn't changed.
 
 **Going back leaves no trace.** The go is always one that you could have played straight through with the moves that you kept.
 - Proved: a moment is remembered exactly as it was, with her line, her portrait, her greatest height and where things had been sent. Nothing that happens later changes it, unless it's rubbed out.

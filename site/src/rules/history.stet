@@ -102,9 +102,12 @@ pub fn History.tick(edit self, plan: Plan) -> List<Event> {
       and @size() == old @size()
   }
 
+  was_sitting = @now.go.phase == :sitting
   (go, events) = @now.go.ticked(plan)
   @now.go = go
-  @now.line.follow(@now.go, events)
+
+  // Her dotted line begins after the tick in which bedtime comes, just as it does after a call.
+  if not was_sitting { @now.line.follow(@now.go, events) }
   @now.highlights.follow(@now.go)
   @now.spiral.follow(@now.go, events)
 

@@ -140,10 +140,16 @@ test "however long she sits, and whatever is asked for, she comes down to the sa
   made = Clock.now()
   var brief = the_win(), long = copy brief, plan = Plan {}
   meddle(edit plan, each(0..3))
-  long.run(plan, each(1, 40, 150, 6000))
+  long.run(plan, each(1, 40, 150, 1230))
   expect long.now.go.phase == :sitting and long.size() == brief.size()
   brief.let_go()
-  long.let_go()
+  if each(true, false) {
+    long.let_go()
+  } else {
+    while long.now.go.phase == :sitting { _ = long.tick(plan) }
+    expect long.now.go.age == 186 * 240
+  }
+
   while brief.now.go.phase != :home {
     expect long.tick(plan) == brief.tick(moon_at(0.0, 620.0))
     expect long.now.go.swing == brief.now.go.swing

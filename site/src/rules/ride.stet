@@ -10,6 +10,9 @@ import ./vector { Vector }
 // The marker runs dry after three minutes.
 pub const longest_swinging = 180 * ticks_per_second
 
+// If she's still on the moon when the go is this old, she lets go by herself.
+const bedtime = 186 * ticks_per_second
+
 // She gives up when nobody has pushed her or changed anything for this long.
 const patience = 15 * ticks_per_second
 
@@ -41,7 +44,7 @@ pub type Event =
   | let_go(Reason)
   | came_home
 
-pub type Reason = called | stranded | out_of_ink
+pub type Reason = called | stranded | out_of_ink | bedtime
 
 pub type Ride {
   pub readonly swing: Swing,
@@ -49,7 +52,7 @@ pub type Ride {
   pub readonly phase: Phase = :waiting,
   // How many ticks the go has lasted, from its beginning until she's home.
   pub readonly age: Int = 0,
-  // How long the phase has left, at the most. Waiting and sitting have no limit.
+  // How long the phase has left, at the most. It isn't used while she waits or sits.
   pub readonly ticks_left: Int = 1,
   pub readonly pushes: Int = 0,
   pub readonly ticks_since_push: Int = breather,
@@ -69,6 +72,7 @@ pub type Ride {
   claim @age - @ticks_sat + @ticks_to_home() <= 185 * ticks_per_second
   claim if @phase == :waiting { @age == 0 }
   claim if @phase is :waiting | :swinging | :climbing { @ticks_sat == 0 }
+  claim if @phase == :sitting { @age < bedtime }
   claim if @phase is not :floating | :home { @swing.is_threaded() }
   // He always has time to get back to where she'll land.
   claim if @phase == :floating {
@@ -157,11 +161,19 @@ pub fn Ride.tick(edit self, plan: Plan, edit events: List<Event>) {
 
   claim if old @phase == :floating { @phase is :floating | :home }
 
-  // On the moon, nothing changes but the time, whatever the plan is. So she stays until she's
-  // called.
+  // On the moon, nothing changes but the time, whatever the plan is. So unless she's called, she
+  // stays until the go is 186 seconds old, and then has the whole of her way down before her.
   claim if old @phase == :sitting {
+    (phase, ticks_left) = if @age < 186 * ticks_per_second {
+      (Phase.sitting, old @ticks_left)
+    } else {
+      (Phase.floating, floating_ticks)
+    }
+
     identical(self, Ride {
       ..old self,
+      phase,
+      ticks_left,
       age: @age,
       ticks_sat: @ticks_sat,
       ticks_since_push: @ticks_since_push,
@@ -354,7 +366,10 @@ fn Ride.sit(edit self, edit events: List<Event>) {
 
   @ticks_sat += 1
   ticks_of_chat = @ticks_sat - greeting_ticks
-  if @has_settled() and ticks_of_chat % ticks_per_line == 0 {
+  if @age + 1 == bedtime {
+    @let_go()
+    events.push(:let_go(:bedtime))
+  } else if @has_settled() and ticks_of_chat % ticks_per_line == 0 {
     events.push(:chatted(ticks_of_chat / ticks_per_line))
   }
 }

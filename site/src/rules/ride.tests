@@ -46,7 +46,7 @@ test "following her up the hill gets her much higher than staying at the bottom"
   expect keen.seconds() < 50 and lazy.reach() < 340.0
 }
 
-test "small pushes carry her over the moon, where she sits until she's called home" {
+test "small pushes carry her over the moon, where she sits until she's called or it's bedtime" {
   var trial = Trial()
   trial.work_up_to(450.0)
   trial.put(:moon, 27.0, 680.0)
@@ -55,15 +55,19 @@ test "small pushes carry her over the moon, where she sits until she's called ho
   expect trial.ride.swing.rider.adjusted == 0
 
   // This outlasts her patience and the pens.
-  trial.run(200)
+  sat_at = trial.ride.age
+  while trial.ride.age < 186 * 240 - 1 { trial.tick() }
   expect trial.ride.phase == :sitting
-  trial.ride.let_go()
+  is_called = each(true, false)
+  if is_called { trial.ride.let_go() } else { trial.tick() }
   trial.run(4)
-  chat = List.filled_by(40, line => Event.chatted(line))
+
+  // They speak after four seconds, and then every five.
+  lines = (186 * 240 - sat_at - 4 * 240).ceil_div(5 * 240)
+  chat = List.filled_by(lines, line => Event.chatted(line))
+  ending: List<Event> = if is_called { [:came_home] } else { [:let_go(:bedtime), :came_home] }
   expect trial.events.filter(event => event != :pushed)
-    == [Event.caught(:moon), Event.went_over(:moon, 1), Event.sat_down(1, false)]
-      + chat
-      + [Event.came_home]
+    == [Event.caught(:moon), Event.went_over(:moon, 1), Event.sat_down(1, false)] + chat + ending
 }
 
 test "a moon that's too high leaves the rope slack, and she gets no help" {

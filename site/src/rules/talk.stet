@@ -62,6 +62,7 @@ pub fn remark_on(event: Event, go: Ride) -> Remark? {
     :let_go(:called) => urgent(:grandpa, "Umbrella up, Pip.\nI’ve got you.")
     :let_go(:stranded) => urgent(:grandpa, "I can’t reach you.\nDown you come.")
     :let_go(:out_of_ink) => urgent(:grandpa, "The pens are dry.\nDown you come.")
+    :let_go(:bedtime) => urgent(:grandpa, "Bedtime, Pip.\nDown you come.")
     :came_home =>
       urgent(:child, if go.moon_turns > 0 { "Once more,\nGrandpa?" } else { "Again! Again!" })
   }
