@@ -10,10 +10,7 @@ const whole_paper = "-920.0 -130.0 1840.0 1130.0"
 
 // The moon is planned at 59 seconds, since the keys would take a moment while time runs.
 fn set_up_the_win(tab: BrowserTab) {
-  play_until(tab, 590)
-  tab.type("Go back", "589")
-  tab.type("Go back", "590")
-  go_back.key_moon_below_the_star(tab, 62)
+  plan_at(tab, 590, Vector(0.0, 62.0))
   tab.click("Carry on from here")
 }
 
@@ -25,7 +22,7 @@ fn win() -> BrowserTab {
   tab
 }
 
-fn said(tab: BrowserTab) -> Text { tab.texts(css("#subtitle")).join("") }
+pub fn said(tab: BrowserTab) -> Text { tab.texts(css("#subtitle")).join("") }
 
 fn is_close(tab: BrowserTab) -> Bool {
   tab.attribute(css("#scene"), "viewBox") != some(whole_paper)
@@ -226,14 +223,14 @@ test "until she has scooted to the top, the button, the hint and calling her are
   expect said(tab) == "Grandpa: Umbrella up, Pip. I’ve got you." and gold_stars(tab).is_empty()
 }
 
-// Goes back to this moment, which has to be behind her, and carries on with the moon and the green
-// star planned at these places. They're in hands from the swing's star.
-fn carry_on_from(tab: BrowserTab, tenth: Int, moon: Vector, star: Vector? = none) {
+// Goes back to this moment, once she has got that far, and puts the outlines of the moon and the
+// green star at these places. They're in hands from the swing's star.
+pub fn plan_at(tab: BrowserTab, tenth: Int, moon: Vector, star: Vector? = none) {
+  play_until(tab, max(tenth, tenth_on(tab)))
   tab.type("Go back", "{tenth - 1}")
   tab.type("Go back", "{tenth}")
   key_by(tab, "The moon", moon - Vector(40.0, -1.0))
   if star is some(place) { key_by(tab, "The green star", place - Vector(-27.0, -2.5)) }
-  tab.click("Carry on from here")
 }
 
 // An arrow moves an outline five hands, or one with Shift.
@@ -276,8 +273,8 @@ test "left on the moon, she chats until bedtime, and comes home with the same dr
 test "if she sits just before bedtime, she gets her gold star and a short stay" {
   set_time_limit(300s)
   tab = begin()
-  play_until(tab, 1750)
-  carry_on_from(tab, 1750, Vector(0.0, 62.0))
+  plan_at(tab, 1750, Vector(0.0, 62.0))
+  tab.click("Carry on from here")
   go_back.wait_until_she_sits(tab)
   expect gold_stars(tab).has("Sit on the moon")
   expect_bedtime_in(tab, 5800ms)
@@ -287,7 +284,8 @@ test "time that's stopped or rubbed out brings bedtime no nearer" {
   set_time_limit(300s)
   tab = begin()
   play_until(tab, 1700)
-  carry_on_from(tab, 590, Vector(0.0, 62.0))
+  plan_at(tab, 590, Vector(0.0, 62.0))
+  tab.click("Carry on from here")
   go_back.wait_until_she_sits(tab)
   wait(20s)
   tab.press("z")

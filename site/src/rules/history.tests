@@ -16,6 +16,11 @@ fn History.run(edit self, plan: Plan, tenths: Int) {
 
 pub fn moon_at(x: F64, y: F64) -> Plan { Plan { sky: Sky {}.moved(:moon, Vector(x, y)) } }
 
+// The places are in hands.
+pub fn moon_and_star_at(moon: Vector, star: Vector) -> Plan {
+  Plan { sky: Sky {}.moved(:moon, moon * 10.0).moved(:green_star, star * 10.0) }
+}
+
 pub fn meddle(edit plan: Plan, seed: Int) {
   var rng = random.new(seed)
   place = Vector(F64(rng.between(-400, 400)), F64(rng.between(-50, 800)))

@@ -1,5 +1,7 @@
 // Every wish can come true, by nothing more than a player can do.
+import ./history
 import ./ride { Trial }
+import ./vector { Vector }
 
 fn granted(trial: Trial) -> List<Wish> {
   Wish.all.filter(wish => trial.events.any(event => grants(event, wish)))
@@ -53,4 +55,27 @@ test "winding in at the bottom and letting out at the top earns a third turn" {
   trial.put(:moon, 0.0, 512.0)
   trial.run(8)
   expect granted(trial) == [:sit, :twice, :three_times]
+}
+
+// She's left to herself until this tenth of a second, and for eight seconds under this plan.
+fn planned(tenth: Int, moon: Vector, star: Vector) -> Trial {
+  var trial = Trial {
+    ride: history.left_alone(tenth).now.go,
+    plan: history.moon_and_star_at(moon, star),
+  }
+
+  trial.run(8)
+  trial
+}
+
+test "once over the moon is once, however far the rope is wound" {
+  expect planned(490, Vector(-3.0, 38.0), Vector(11.0, 53.5)).ride.moon_turns == 1
+}
+
+test "swinging up beside a star and back under it isn't looping over it" {
+  expect not granted(planned(500, Vector(-2.0, 48.0), Vector(14.0, 36.5))).has(:star_loop)
+}
+
+test "a spiral round both the moon and a star loops over the star" {
+  expect granted(planned(760, Vector(13.0, 36.0), Vector(12.0, 43.5))).has(:star_loop)
 }
