@@ -211,6 +211,91 @@ test "among any stars, she's given every turn that she's seen to make over the m
   expect tangles > 10
 }
 
+// Her turns over each piece, counted from her path. One way is positive, and the other negative.
+fn count_passes(edit passes: [Int; 4], before: Swing, after: Swing) {
+  for i, piece in Piece.all {
+    (was, now) = (before.seat() - before.sky.places[i], after.seat() - after.sky.places[i])
+    if now.y > 0.0 or (was.x < 0.0) == (now.x < 0.0) { continue }
+    counted = passes[i] + if was.x < 0.0 { 1 } else { -1 }
+
+    // Her line shows nothing of a piece that's slid under her, unless she's swinging round it.
+    her_part = (after.seat().x - before.seat().x).abs()
+    slide = (after.sky.places[i].x - before.sky.places[i].x).abs()
+    is_on_her_line = her_part >= slide or after.route.bends.last()?.piece == some(piece)
+    if is_on_her_line or counted.abs() < passes[i].abs() { passes[i] = counted }
+  }
+
+  if after.route.bends.is_empty() { passes = [0; 4] }
+}
+
+// Whether the rope reaches all the way to the moon's top, by one side of its rim or the other.
+fn rope_reaches_the_top(swing: Swing) -> Bool {
+  moon = swing.sky.place(:moon)
+  from_top = Vector(0.0, -1.0).angle_to(swing.seat() - moon)
+  [from_top, from_top - tau.copysign(from_top)].any(whole_way => {
+    var route = copy swing.route
+    for step in reverse 0..90 {
+      place = moon + Vector.at_angle(whole_way * F64(step) / 90.0 - tau / 4.0) * 32.0
+      route = route.follow(swing.sky, place) else return false
+      if route.length() > F64(swing.length) - 0.1 { return false }
+    }
+
+    true
+  })
+}
+
+test "among any stars, her turns are those that her line shows, and they decide if she sits" {
+  set_time_limit(180s)
+  var start = Trial(length: 780), tangled_wins = 0, bounces = 0
+  start.run(each(49, 59, 79, 120))
+  for seed in 0..250 {
+    var rng = random.new(seed), trial = copy start, passes = [0; 4]
+    middle = Vector(F64(rng.between(-150, 150)), F64(rng.between(350, 620)))
+    for piece in [Piece.moon, Piece.green_star, Piece.all[rng.below(4)]] {
+      trial.put(piece, middle.x + F64(rng.between(-90, 90)), middle.y + F64(rng.between(-90, 90)))
+    }
+
+    for tick in 0..8 * 240 {
+      if trial.ride.phase != :swinging { break }
+      if seed % 4 == 0 and tick % 120 == 119 {
+        trial.put(Piece.all[rng.below(4)], F64(rng.between(-400, 400)), F64(rng.between(300, 800)))
+      }
+
+      (before, passes_before) = (copy trial.ride.swing, copy passes)
+      trial.events.clear()
+      trial.tick()
+      now = trial.ride.swing
+      count_passes(edit passes, before, now)
+      gone_over = Piece.all.filter(it => passes[Int(it)].abs() > passes_before[Int(it)].abs())
+      expect trial.events.filter(event => event is :went_over(_, _))
+        == gone_over.map(piece => Event.went_over(piece, passes[Int(piece)].abs()))
+
+      is_wound = passes[0] != 0 and now.route.bends.any(bend => bend.piece == :moon)
+      if trial.ride.phase == :climbing {
+        expect is_wound and now.seat().distance_to(now.sky.place(:moon)) < 39.0
+      } else if trial.events.has(:bumped(:moon)) {
+        // The air, a tug or a slack rope's jerk may take a little from her as she arrives.
+        has_energy = before.reach_y() < now.sky.place(:moon).y - 32.0 - 10.0
+        expect not (is_wound and has_energy and rope_reaches_the_top(now))
+        bounces += 1
+      }
+    }
+
+    if trial.ride.phase != :climbing { continue }
+    if trial.ride.swing.route.bends.size > 1 { tangled_wins += 1 }
+    while trial.ride.phase == :climbing {
+      seat = trial.ride.swing.seat()
+      trial.tick()
+      expect trial.ride.swing.seat().distance_to(seat) < 9.0
+    }
+
+    expect trial.ride.moon_turns == passes[0].abs()
+    expect trial.ride.swing.seat().distance_to(perch(trial.ride.swing.sky)) < 0.001
+  }
+
+  expect tangled_wins > 10 and bounces > 10
+}
+
 test "hanging from a star that's lifted high isn't going over it" {
   var trial = Trial()
   for (x, y) in [(-100.0, 100.0), (150.0, 100.0), (150.0, -80.0)] {
