@@ -20,6 +20,15 @@ W and S work the rope, and A and D move Grandpa. Tab to the moon or a star to mo
 
 The chalk words "Moon here" are left out while the moon, glow and all, or its outline overlaps them. The box stays.
 
+## Going over, and taking hold
+
+- **A turn** is her seat passing straight above the moon's middle while she's swinging and the rope is caught on any piece. Passing back the other way takes one off, and the count starts afresh when the rope is caught on nothing. Each spare star has a count of its own, by the same rule, and one turn over it earns "Loop over a star".
+- **Sliding a piece under her** isn't going over it. If it's moving sideways faster than she is as they pass, that can take a turn off, but adds none unless it's the piece that she's swinging round.
+- **She takes hold** just when she meets the moon with the rope on it, at least one turn, and the energy to reach its top, with a tenth of a hand to spare. That's her energy as she meets it, before a bump takes any. Otherwise she bounces off.
+- **The rope is the one limit.** She scoots to the top round the moon's rim, on whichever side the rope allows, and it stays caught on the stars as she goes. If so much is wound on them that it won't reach by either side, she bounces off.
+
+What they say, the wishes, the titles and the dotted line all go by these turns. A drawing's title counts them only if she sat.
+
 ## On the moon
 
 She sits and waves until you call her, or until bedtime. She doesn't lose patience, the pens don't run dry, and sitting longer changes nothing in the note or in her drawing. Gold stars come as she sits down, and the sky, the rope and Grandpa can't be moved.
@@ -70,6 +79,11 @@ Some rules are *checked on every move*: the code tests a move and refuses it if 
 - Checked on every move: she's never further from the star than the rope is long, give or take a ten-thousandth of a hand.
 - Only tested: that the ground is everywhere further off than that, and that she sinks gently, with no jump on the way. So are the 15 seconds and the three minutes, and that nothing else brings her down before she sits.
 
+**She's credited with going over something just when her line shows that she did.**
+- Proved: a move adds at most one turn over a piece, and only if it takes her seat across that piece's middle, above it. While the rope is caught, every such pass over a piece that's at rest adds a turn or takes one off. With the rope caught on nothing, she has no turns.
+- Proved: she never climbs the moon or sits on it without a turn over it, the turns that she sits down with are that count, and it changes only while she swings. She takes hold only with the rope on the moon, and the energy to reach its top.
+- Only tested: that each of her moves is counted, what a moving piece does to the count, that she does take hold whenever she should, and that she then gets to the very top without a jump. One test counts her passes from her path, in a thousand random skies.
+
 **She stays on the moon until she's called or it's bedtime, and sitting longer changes nothing.**
 - Proved: unless you call her, she sits until the go is 186 seconds old, and lets go just then. While she sits, no passing of time and no plan moves her, the sky, the rope or Grandpa.
 - Proved: nor does it change her energy's account, the count of pushes, her line, her portrait, her height or the slider's last moment.
@@ -84,10 +98,10 @@ Some rules are *checked on every move*: the code tests a move and refuses it if 
 - Proved: the line's points are exactly where her seat is after each tick under the plans, for five seconds or until she stops swinging. It ends in a star just when she'd take hold of the moon.
 - Only tested: that the page draws that line, and carries on with the same moment and plans.
 
-The proofs are about site/src/rules. They show that a tick can't hang, but not that it can't stop with an error. That the page runs the clock and passes on what you ask is only tested, as are her going over the moon before she sits, her sitting on its very top, the count of her turns, the hints, the wishes, the marker, the bubbles, the fridge and everything that the page draws. The music box is tested to run, and not for how it sounds. REVIEWS.md has the bugs that reviews have found in these parts.
+The proofs are about site/src/rules. They show that a tick can't hang, but not that it can't stop with an error. That the page runs the clock and passes on what you ask is only tested, as are the hints, the wishes, the titles, the marker, the bubbles, the fridge and everything that the page draws. The music box is tested to run, and not for how it sounds. REVIEWS.md has the bugs that reviews have found in these parts.
 
 ## The code
 
-site/src/rules has the rules, with no vars or views. Begin with ride.stet, which plays out a go by way of swing.stet, rope.stet and rider.stet. history.stet remembers its moments, and forecast.stet looks ahead. site/src/art has the drawings, and the files beside those two folders have the page's state and controls.
+site/src/rules has the rules, with no vars or views. Begin with ride.stet, which plays out a go by way of swing.stet, rope.stet, rider.stet and turns.stet. history.stet remembers its moments, and forecast.stet looks ahead. site/src/art has the drawings, and the files beside those two folders have the page's state and controls.
 
 The page uses Stet's look, dialog, toasts, shortcuts and zoomable. It leaves out extra/gestures, which pans a whole picture where each finger here holds its own piece; extra/sortable, since the fridge is in order of date; and extra/data_table, since the note is a sum with nothing to sort or filter.

@@ -40,7 +40,8 @@ test "if she hasn't been over the moon, she bounces off it" {
   expect tab.count(css(".forecast")) == 1 and tab.count(css(".takes-hold")) == 0
   tab.click("Carry on from here")
   while tab.is_visible("Bring her down") {
-    expect not is_sitting(tab) and said(tab) != "Grandpa: There she goes!"
+    // The bounce does send her over it, at 50.1, but she never meets it again.
+    expect not is_sitting(tab) and (tenth_on(tab) >= 501 or said(tab) != "Grandpa: There she goes!")
     wait(200ms)
   }
 

@@ -5,6 +5,7 @@ import ./rider { Motion }
 import ./rope
 import ./sky { Piece, Sky }
 import ./swing { Swing, ticks_per_second }
+import ./turns { Turns }
 import ./vector { Vector }
 
 // The marker runs dry after three minutes.
@@ -57,12 +58,12 @@ pub type Ride {
   pub readonly pushes: Int = 0,
   pub readonly ticks_since_push: Int = breather,
   pub readonly ticks_out_of_reach: Int = 0,
+  // These stand still once she stops swinging.
+  pub readonly turns: Turns = Turns(),
   // How many times she went over the moon before she sat on it. It's zero if she didn't sit.
   pub readonly moon_turns: Int = 0,
   ticks_sat: Int = 0,
   idle_ticks: Int = 0,
-  // The turns in the rope's last bend that have been announced. Once she climbs, it's all of them.
-  turns_seen: Int = 0,
   // How far clockwise from the moon's top she caught hold of it.
   climb_angle: F64 = 0.0,
 }
@@ -73,6 +74,10 @@ pub type Ride {
   claim if @phase == :waiting { @age == 0 }
   claim if @phase is :waiting | :swinging | :climbing { @ticks_sat == 0 }
   claim if @phase == :sitting { @age < bedtime }
+  // She's never on the moon without having gone over it, nor credited with other turns than those.
+  claim if @phase is :climbing | :sitting { @turns.over(:moon) >= 1 }
+  claim if @phase is :waiting | :swinging | :climbing { @moon_turns == 0 }
+  claim if @phase == :sitting or @moon_turns != 0 { @moon_turns == @turns.over(:moon) }
   claim if @phase is not :floating | :home { @swing.is_threaded() }
   // He always has time to get back to where she'll land.
   claim if @phase == :floating {
@@ -180,6 +185,9 @@ pub fn Ride.tick(edit self, plan: Plan, edit events: List<Event>) {
     })
   }
 
+  // Turns are only made or lost while she swings.
+  claim if old @phase != :swinging { identical(@turns, old @turns) }
+
   claim (@ticks_to_home() == 0) == (@phase == :home)
   claim if old @phase == :home { @phase == :home }
 
@@ -259,11 +267,13 @@ fn Ride.follow(edit self, plan: Plan) -> Bool {
 fn Ride.swing_on(edit self, plan: Plan, edit events: List<Event>) {
   require @phase == :swinging
 
+  (seat_before, sky_before) = (@swing.seat(), copy @swing.sky)
   bends_before = @swing.route.bends.size
   was_loose = @swing.is_loose()
   @idle_ticks = if @follow(plan) { 0 } else { @idle_ticks + 1 }
   if @try_push() { events.push(:pushed) }
   was_fast = @swing.rider.motion.lift() > 10.0
+  unbumped = copy @swing
   bumped = @swing.fly()
   is_in_reach = grandpa.can_reach(grandpa.chest(@spot, @swing.length), @swing.seat())
   @ticks_out_of_reach = if is_in_reach { 0 } else { @ticks_out_of_reach + 1 }
@@ -273,10 +283,9 @@ fn Ride.swing_on(edit self, plan: Plan, edit events: List<Event>) {
   }
 
   if @swing.is_loose() and not was_loose { events.push(:went_slack) }
-  if @new_turn() is some(event) { events.push(event) }
-  if bumped == some(:moon) and @can_climb() {
-    @begin_climb()
-  } else if @idle_ticks >= patience {
+  @count_turns(seat_before, sky_before, edit events)
+  if bumped == some(:moon) and @take_hold(unbumped) { return }
+  if @idle_ticks >= patience {
     @let_go()
     events.push(:let_go(:stranded))
   } else {
@@ -308,14 +317,16 @@ fn Ride.try_push(edit self) -> Bool {
   true
 }
 
-// Lifting a piece under the rope can wind it too, so a turn counts only while she's up above.
-fn Ride.new_turn(edit self) -> Event? {
-  turns = @swing.route.turns_over()
-  @turns_seen = min(@turns_seen, turns)
-  piece = (try @swing.route.bends.last()).piece
-  if turns == @turns_seen or @swing.seat().y > @swing.sky.place(piece).y { return none }
-  @turns_seen = turns
-  :went_over(piece, turns)
+fn Ride.count_turns(edit self, seat_before: Vector, sky_before: Sky, edit events: List<Event>) {
+  require @phase == :swinging
+
+  before = copy @turns
+  @turns.follow(seat_before, sky_before, @swing)
+  for piece in Piece.all {
+    if @turns.over(piece) > before.over(piece) {
+      events.push(:went_over(piece, @turns.over(piece)))
+    }
+  }
 }
 
 // Where she sits.
@@ -323,40 +334,70 @@ fn perch(sky: Sky) -> Vector {
   sky.place(:moon) - Vector(0.0, Piece.moon.radius + swing.cushion)
 }
 
-// She holds on to the moon only if she has been over it, and has the energy to reach its top.
-fn Ride.can_climb(self) -> Bool {
-  @turns_seen >= 1
-    and @swing.route.bends.last()?.piece == some(:moon)
-    and @swing.rider.motion.energy() > rider.height(perch(@swing.sky)) + rider.unit
+fn has_energy_to_perch(swing: Swing) -> Bool {
+  swing.rider.motion.energy() > rider.height(perch(swing.sky)) + rider.unit
 }
 
-// She climbs the way that unwinds the rope, since there's none left to go the other way.
-fn Ride.begin_climb(edit self) {
+// She has just bumped into the moon, and holds on to it if she has earned that and can get to its
+// top. `unbumped` is how she was as she met it.
+fn Ride.take_hold(edit self, unbumped: Swing) -> Bool {
   require @phase == :swinging
+  proved require unbumped.is_threaded()
 
-  way = @swing.route.bends[@swing.route.bends.size - 1].way
-  from_top = Vector(0.0, -1.0).angle_to(@swing.seat() - @swing.sky.place(:moon))
-  @climb_angle = (from_top * way.sign).floor_mod(tau) * way.sign
-  @turns_seen += @swing.route.earlier_turns(@swing.sky)
+  claim if result {
+    (old @swing).route.bends.any(bend => bend.piece == :moon)
+      and @swing.rider.motion.energy() > rider.height(perch(@swing.sky))
+  } else {
+    identical(self, old self)
+  }
+
+  if @turns.over(:moon) == 0 { return false }
+  bend = @swing.route.bends.last_where(it => it.piece == :moon) else return false
+
+  // The bump takes some of her speed, unless she needs that for the climb.
+  climber = if has_energy_to_perch(@swing) { copy @swing } else { unbumped }
+  if not has_energy_to_perch(climber) { return false }
+
+  // She goes the way that unwinds the rope from the moon, or else the other way.
+  from_top = Vector(0.0, -1.0).angle_to(climber.seat() - climber.sky.place(:moon))
+  angles = [bend.way.sign, -bend.way.sign].map(sign => (from_top * sign).floor_mod(tau) * sign)
+  @climb_angle = angles.first_where(angle => can_scoot(copy climber, angle)) else return false
+  @swing = climber
   @phase = :climbing
   @ticks_left = climbing_ticks
+  true
+}
+
+// Whether the rope lets her go every step of the way round the rim. It's found by trying it.
+fn can_scoot(take swing: Swing, angle: F64) -> Bool {
+  for ticks_left in reverse 0..climbing_ticks {
+    if not scoot(edit swing, angle, ticks_left) { return false }
+  }
+
+  true
+}
+
+// Takes her to where she should be with this many ticks of her climb left, if she can get there.
+fn scoot(edit swing: Swing, angle: F64, ticks_left: Int) -> Bool {
+  moon = swing.sky.place(:moon)
+  from_top = angle * (F64(ticks_left) / F64(climbing_ticks)).powi(2)
+  place = moon + Vector.at_angle(from_top - tau / 4.0) * moon.distance_to(perch(swing.sky))
+  swing.coast(swing.rider.motion.carried_to(place, place - swing.seat()))
+  swing.seat() == place
 }
 
 // She scoots round the moon's rim to its top, on the speed that she has left.
 fn Ride.climb(edit self, edit events: List<Event>) {
   require @phase == :climbing
 
-  moon = @swing.sky.place(:moon)
-  from_top = @climb_angle * (F64(@ticks_left - 1) / F64(climbing_ticks)).powi(2)
-  place = moon + Vector.at_angle(from_top - tau / 4.0) * moon.distance_to(perch(@swing.sky))
-  @swing.coast(@swing.rider.motion.carried_to(place, place - @swing.seat()))
+  _ = scoot(edit @swing, @climb_angle, @ticks_left - 1)
   if @ticks_left > 1 {
     @ticks_left -= 1
     return
   }
 
   @swing.coast(Motion { position: @swing.seat() })
-  @moon_turns = @turns_seen
+  @moon_turns = @turns.over(:moon)
   @phase = :sitting
   events.push(:sat_down(@moon_turns, @swing.route.bends.any(bend => bend.piece != :moon)))
 }

@@ -246,7 +246,7 @@ fn rope_reaches_the_top(swing: Swing) -> Bool {
 
 test "among any stars, her turns are those that her line shows, and they decide if she sits" {
   set_time_limit(180s)
-  var start = Trial(length: 780), tangled_wins = 0, bounces = 0
+  var start = Trial(length: 780), tangled_wins = 0, bounces = 0, held_back = 0
   start.run(each(49, 59, 79, 120))
   for seed in 0..250 {
     var rng = random.new(seed), trial = copy start, passes = [0; 4]
@@ -278,6 +278,7 @@ test "among any stars, her turns are those that her line shows, and they decide 
         has_energy = before.reach_y() < now.sky.place(:moon).y - 32.0 - 10.0
         expect not (is_wound and has_energy and rope_reaches_the_top(now))
         bounces += 1
+        if is_wound and has_energy { held_back += 1 }
       }
     }
 
@@ -293,7 +294,7 @@ test "among any stars, her turns are those that her line shows, and they decide 
     expect trial.ride.swing.seat().distance_to(perch(trial.ride.swing.sky)) < 0.001
   }
 
-  expect tangled_wins > 10 and bounces > 10
+  expect tangled_wins > 10 and bounces > 10 and held_back > 0
 }
 
 test "hanging from a star that's lifted high isn't going over it" {
@@ -303,7 +304,7 @@ test "hanging from a star that's lifted high isn't going over it" {
     trial.run(1)
   }
 
-  expect trial.ride.swing.route.turns_over() == 1
+  expect trial.ride.swing.route.bends.any(bend => bend.piece == :green_star)
   expect not trial.events.any(event => event is :went_over(_, _))
 }
 

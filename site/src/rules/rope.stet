@@ -191,39 +191,3 @@ fn Route.first_catch(self, sky: Sky) -> (Int, Bend)? {
 
   none
 }
-
-// How many times the seat has been carried past the top of a piece, in the rope's last bend.
-pub fn Route.turns_over(self) -> Int {
-  bend = @bends.last() else return 0
-  @tops_passed(@bends.size - 1, bend.angle + @free_span().length().atan2(bend.piece.radius))
-}
-
-// How many more times it went over that piece the same way, before the rope met others in between.
-pub fn Route.earlier_turns(self, sky: Sky) -> Int {
-  last = @bends.last() else return 0
-  center = sky.place(last.piece)
-  var to_seat = 0.0, most = @turns_over()
-  for i, bend in reverse @bends {
-    onward = @spans[i + 1]
-    round_bend = if bend.piece == last.piece {
-      bend.angle * bend.way.sign
-    } else {
-      (@spans[i].to - center).angle_to(onward.from - center)
-    }
-
-    to_seat += (round_bend + (onward.from - center).angle_to(onward.to - center)) * last.way.sign
-    if (bend.piece, bend.way) == (last.piece, last.way) {
-      most = max(most, @tops_passed(i, to_seat))
-    }
-  }
-
-  most - @turns_over()
-}
-
-// How often a piece's top is passed in going this far round it, from where one of its bends begins.
-fn Route.tops_passed(self, position: Int, angle: F64) -> Int {
-  sign = @bends[position].way.sign
-  first_touch = @spans[position].direction().turned() * -sign
-  to_top = (first_touch.angle_to(Vector(0.0, -1.0)) * sign).floor_mod(tau)
-  ((angle - to_top) / tau).floor().to_int_clamped(-1, 99) + 1
-}

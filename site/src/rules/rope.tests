@@ -25,17 +25,10 @@ test "a quarter turn round the moon measures two straights and a quarter circle"
   expect route.length().is_near(400.0 + 9.5 * pi + 100.0, 1e-9)
 }
 
-test "each lap of the moon uses up its circumference, and counts as one turn over it" {
+test "each lap of the moon uses up its circumference" {
   once = led(Route.straight(start), low_moon, lap)
   twice = led(once, low_moon, lap)
   expect (twice.length() - once.length()).is_near(38.0 * pi, 1e-9)
-  expect (once.turns_over(), twice.turns_over()) == (1, 2)
-}
-
-test "a turn counts only once the seat is past the top" {
-  short = led(Route.straight(start), low_moon, [lap[0], lap[1], Vector(1.0, 300.0)])
-  expect short.turns_over() == 0
-  expect led(short, low_moon, [Vector(-1.0, 300.0)]).turns_over() == 1
 }
 
 test "going back the same way unwinds it all" {

@@ -11,7 +11,7 @@ pub type Spiral {
   pub readonly area: Area? = none,
   // Where she has been since the rope caught. It's a spiral if she goes over the top.
   since_catch: Area? = none,
-  // The piece that she has gone over, for as long as the rope is on it.
+  // The piece that she has gone over, for as long as that turn counts or the rope is on it.
   round: Piece? = none,
 }
 
@@ -24,7 +24,12 @@ pub fn Spiral.follow(edit self, go: Ride, events: [Event]) {
     return
   }
 
-  if not go.swing.route.bends.any(bend => bend.piece == @round) { @round = none }
+  if @round is some(piece)
+      and go.turns.over(piece) == 0
+      and not go.swing.route.bends.any(bend => bend.piece == piece) {
+    @round = none
+  }
+
   for event in events {
     if event is :caught(_) and @round is none { @since_catch = none }
     if event is :went_over(piece, _) and @round is none { @round = piece }

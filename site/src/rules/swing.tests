@@ -1,4 +1,5 @@
 import random
+import ./turns { Turns }
 
 // A swing at the bottom of its arc, heading right, with enough speed to rise by `lift`.
 pub fn launched(length: rope.Length, lift: Int) -> Swing {
@@ -15,6 +16,13 @@ pub fn launched_at(piece: Piece, above: F64, lift: Int) -> Swing {
 }
 
 fn reach(swing: Swing) -> F64 { F64(swing.rider.motion.energy()) / 1e6 }
+
+fn Swing.fly_counting(edit self, edit count: Turns) -> Piece? {
+  seat = @seat()
+  bumped = @fly()
+  count.follow(seat, @sky, self)
+  bumped
+}
 
 test "left alone, she hangs still" {
   var swing = Swing(700)
@@ -43,8 +51,8 @@ test "like Galileo's pendulum, she rises as high when the rope catches on a star
 }
 
 test "the rope goes slack where she's too slow, and she falls until it catches her" {
-  var swing = launched_at(:pink_star, 300.0, 450)
-  while swing.slack() < 1e-9 { _ = swing.fly() }
+  var swing = launched_at(:pink_star, 300.0, 450), count = Turns()
+  while swing.slack() < 1e-9 { _ = swing.fly_counting(edit count) }
 
   // The tension is zero where gravity alone bends her path enough.
   span = swing.route.free_span()
@@ -52,22 +60,22 @@ test "the rope goes slack where she's too slow, and she falls until it catches h
 
   var most_slack = 0.0
   while swing.slack() >= 1e-9 {
-    _ = swing.fly()
+    _ = swing.fly_counting(edit count)
     most_slack = max(most_slack, swing.slack())
   }
 
-  expect most_slack > 30.0 and reach(swing) < 430.0 and swing.route.turns_over() == 0
+  expect most_slack > 30.0 and reach(swing) < 430.0 and count.over(:pink_star) == 0
 }
 
 test "with speed enough, she winds closer on a taut rope until she meets the moon" {
-  var swing = launched_at(:moon, 330.0, 780), distance = 999.0
-  while swing.fly() is none {
+  var swing = launched_at(:moon, 330.0, 780), distance = 999.0, count = Turns()
+  while swing.fly_counting(edit count) is none {
     expect 760.0 < reach(swing) < 780.0
     expect swing.is_taut() and swing.seat().distance_to(swing.sky.place(:moon)) < distance
     distance = swing.seat().distance_to(swing.sky.place(:moon))
   }
 
-  expect swing.route.turns_over() == 2
+  expect count.over(:moon) == 2
 }
 
 test "winding in rope does the work that its tension asks for" {

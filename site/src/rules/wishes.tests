@@ -79,3 +79,8 @@ test "swinging up beside a star and back under it isn't looping over it" {
 test "a spiral round both the moon and a star loops over the star" {
   expect granted(planned(760, Vector(13.0, 36.0), Vector(12.0, 43.5))).has(:star_loop)
 }
+
+// She meets the moon with a reach of 66.8 hands, a bounce would leave 52.9, and its top is at 53.2.
+test "it's the energy that she meets the moon with that has to reach its top" {
+  expect planned(760, Vector(13.0, 36.0), Vector(12.0, 43.5)).ride.moon_turns == 2
+}
