@@ -83,14 +83,21 @@ test "they take turns, with a new line every five seconds, until she's called" {
   expect said(tab) == "Pip: Once more, Grandpa?"
 }
 
-// The part of the paper that something is drawn on.
-fn area_of(tab: BrowserTab, selector: Str) -> Area {
+// The part of the paper that's in the picture.
+pub fn view_of(tab: BrowserTab) -> Area {
   view_box = tab.attribute(css("#scene"), "viewBox") else panic("there's no view")
-  [x, y, width, _] =
+  [x, y, width, height] =
     view_box.split(' ').list().filter_map(it => it.to_float()) else panic("it has four numbers")
+  Area { least: Vector(x, y), most: Vector(x + width, y + height) }
+}
+
+// The part of the paper that something is drawn on.
+pub fn area_of(tab: BrowserTab, selector: Str) -> Area {
+  paper = view_of(tab)
   (scene, box) = (tab.bounding_box(css("#scene")), tab.bounding_box(css(selector)))
-  least = Vector(x, y) + Vector(box.x - scene.x, box.y - scene.y) * (width / scene.width)
-  Area { least, most: least + Vector(box.width, box.height) * (width / scene.width) }
+  scale = (paper.most.x - paper.least.x) / scene.width
+  least = paper.least + Vector(box.x - scene.x, box.y - scene.y) * scale
+  Area { least, most: least + Vector(box.width, box.height) * scale }
 }
 
 test "as they're drawn, no bubble of the chat covers the moon, her spiral or either of them" {
