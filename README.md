@@ -29,6 +29,8 @@ The chalk words "Moon here" are left out while the moon, glow and all, or its ou
 
 What they say, the wishes, the titles and the dotted line all go by these turns. A drawing's title counts them only if she sat.
 
+The view moves in as she whirls round the moon, and shifts as far as it must to show all of her that the whole paper would. The exception is while you hold a piece: the view keeps still then, even if she leaves it, and finds her again as you let go.
+
 ## On the moon
 
 She sits and waves until you call her, or until bedtime. She doesn't lose patience, the pens don't run dry, and sitting longer changes nothing in the note or in her drawing. Gold stars come as she sits down, and the sky, the rope and Grandpa can't be moved.
@@ -98,7 +100,7 @@ Some rules are *checked on every move*: the code tests a move and refuses it if 
 - Proved: the line's points are exactly where her seat is after each tick under the plans, for five seconds or until she stops swinging. It ends in a star just when she'd take hold of the moon.
 - Only tested: that the page draws that line, and carries on with the same moment and plans.
 
-The proofs are about site/src/rules. They show that a tick can't hang, but not that it can't stop with an error. That the page runs the clock and passes on what you ask is only tested, as are the hints, the wishes, the titles, the marker, the bubbles, the fridge and everything that the page draws. The music box is tested to run, and not for how it sounds. REVIEWS.md has the bugs that reviews have found in these parts.
+The proofs are about site/src/rules. They show that a tick can't hang, but not that it can't stop with an error. That the page runs the clock and passes on what you ask is only tested, as are the hints, the wishes, the titles, the marker, the close-up, the bubbles, the fridge and everything that the page draws. The music box is tested to run, and not for how it sounds. REVIEWS.md has the bugs that reviews have found in these parts.
 
 ## The code
 

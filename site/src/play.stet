@@ -128,8 +128,10 @@ task keep_time {
       last_kept = now
     }
 
-    // The camera keeps still while a piece is held, or it would slide the sky under the pointer.
-    if not @is_sky_held and not Window.matches_media("(prefers-reduced-motion: reduce)") {
+    if Window.matches_media("(prefers-reduced-motion: reduce)") {
+      @moving_lens = Camera {}
+    } else if not @is_sky_held {
+      // The camera keeps still while a piece is held, or it would slide the sky under the pointer.
       @moving_lens.follow(@go, seconds)
     }
   }

@@ -16,10 +16,11 @@ pub fn Area.joined(self, other: Area) -> Area {
   }
 }
 
-// How far a place is from the nearest part of this.
-pub fn Area.distance_to(self, place: Vector) -> F64 {
-  place.distance_to(Vector(place.x.clamp(@least.x, @most.x), place.y.clamp(@least.y, @most.y)))
+pub fn Area.nearest_to(self, place: Vector) -> Vector {
+  Vector(place.x.clamp(@least.x, @most.x), place.y.clamp(@least.y, @most.y))
 }
+
+pub fn Area.distance_to(self, place: Vector) -> F64 { place.distance_to(@nearest_to(place)) }
 
 // How much paper the two have in common.
 pub fn Area.overlap(self, other: Area) -> F64 {

@@ -1,4 +1,5 @@
 import random
+import ./hints
 import ./ride { Trial }
 
 // The furthest parts of her as she's drawn, from the seat: her hand, her hair and her shoes.
@@ -41,4 +42,15 @@ test "wherever the moon is, the view stays on the paper and shows all of her tha
   }
 
   expect close_ups > 1000
+}
+
+test "it has no need to shift for a moon in the dotted box" {
+  var (trial, zone) = hints.coached(each(560, 700, 860), each(0.0, 117.0))
+  var lens = Camera {}
+  trial.put(:moon, each(-55.0, 55.0), each(zone.top, zone.bottom))
+  while not trial.ride.has_settled() {
+    trial.tick()
+    lens.follow(trial.ride, 1.0 / 240.0)
+    expect lens.shift.length() < 1e-9 and trial.ride.phase != :floating
+  }
 }
