@@ -1,5 +1,7 @@
 import test_tabs { css, wait }
 import ./looking { open_page }
+import ./go_back
+import ./play
 
 test "every remark can be written in her letters, and fits a bubble" (event: Event) {
   remark_made = talk.remark_on(event, Ride(800)) else return
@@ -60,4 +62,21 @@ test "as they're drawn, her bubbles are clear of the moon, her umbrella and her 
   // The stroke before the dotted one is the end of the spiral.
   inner_turn = tab.bounding_box(css("#scene > g:nth-last-child(2 of g:has(> .trail))"))
   expect umbrellas > 0 and not tab.bounding_box(css(".bubble")).overlaps(inner_turn)
+}
+
+test "as they're drawn, no line of the chat is under a star that she sits beside" with test_tabs {
+  set_time_limit(300s)
+  tab = go_back.begin()
+  play.plan_at(tab, 590, Vector(0.0, 62.0), star: Vector(15.0, 52.5))
+  tab.click("Carry on from here")
+  go_back.wait_until_she_sits(tab)
+  for line in 0..12 {
+    wait(5s)
+    expect (play.said(tab) == "Pip: Our house! And Gran’s slippers!") == (line == 1)
+    words = tab.bounding_box(css(".bubble"))
+
+    // These are the swing's own star, its face and its rays, and the four pieces.
+    sky = tab.bounding_boxes(css("#scene g:has(> .piece) > *"))
+    expect sky.size == 7 and not sky.any(box => box.overlaps(words))
+  }
 }
