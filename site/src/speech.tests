@@ -80,3 +80,9 @@ test "as they're drawn, no line of the chat is under a star that she sits beside
     expect sky.size == 7 and not sky.any(box => box.overlaps(words))
   }
 }
+
+// So even where a close-up leaves it no clear place, its words are on top.
+test "a bubble is drawn after the moon and every star" with test_tabs {
+  tab = open_page()
+  expect tab.count(css("#scene > g:has(> .piece) ~ .bubble")) == 1
+}

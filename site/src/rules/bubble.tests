@@ -1,7 +1,11 @@
+import random
 import ./grandpa
 import ./history { History }
 import ./hints
 import ./ride { Plan }
+import ./sky { Piece }
+import ./spiral { Spiral }
+import ./valley
 
 // Half of the biggest bubble, before it's scaled.
 const biggest = Vector(144.0, 29.0)
@@ -77,4 +81,48 @@ test "all through a go, bubbles stay in view and off the moon, the umbrella and,
   }
 
   expect story.now.go.moon_turns > 0
+}
+
+test "wherever the stars are put, bubbles on the whole paper keep off them and the swing's own" {
+  set_time_limit(180s)
+  var start = ride.Trial(length: each(560, 780)), chats = 0
+  start.run(76)
+  for seed in 0..80 {
+    var rng = random.new(seed), trial = copy start, spiral = Spiral()
+    moon = Vector(F64(rng.between(-200, 200)), F64(rng.between(100, 600)))
+    trial.put(:moon, moon.x, moon.y)
+    for tick in 0..14 * 240 {
+      // They come one at a time, and may be too late to spoil a win.
+      if tick % 480 == 0 and tick < 3 * 480 {
+        place = moon + Vector(F64(rng.between(-350, 350)), F64(rng.between(-250, 250)))
+        trial.put(Piece.all[1 + tick / 480], place.x, place.y)
+      }
+
+      trial.events.clear()
+      trial.tick()
+      go = trial.ride
+      spiral.follow(go, trial.events)
+      if tick % 120 != 0 { continue }
+      if go.has_settled() { chats += 1 }
+
+      // Each of these is a middle, and how far from it the thing is drawn.
+      things = [(valley.anchor, 62.0), (go.swing.sky.place(:moon), 60.0)][..]
+        + Piece.all.map(piece => (go.swing.sky.place(piece), 35.0))
+      for speaker in [go.swing.seat(), grandpa.chest(go.spot, go.swing.length)] {
+        half = biggest * 1.6
+        middle = center(
+          speaker,
+          half,
+          27.0,
+          Camera {},
+          obstacles(go),
+          spiral.area,
+          is_below: goes_below(speaker, go),
+        )
+        expect things.all(((place, size)) => Area.around(middle, half).distance_to(place) > size)
+      }
+    }
+  }
+
+  expect chats > 50
 }
