@@ -51,7 +51,7 @@ The **Go back** slider spans this go's swinging, in tenths of a second of the sw
 - **The fridge.** If she had sat on the moon or come home before you carry on, that drawing is kept unchanged, and the new try makes another. Otherwise the go still makes one. Nothing rubbed out counts toward the new try's line, portrait, title, height or pushes. Leaving the page while time is stopped keeps the whole drawing, once, and a reload doesn't resume the go.
 - **Gold stars** are never taken back, and neither sliding nor the dotted line earns one.
 
-Speech bubbles keep clear of the moon, her umbrella and the last spiral that she drew. Only if there's no room in view, as in a close-up of a big spiral, does one cover part of that spiral, and then as little as it can.
+Speech bubbles keep clear of the moon, her umbrella, every star, the swing's own included, and the last spiral that she drew. Only if there's no room in view, as in a close-up of a big spiral, does one cover part of that spiral, or failing that a star, and then as little as it can. It's drawn over the stars, so none ever hides its words.
 
 ## The rules that it keeps
 

@@ -54,6 +54,7 @@ pub view Scene(shows_hints: Bool) {
     }
     <Grandpa chest={@chest} her={@swing.seat()} stretch={@stretch}/>
     <Rope points={play.rope_line}/>
+    <Pieces sky={@swing.sky} awake={@swing.route.bends.map(bend => bend.piece)}/>
     if not play.is_stopped and speech.remark is some(remark) {
       speaker = if remark.speaker == :child { @swing.seat() } else { @chest }
       <speech.Bubble
@@ -64,7 +65,6 @@ pub view Scene(shows_hints: Bool) {
         spiral={play.spiral}
       />
     }
-    <Pieces sky={@swing.sky} awake={@swing.route.bends.map(bend => bend.piece)}/>
     <Child seat={@swing.seat()} pose={pose(play.go)} tilt={play.go.tilt()}/>
     if play.is_stopped { <chalk.Outlines go={play.go} plan={play.plan}/> }
     if play.is_stopped and shows_hints { <chalk.DottedLine go={play.go} plan={play.plan}/> }

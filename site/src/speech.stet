@@ -60,6 +60,7 @@ pub view Bubble(words: Str, speaker: Vector, lens: Camera, go: Ride, spiral: Are
     tail_length * @scale,
     lens,
     bubble.obstacles(go),
+    bubble.stars(go),
     spiral,
     is_below: bubble.goes_below(speaker, go),
   )

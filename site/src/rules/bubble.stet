@@ -3,9 +3,11 @@ import ./area { Area }
 import ./camera { Camera }
 import ./grandpa
 import ./ride { Ride }
+import ./sky { Piece }
+import ./valley
 import ./vector { Vector }
 
-// What's drawn over a bubble, and so would hide its words, or what a bubble mustn't hide.
+// What a bubble mustn't hide.
 pub fn obstacles(go: Ride) -> List<Area> {
   var areas: List<Area> = [Area.around(go.swing.sky.place(:moon), Vector(62.0, 62.0))]
   if go.phase == :floating {
@@ -23,6 +25,13 @@ pub fn obstacles(go: Ride) -> List<Area> {
   areas
 }
 
+// The spare stars, and the swing's own with its rays.
+pub fn stars(go: Ride) -> List<Area> {
+  spares = Piece.all.filter(piece => piece != :moon)
+  spares.map(piece => Area.around(go.swing.sky.place(piece), Vector(35.0, 35.0)))
+    + [Area.around(valley.anchor, Vector(86.0, 72.0))]
+}
+
 // While they chat, his words go below him if she's above him, or they'd look like hers.
 pub fn goes_below(speaker: Vector, go: Ride) -> Bool {
   go.has_settled() and speaker.y > go.swing.seat().y
@@ -30,13 +39,15 @@ pub fn goes_below(speaker: Vector, go: Ride) -> Bool {
 
 // A bubble goes above and to the right of its speaker, or below if it's asked to or that's out of
 // view. If something is in the way there, it takes the nearest clear place, which is always hard by
-// some edge. `half` is half of its size, and `tail` is how far its tail sticks out.
+// some edge. With no clear place, it would rather cover the spiral than a star, and a star than
+// what's in the way. `half` is half of its size, and `tail` is how far its tail sticks out.
 pub fn center(
   speaker: Vector,
   half: Vector,
   tail: F64,
   lens: Camera,
   in_the_way: [Area],
+  starry: [Area],
   spiral: Area?,
   is_below: Bool = false,
 ) -> Vector {
@@ -51,9 +62,10 @@ pub fn center(
   room = Vector(tail, tail)
   body = Area.around(speaker - Vector(0.0, 15.0), Vector(100.0, 75.0))
   solid = in_the_way.map(area => area.grown(room)) + [body]
+  firm = starry.map(area => area.grown(room))
   soft: List<Area> = if spiral is some(area) { [area.grown(room)] } else { [] }
   var xs: List<F64> = [usual.x], ys: List<F64> = [usual.y]
-  for area in solid + soft {
+  for area in solid + firm + soft {
     xs.extend([area.most.x + half.x, area.least.x - half.x])
     ys.extend([area.least.y - half.y, area.most.y + half.y])
   }
@@ -61,7 +73,13 @@ pub fn center(
   places = xs.flat_map(x => ys.map(y => Vector(x.clamp(least.x, most.x), y.clamp(least.y, most.y))))
   places.min_by(place => {
     bubble = Area.around(place, half)
-    (covered(solid, bubble), covered(soft, bubble), place.distance_to(usual).to_int_clamped())
+    (
+      covered(solid, bubble),
+      covered(firm, bubble),
+      covered(soft, bubble),
+      is_below and place.y < speaker.y,
+      place.distance_to(usual).to_int_clamped(),
+    )
   }) else panic("there's always the usual place")
 }
 

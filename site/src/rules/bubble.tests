@@ -12,8 +12,15 @@ const biggest = Vector(144.0, 29.0)
 
 test "with nothing in the way, a bubble is above and to the right of its speaker" {
   half = Vector(100.0, 40.0)
-  expect center(Vector(0.0, 780.0), half, 26.0, Camera {}, obstacles(Ride(780)), none)
-    == Vector(120.0, 650.0)
+  expect center(
+    Vector(0.0, 780.0),
+    half,
+    26.0,
+    Camera {},
+    obstacles(Ride(780)),
+    stars(Ride(780)),
+    none,
+  ) == Vector(120.0, 650.0)
 }
 
 test "all through a go, bubbles stay in view and off the moon, the umbrella and, at home, the spiral" {
@@ -63,6 +70,7 @@ test "all through a go, bubbles stay in view and off the moon, the umbrella and,
         18.0,
         lens,
         obstacles(go),
+        stars(go),
         story.now.spiral.area,
         is_below: goes_below(speaker, go),
       )
@@ -116,6 +124,7 @@ test "wherever the stars are put, bubbles on the whole paper keep off them and t
           27.0,
           Camera {},
           obstacles(go),
+          stars(go),
           spiral.area,
           is_below: goes_below(speaker, go),
         )
@@ -125,4 +134,11 @@ test "wherever the stars are put, bubbles on the whole paper keep off them and t
   }
 
   expect chats > 50
+}
+
+test "a star that's in the way of his words doesn't send them above him" {
+  (speaker, half) = (Vector(-56.0, 780.0), biggest * 1.6)
+  star = Area.around(Vector(each(100.0, 200.0, 300.0), 860.0), Vector(35.0, 35.0))
+  middle = center(speaker, half, 27.0, Camera {}, [], [star], none, is_below: true)
+  expect middle.y > speaker.y and star.overlap(Area.around(middle, half)) == 0.0
 }
