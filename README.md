@@ -51,7 +51,7 @@ The **Go back** slider spans this go's swinging, in tenths of a second of the sw
 - **The fridge.** If she had sat on the moon or come home before you carry on, that drawing is kept unchanged, and the new try makes another. Otherwise the go still makes one. Nothing rubbed out counts toward the new try's line, portrait, title, height or pushes. Leaving the page while time is stopped keeps the whole drawing, once, and a reload doesn't resume the go.
 - **Gold stars** are never taken back, and neither sliding nor the dotted line earns one.
 
-Speech bubbles keep clear of the moon, her umbrella, every star, the swing's own included, and the last spiral that she drew. Only if there's no room in view, as in a close-up of a big spiral, does one cover part of that spiral, or failing that a star, and then as little as it can. It's drawn over the stars, so none ever hides its words.
+Speech bubbles keep clear of the moon, her umbrella, every star, the swing's own included, and the last spiral that she drew. Only if there's no room in view, as in a close-up of a big spiral, does one cover part of that spiral, or failing that a star, and then as little as it can. A bubble is drawn over the stars, so none ever hides its words.
 
 ## The rules that it keeps
 
@@ -100,7 +100,7 @@ Some rules are *checked on every move*: the code tests a move and refuses it if 
 - Proved: the line's points are exactly where her seat is after each tick under the plans, for five seconds or until she stops swinging. It ends in a star just when she'd take hold of the moon.
 - Only tested: that the page draws that line, and carries on with the same moment and plans.
 
-The proofs are about site/src/rules. They show that a tick can't hang, but not that it can't stop with an error. That the page runs the clock and passes on what you ask is only tested, as are the hints, the wishes, the titles, the marker, the close-up, the bubbles, the fridge and everything that the page draws. The music box is tested to run, and not for how it sounds. REVIEWS.md has the bugs that reviews have found in these parts.
+The proofs are about site/src/rules. They show that a tick can't hang, but not that it can't stop with an error. That the page runs the clock and passes on what you ask is only tested, as are the hints, the wishes, the titles, the marker, the close-up, the bubbles, the fridge and everything that the page draws. The music box is tested to run, and not for how it sounds. REVIEWS.md has the bugs that reviews have found, of which only the fifth is still open.
 
 ## The code
 

@@ -70,6 +70,7 @@ pub type Ride {
   claim @ticks_left >= 1
   // She's home within 190 seconds, however the go was begun and wherever she has spent them.
   claim @age + @ticks_to_home() <= 190 * ticks_per_second
+  // At most 185 of them are spent off the moon.
   claim @age - @ticks_sat + @ticks_to_home() <= 185 * ticks_per_second
   claim if @phase == :waiting { @age == 0 }
   claim if @phase is :waiting | :swinging | :climbing { @ticks_sat == 0 }
@@ -157,6 +158,7 @@ pub fn Ride.tick(edit self, plan: Plan, edit events: List<Event>) {
 
   // Every tick of a go counts toward its age, on the moon or off it.
   claim @age == old @age + if old @phase is :waiting | :home { 0 } else { 1 }
+  claim @ticks_sat == old @ticks_sat + if old @phase == :sitting { 1 } else { 0 }
 
   // Once a go has begun, every tick off the moon brings her nearer to home, whatever the player
   // does.
@@ -241,6 +243,7 @@ pub fn Ride.tick(edit self, plan: Plan, edit events: List<Event>) {
     :home => {}
   }
 
+  prove if old @phase is not :waiting | :sitting | :home { @ticks_to_home() < old @ticks_to_home() }
   if is_under_way { @age += 1 }
 }
 
