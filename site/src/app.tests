@@ -1,5 +1,7 @@
 import test_tabs { css, wait }
-import ./looking { child, drawn_rope_length, open_page, place_of, points_of }
+import ./helpers {
+  child, drawn_rope_length, follow_the_chalk, key_moon_into_box, open_page, place_of, points_of,
+}
 import ./rules/vector { Vector }
 
 with test_tabs
@@ -85,9 +87,9 @@ test "doing as the hints say sits her on top of the moon, waving" {
   set_time_limit(120s)
   tab = open_page()
   tab.click("Push, Grandpa!")
-  looking.follow_the_chalk(tab)
+  follow_the_chalk(tab)
   expect tab.has_text(css(".advice"), "She’s fast enough!")
-  looking.key_moon_into_box(tab)
+  key_moon_into_box(tab)
   for _ in 0..70 {
     expect drawn_rope_length(tab).is_near(780.0, 1.0)
     wait(100ms)

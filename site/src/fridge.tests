@@ -1,5 +1,5 @@
 import test_tabs { BrowserTab, css, wait }
-import ./looking { open_page, place_of, points_of }
+import ./helpers { open_page, place_of, points_of }
 
 with test_tabs
 

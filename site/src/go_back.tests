@@ -1,48 +1,11 @@
 import test_tabs { BrowserTab, css, wait }
-import ./looking { child, open_page, place_of }
+import ./helpers {
+  begin, child, drag_between, expect_note, gold_stars, key_moon_below_the_star, line_in, number_of,
+  place_of, play_until, point_to, points_of, tenth_on, titles, wait_for, wait_until_she_sits,
+}
 import ./rules/vector { Vector }
 
 with test_tabs
-
-pub fn begin() -> BrowserTab {
-  tab = open_page()
-  tab.click("Push, Grandpa!")
-  tab
-}
-
-pub fn tenth_on(tab: BrowserTab) -> Int { tab.value("Go back").to_int() else panic("no number") }
-
-// The swing's own time never runs faster than the clock.
-pub fn play_until(tab: BrowserTab, tenth: Int) {
-  while tenth_on(tab) < tenth {
-    expect tab.is_visible("Bring her down")
-    wait(100ms * max(tenth - tenth_on(tab) - 1, 1))
-  }
-
-  expect tenth_on(tab) == tenth
-}
-
-pub fn expect_note(tab: BrowserTab, pushes: Int, reach: Int) {
-  expect tab.texts(css(".sum dt"))[1] == "{pushes} small pushes"
-  expect tab.texts(css(".sum dd"))[4] == "{reach}"
-}
-
-pub fn wait_for(tab: BrowserTab, button: Str) {
-  for _ in 0..60 {
-    if tab.is_visible(button) { return }
-    wait(500ms)
-  }
-
-  panic("the button never came")
-}
-
-// The path of each stroke in a picture.
-pub fn line_in(tab: BrowserTab, picture: Str) -> List<Text> {
-  List.filled_by(tab.count(css("{picture} > g > .trail")), i => {
-    stroke = css("{picture} > g:nth-child({i + 1} of g:has(> .trail)) > .trail")
-    tab.attribute(stroke, "d") else panic("it isn't a path")
-  })
-}
 
 test "Z stops time five seconds back, and Never mind returns to the present" {
   set_time_limit(120s)
@@ -60,7 +23,7 @@ test "Z stops time five seconds back, and Never mind returns to the present" {
     expect tab.texts(css(".time")) == ["10.0 s"] and tab.is_visible("Carry on from here")
     expect_note(tab, 4, 21)
     expect child(tab) == then and line_in(tab, "#scene") == line_then
-    expect looking.points_of(tab, "#scene .rope").last() == then
+    expect points_of(tab, "#scene .rope").last() == then
     expect line_in(tab, ".faint") == line_now
   }
 
@@ -225,15 +188,15 @@ test "the ink stands as it did then, and Again! begins a new slider" {
 test "a drag moves only the moon's outline, and the moon follows when time runs" {
   set_time_limit(180s)
   tab = begin()
-  looking.point_to(tab, Vector(400.0, -10.0))
+  point_to(tab, Vector(400.0, -10.0))
   wait(20s)
   tab.type("Go back", "100")
   her = child(tab)
 
   // It's pulled from the moon, pulled from the moon again, and then picked up by its outline.
-  looking.drag_between(tab, Vector(400.0, -10.0), Vector(600.0, 200.0))
-  looking.drag_between(tab, Vector(400.0, -10.0), Vector(200.0, 200.0))
-  looking.drag_between(tab, Vector(200.0, 200.0), Vector(-400.0, 500.0))
+  drag_between(tab, Vector(400.0, -10.0), Vector(600.0, 200.0))
+  drag_between(tab, Vector(400.0, -10.0), Vector(200.0, 200.0))
+  drag_between(tab, Vector(200.0, 200.0), Vector(-400.0, 500.0))
   wait(1s)
   expect place_of(tab, ".for-moon").distance_to(Vector(-400.0, 500.0)) < 4.0
   expect place_of(tab, "#scene .moon") == Vector(400.0, -10.0) and child(tab) == her
@@ -283,12 +246,12 @@ test "an outline that's still held when its plan is dropped doesn't drag the rea
   tab = begin()
   wait(1s)
   tab.press("z")
-  looking.point_to(tab, Vector(400.0, -10.0))
+  point_to(tab, Vector(400.0, -10.0))
   tab.pointer_down()
-  looking.point_to(tab, Vector(600.0, 200.0))
+  point_to(tab, Vector(600.0, 200.0))
   expect tab.count(css(".for-moon")) == 1
   tab.press("escape")
-  looking.point_to(tab, Vector(610.0, 200.0))
+  point_to(tab, Vector(610.0, 200.0))
   wait(1s)
   expect place_of(tab, "#scene .moon") == Vector(400.0, -10.0)
 }
@@ -297,11 +260,11 @@ test "the dotted line follows the plans, and she then follows it" {
   tab = begin()
   play_until(tab, 100)
   tab.press("z")
-  unplanned = looking.points_of(tab, ".forecast")
+  unplanned = points_of(tab, ".forecast")
   tab.type("Let out rope", "700")
   tab.type("Shuffle Grandpa", "-200")
   key_moon_below_the_star(tab, 40)
-  dotted = looking.points_of(tab, ".forecast")
+  dotted = points_of(tab, ".forecast")
   expect dotted != unplanned and dotted.size == 5 * 240 and tab.count(css(".takes-hold")) == 0
 
   tab.click("Hints")
@@ -311,25 +274,6 @@ test "the dotted line follows the plans, and she then follows it" {
     wait(100ms)
     expect child(tab) == dotted[tenth * 24 - 1]
   }
-}
-
-// The moon begins 40 hands to the right of the star, and one above it.
-pub fn key_moon_below_the_star(tab: BrowserTab, hands: Int) {
-  for (key, presses) in [("left", 8), ("down", (hands + 1) / 5), ("shift+down", (hands + 1) % 5)] {
-    for _ in 0..presses { tab.press_in("The moon", key) }
-  }
-}
-
-pub fn gold_stars(tab: BrowserTab) -> List<Text> { tab.texts(css(".wishes .granted span")) }
-
-pub fn titles(tab: BrowserTab) -> List<Text> {
-  List.filled_by(tab.count(css(".keepsake")), i => {
-    tab.attribute(css("li:nth-child({i + 1}) .keepsake"), "aria-label") else panic("no title")
-  })
-}
-
-pub fn wait_until_she_sits(tab: BrowserTab) {
-  expect test_tabs.becomes_true(8s, () => tab.count(css("#scene .child.waving")) == 1)
 }
 
 test "a miss is rubbed out and tried again, and a try after she's home is a new drawing" {
@@ -344,7 +288,7 @@ test "a miss is rubbed out and tried again, and a try after she's home is a new 
   expect place_of(tab, "#scene .moon") == Vector(400.0, -10.0)
   expect_note(tab, 22, 49)
   key_moon_below_the_star(tab, 62)
-  dotted = looking.points_of(tab, ".forecast")
+  dotted = points_of(tab, ".forecast")
   var passes = 0
   for i in 1..dotted.size {
     if dotted[i].y < 620.0 and (dotted[i].x < 0.0) != (dotted[i - 1].x < 0.0) { passes += 1 }
@@ -413,7 +357,7 @@ test "the words over the box are left out while the moon's outline is on them" {
   play_until(tab, 1750)
   tab.type("Go back", "1700")
   expect says_moon_here(tab)
-  expect place_of(tab, ".moon-here").y < looking.number_of(tab, ".zone", "y")
+  expect place_of(tab, ".moon-here").y < number_of(tab, ".zone", "y")
   key_moon_below_the_star(tab, 45)
   expect not says_moon_here(tab)
 

@@ -1,5 +1,5 @@
 import test_tabs { css, wait }
-import ./looking { child, drag_between, drawn_rope_length, open_page, point_to }
+import ./helpers { child, drag_between, drawn_rope_length, follow_the_chalk, open_page, point_to }
 
 with test_tabs
 
@@ -10,7 +10,7 @@ test "the moon follows a drag from its edge without jumping, and stays where it'
   drag_between(tab, Vector(420.0, 0.0), Vector(320.0, 410.0))
   point_to(tab, Vector(700.0, 100.0))
   wait(1s)
-  expect looking.place_of(tab, "#scene .moon").distance_to(Vector(300.0, 400.0)) < 4.0
+  expect helpers.place_of(tab, "#scene .moon").distance_to(Vector(300.0, 400.0)) < 4.0
   expect tab.is_visible("Push, Grandpa!")
 }
 
@@ -18,7 +18,7 @@ test "a drag on empty sky moves nothing" {
   tab = open_page()
   drag_between(tab, Vector(400.0, 200.0), Vector(300.0, 400.0))
   wait(1s)
-  expect looking.place_of(tab, "#scene .moon") == moon_at_first
+  expect helpers.place_of(tab, "#scene .moon") == moon_at_first
 }
 
 test "a star that's dragged through the rope hooks it, lifts her and begins the go" {
@@ -45,8 +45,8 @@ test "two fingers move two things, and a touch that's canceled lets go" {
   tab.cancel_touch()
   wait(2s)
   expect tab.count(css(".handle.held")) == 0
-  expect looking.place_of(tab, "#scene .moon").distance_to(Vector(600.0, 200.0)) < 4.0
-  expect looking.place_of(tab, "#scene .grandpa").x.is_near(-256.0, 4.0)
+  expect helpers.place_of(tab, "#scene .moon").distance_to(Vector(600.0, 200.0)) < 4.0
+  expect helpers.place_of(tab, "#scene .grandpa").x.is_near(-256.0, 4.0)
 }
 
 test "a grip doesn't last into the next go" {
@@ -59,7 +59,7 @@ test "a grip doesn't last into the next go" {
   tab.press_in("Again!", "enter")
   point_to(tab, Vector(600.0, 300.0))
   wait(1s)
-  expect looking.place_of(tab, "#scene .moon") == moon_at_first
+  expect helpers.place_of(tab, "#scene .moon") == moon_at_first
 }
 
 test "the arrow keys move a piece, and pressing on past the edge stores nothing up" {
@@ -69,7 +69,7 @@ test "the arrow keys move a piece, and pressing on past the edge stores nothing 
   }
 
   wait(1s)
-  expect looking.place_of(tab, "#scene .moon") == Vector(440.0, 40.0)
+  expect helpers.place_of(tab, "#scene .moon") == Vector(440.0, 40.0)
 }
 
 test "a moon that's keyed straight down from above the swing's star goes round it" {
@@ -82,7 +82,7 @@ test "a moon that's keyed straight down from above the swing's star goes round i
   }
 
   wait(1s)
-  expect looking.place_of(tab, "#scene .moon") == Vector(0.0, 590.0)
+  expect helpers.place_of(tab, "#scene .moon") == Vector(0.0, 590.0)
 }
 
 test "time runs at half speed while a piece is held" {
@@ -121,7 +121,7 @@ test "by any means, moving a piece slows time, and moving Grandpa doesn't" {
   )
   means = each(Means.all)
   tab = open_page()
-  place = looking.place_of(tab, selector)
+  place = helpers.place_of(tab, selector)
   if means == :finger { tab.finger_down(css("#scene"), place.x, place.y) }
   if means == :mouse {
     point_to(tab, place)
@@ -142,13 +142,13 @@ test "going again puts the sky and Grandpa back, and keeps the rope" {
   tab.click("Push, Grandpa!")
   for key in ["down", "a", "s"] { tab.press_in("The moon", key) }
   wait(1s)
-  expect looking.place_of(tab, "#scene .moon") == Vector(400.0, 40.0)
+  expect helpers.place_of(tab, "#scene .moon") == Vector(400.0, 40.0)
   tab.click("Bring her down")
   wait(5s)
   tab.click("Again!")
   wait(1s)
-  expect looking.place_of(tab, "#scene .moon") == moon_at_first
-  expect looking.place_of(tab, "#scene .grandpa").x == -56.0
+  expect helpers.place_of(tab, "#scene .moon") == moon_at_first
+  expect helpers.place_of(tab, "#scene .grandpa").x == -56.0
     and drawn_rope_length(tab).is_near(800.0, 1.0)
 }
 
@@ -157,11 +157,11 @@ test "the moon can still be picked up while the camera is moving in" {
   tab = open_page()
   point_to(tab, moon_at_first)
   tab.click("Push, Grandpa!")
-  looking.follow_the_chalk(tab)
+  follow_the_chalk(tab)
   drag_between(tab, moon_at_first, Vector(0.0, 600.0))
   expect test_tabs.becomes_true(8s, () => tab.has_text(css("#subtitle"), "There she goes!"))
   wait(200ms)
-  point_to(tab, looking.place_of(tab, "#scene .moon"))
+  point_to(tab, helpers.place_of(tab, "#scene .moon"))
   tab.pointer_down()
   expect tab.attribute(css(".handle.held"), "aria-label") == some("The moon")
 }

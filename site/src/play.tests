@@ -1,7 +1,9 @@
 // Her stay on the moon, as the page shows it.
 import test_tabs { BrowserTab, css, wait }
-import ./go_back { begin, expect_note, gold_stars, line_in, play_until, tenth_on, titles }
-import ./looking { child, place_of, points_of }
+import ./helpers {
+  area_of, begin, child, expect_note, gold_stars, line_in, place_of, plan_at, play_until, points_of,
+  said, tenth_on, titles, wait_until_she_sits,
+}
 import ./rules/area { Area }
 
 with test_tabs
@@ -18,11 +20,9 @@ fn set_up_the_win(tab: BrowserTab) {
 fn win() -> BrowserTab {
   tab = begin()
   set_up_the_win(tab)
-  go_back.wait_until_she_sits(tab)
+  wait_until_she_sits(tab)
   tab
 }
-
-pub fn said(tab: BrowserTab) -> Text { tab.texts(css("#subtitle")).join("") }
 
 fn is_close(tab: BrowserTab) -> Bool {
   tab.attribute(css("#scene"), "viewBox") != some(whole_paper)
@@ -83,23 +83,6 @@ test "they take turns, with a new line every five seconds, until she's called" {
   expect said(tab) == "Pip: Once more, Grandpa?"
 }
 
-// The part of the paper that's in the picture.
-pub fn view_of(tab: BrowserTab) -> Area {
-  view_box = tab.attribute(css("#scene"), "viewBox") else panic("there's no view")
-  [x, y, width, height] =
-    view_box.split(' ').list().filter_map(it => it.to_float()) else panic("it has four numbers")
-  Area { least: Vector(x, y), most: Vector(x + width, y + height) }
-}
-
-// The part of the paper that something is drawn on.
-pub fn area_of(tab: BrowserTab, selector: Str) -> Area {
-  paper = view_of(tab)
-  (scene, box) = (tab.bounding_box(css("#scene")), tab.bounding_box(css(selector)))
-  scale = (paper.most.x - paper.least.x) / scene.width
-  least = paper.least + Vector(box.x - scene.x, box.y - scene.y) * scale
-  Area { least, most: least + Vector(box.width, box.height) * scale }
-}
-
 test "as they're drawn, no bubble of the chat covers the moon, her spiral or either of them" {
   set_time_limit(300s)
   tab = win()
@@ -151,7 +134,7 @@ test "Never mind returns to the chat where it was, and carrying on leaves it beh
 
   // If she gets there again, the chat begins afresh.
   set_up_the_win(tab)
-  go_back.wait_until_she_sits(tab)
+  wait_until_she_sits(tab)
   wait(2s)
   expect is_close(tab)
   wait(2100ms)
@@ -230,25 +213,6 @@ test "until she has scooted to the top, the button, the hint and calling her are
   expect said(tab) == "Grandpa: Umbrella up, Pip. I’ve got you." and gold_stars(tab).is_empty()
 }
 
-// Goes back to this moment, once she has got that far, and puts the outlines of the moon and the
-// green star at these places. They're in hands from the swing's star.
-pub fn plan_at(tab: BrowserTab, tenth: Int, moon: Vector, star: Vector? = none) {
-  play_until(tab, max(tenth, tenth_on(tab)))
-  tab.type("Go back", "{tenth - 1}")
-  tab.type("Go back", "{tenth}")
-  key_by(tab, "The moon", moon - Vector(40.0, -1.0))
-  if star is some(place) { key_by(tab, "The green star", place - Vector(-27.0, -2.5)) }
-}
-
-// An arrow moves an outline five hands, or one with Shift.
-fn key_by(tab: BrowserTab, piece: Str, hands: Vector) {
-  for (distance, back, forth) in [(hands.x, "left", "right"), (hands.y, "up", "down")] {
-    (key, steps) = (if distance < 0.0 { back } else { forth }, distance.abs().to_int_clamped())
-    for _ in 0..steps / 5 { tab.press_in(piece, key) }
-    for _ in 0..steps % 5 { tab.press_in(piece, "shift+{key}") }
-  }
-}
-
 // She sat down within the last tenth of a second, so this looks just before and just after.
 fn expect_bedtime_in(tab: BrowserTab, time: Duration) {
   wait(time - 200ms)
@@ -282,7 +246,7 @@ test "if she sits just before bedtime, she gets her gold star and a short stay" 
   tab = begin()
   plan_at(tab, 1750, Vector(0.0, 62.0))
   tab.click("Carry on from here")
-  go_back.wait_until_she_sits(tab)
+  wait_until_she_sits(tab)
   expect gold_stars(tab).has("Sit on the moon")
   expect_bedtime_in(tab, 5800ms)
 }
@@ -293,7 +257,7 @@ test "time that's stopped or rubbed out brings bedtime no nearer" {
   play_until(tab, 1700)
   plan_at(tab, 590, Vector(0.0, 62.0))
   tab.click("Carry on from here")
-  go_back.wait_until_she_sits(tab)
+  wait_until_she_sits(tab)
   wait(20s)
   tab.press("z")
   wait(3m)

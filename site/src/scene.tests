@@ -1,8 +1,8 @@
 // The close-up, as the page shows it.
 import test_tabs { BrowserTab, css, wait }
-import ./go_back { begin }
-import ./looking { child, open_page }
-import ./play { plan_at, view_of }
+import ./helpers {
+  begin, child, gold_stars, open_page, plan_at, tenth_on, view_of, wait_until_she_sits,
+}
 import ./rules/vector { Vector }
 
 with test_tabs
@@ -35,7 +35,7 @@ test "she stays in the picture through three wide turns over the moon" {
     if is_zoomed_in(tab) { close_frames += 1 }
   }
 
-  expect close_frames > 30 and go_back.gold_stars(tab).has("Three times over, then sit!")
+  expect close_frames > 30 and gold_stars(tab).has("Three times over, then sit!")
 }
 
 test "on a moon near the top of the paper, the view is close and has all of her in it" {
@@ -46,7 +46,7 @@ test "on a moon near the top of the paper, the view is close and has all of her 
   tab.click("Push, Grandpa!")
   plan_at(tab, 760, Vector(-43.0, 3.0))
   tab.click("Carry on from here")
-  go_back.wait_until_she_sits(tab)
+  wait_until_she_sits(tab)
   wait(2s)
   expect is_zoomed_in(tab) and is_all_in_view(tab)
 }
@@ -56,7 +56,7 @@ test "the close-up keeps still while a piece is held, and has her back once it's
   tab = begin()
   plan_at(tab, 860, Vector(-18.0, 36.0))
   tab.click("Carry on from here")
-  while go_back.tenth_on(tab) < 905 { wait(100ms) }
+  while tenth_on(tab) < 905 { wait(100ms) }
   held = view_of(tab)
   expect held.most.x - held.least.x < 1800.0
   for _ in 0..2 {
@@ -74,7 +74,7 @@ test "asking for less motion in the middle of a close-up doesn't leave her out o
   tab = begin()
   plan_at(tab, 590, Vector(0.0, 62.0))
   tab.click("Carry on from here")
-  go_back.wait_until_she_sits(tab)
+  wait_until_she_sits(tab)
   expect is_zoomed_in(tab)
   tab.set_reduced_motion(true)
   wait(200ms)

@@ -1,7 +1,7 @@
 import test_tabs { css, wait }
-import ./looking { open_page }
-import ./go_back
-import ./play
+import ./helpers {
+  begin, child, follow_the_chalk, key_moon_into_box, open_page, plan_at, said, wait_until_she_sits,
+}
 
 test "every remark can be written in her letters, and fits a bubble" (event: Event) {
   remark_made = talk.remark_on(event, Ride(800)) else return
@@ -45,8 +45,8 @@ test "as they're drawn, her bubbles are clear of the moon, her umbrella and her 
   tab = open_page()
   expect not tab.bounding_box(css(".bubble")).overlaps(tab.bounding_box(css("#scene .moon")))
   tab.click("Push, Grandpa!")
-  looking.follow_the_chalk(tab)
-  looking.key_moon_into_box(tab)
+  follow_the_chalk(tab)
+  key_moon_into_box(tab)
   var umbrellas = 0, waves = 0
   while not tab.is_visible("Again!") {
     wait(500ms)
@@ -66,13 +66,13 @@ test "as they're drawn, her bubbles are clear of the moon, her umbrella and her 
 
 test "as they're drawn, no line of the chat is under a star that she sits beside" with test_tabs {
   set_time_limit(300s)
-  tab = go_back.begin()
-  play.plan_at(tab, 590, Vector(0.0, 62.0), star: Vector(15.0, 52.5))
+  tab = begin()
+  plan_at(tab, 590, Vector(0.0, 62.0), star: Vector(15.0, 52.5))
   tab.click("Carry on from here")
-  go_back.wait_until_she_sits(tab)
+  wait_until_she_sits(tab)
   for line in 0..12 {
     wait(5s)
-    expect (play.said(tab) == "Pip: Our house! And Gran’s slippers!") == (line == 1)
+    expect (said(tab) == "Pip: Our house! And Gran’s slippers!") == (line == 1)
     words = tab.bounding_box(css(".bubble"))
 
     // These are the swing's own star, its face and its rays, and the four pieces.

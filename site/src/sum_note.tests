@@ -1,5 +1,5 @@
 import test_tabs { css, wait }
-import ./looking { open_page }
+import ./helpers { open_page, place_of }
 
 test "the sum shows who gave her what, and where it went" with test_tabs {
   tab = open_page()
@@ -13,7 +13,7 @@ test "the sum shows who gave her what, and where it went" with test_tabs {
   wait(1s)
   expect tab.texts(css(".sum dd")) == ["8", "+ 4", "+ 10", "− 0", "22"]
     and tab.is_visible("1 small push")
-  expect looking.place_of(tab, ".reach").y.is_near(680.0 - 42.0, 0.5)
+  expect place_of(tab, ".reach").y.is_near(680.0 - 42.0, 0.5)
   tab.click("Bring her down")
   wait(5s)
   expect tab.texts(css(".sum dd")) == ["8", "+ 4", "+ 10", "− 4", "18"]

@@ -1,7 +1,6 @@
 // What she's credited with when there's a star beside the moon, as the page shows it.
 import test_tabs { BrowserTab, becomes_true, css, wait }
-import ./go_back { begin, gold_stars, play_until, tenth_on, titles }
-import ./play { plan_at, said }
+import ./helpers { begin, gold_stars, plan_at, play_until, said, tenth_on, titles, wait_for }
 import ./rules/vector { Vector }
 
 with test_tabs
@@ -17,7 +16,7 @@ fn expect_twice_over(tab: BrowserTab, tenth: Int) {
   expect gold_stars(tab)[..2] == ["Sit on the moon", "Twice over, then sit"]
   expect not gold_stars(tab).has("Three times over, then sit!")
   tab.click("Bring her down")
-  go_back.wait_for(tab, "Again!")
+  wait_for(tab, "Again!")
   expect titles(tab) == ["Twice over the moon!"]
 }
 
