@@ -1,12 +1,11 @@
 import test_tabs { css, wait }
 import ./helpers {
-  child, drawn_rope_length, follow_the_chalk, key_moon_into_box, open_page, place_of, points_of,
+  child, drawn_rope_length, follow_the_chalk, gold_stars, is_sitting, key_to, middle_of_box,
+  open_page, place_of, points_of, shows_whole_paper,
 }
 import ./rules/vector { Vector }
 
 with test_tabs
-
-const whole_paper = "-920.0 -130.0 1840.0 1130.0"
 
 test "she waits for a push, swings on a rope of one length, and comes down when she's called" {
   tab = open_page()
@@ -89,22 +88,22 @@ test "doing as the hints say sits her on top of the moon, waving" {
   tab.click("Push, Grandpa!")
   follow_the_chalk(tab)
   expect tab.has_text(css(".advice"), "She’s fast enough!")
-  key_moon_into_box(tab)
+  key_to(tab, :moon, middle_of_box(tab))
   for _ in 0..70 {
     expect drawn_rope_length(tab).is_near(780.0, 1.0)
     wait(100ms)
   }
 
   expect child(tab) == place_of(tab, "#scene .moon") - Vector(0.0, 32.0)
-  expect tab.count(css("#scene .child.waving")) == 1
-  expect tab.attribute(css("#scene"), "viewBox") != some(whole_paper)
+  expect is_sitting(tab)
+  expect not shows_whole_paper(tab)
   tab.click("Bring her down")
   wait(8s)
-  expect tab.attribute(css("#scene"), "viewBox") == some(whole_paper)
+  expect shows_whole_paper(tab)
   expect child(tab) == Vector(0.0, 780.0) and place_of(tab, "#scene .grandpa").x == -56.0
   expect tab.texts(css("#subtitle")) == ["Pip: Once more, Grandpa?"]
   tab.reload()
-  expect tab.texts(css(".wishes .granted span")) == ["Sit on the moon"]
+  expect gold_stars(tab) == ["Sit on the moon"]
   wait(1s)
   expect tab.attribute(css(".keepsake"), "aria-label") == some("Over the moon!")
   expect place_of(tab, ".keepsake .child.waving")

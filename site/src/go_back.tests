@@ -1,7 +1,8 @@
 import test_tabs { BrowserTab, css, wait }
 import ./helpers {
-  begin, child, drag_between, expect_note, gold_stars, key_moon_below_the_star, line_in, number_of,
-  place_of, play_until, point_to, points_of, tenth_on, titles, wait_for, wait_until_she_sits,
+  begin, child, drag_between, expect_note, gold_stars, key_to, line_in, number_of, place_of,
+  play_until, point_to, points_of, shows_whole_paper, tenth_on, titles, wait_for,
+  wait_until_she_sits,
 }
 import ./rules/vector { Vector }
 
@@ -123,8 +124,7 @@ test "the slider marks a catch and a slack rope, and later moves aren't replayed
   set_time_limit(120s)
   tab = begin()
   play_until(tab, 600)
-  for key in ["left"; 8] { tab.press_in("The moon", key) }
-  for key in ["down"; 10] { tab.press_in("The moon", key) }
+  key_to(tab, :moon, Vector(0.0, 49.0))
   play_until(tab, 640)
   tab.type("Go back", "590")
   for happening in ["caught", "slack"] {
@@ -263,7 +263,7 @@ test "the dotted line follows the plans, and she then follows it" {
   unplanned = points_of(tab, ".forecast")
   tab.type("Let out rope", "700")
   tab.type("Shuffle Grandpa", "-200")
-  key_moon_below_the_star(tab, 40)
+  key_to(tab, :moon, Vector(0.0, 40.0))
   dotted = points_of(tab, ".forecast")
   expect dotted != unplanned and dotted.size == 5 * 240 and tab.count(css(".takes-hold")) == 0
 
@@ -280,14 +280,14 @@ test "a miss is rubbed out and tried again, and a try after she's home is a new 
   set_time_limit(300s)
   tab = begin()
   play_until(tab, 600)
-  key_moon_below_the_star(tab, 38)
+  key_to(tab, :moon, Vector(0.0, 38.0))
   play_until(tab, 690)
   expect tab.count(css(".mark.caught")) > 0
 
   tab.type("Go back", "590")
   expect place_of(tab, "#scene .moon") == Vector(400.0, -10.0)
   expect_note(tab, 22, 49)
-  key_moon_below_the_star(tab, 62)
+  key_to(tab, :moon, Vector(0.0, 62.0))
   dotted = points_of(tab, ".forecast")
   var passes = 0
   for i in 1..dotted.size {
@@ -325,7 +325,7 @@ test "a drawing in which she has sat on the moon is kept, though she hadn't come
   set_time_limit(180s)
   tab = begin()
   play_until(tab, 590)
-  key_moon_below_the_star(tab, 62)
+  key_to(tab, :moon, Vector(0.0, 62.0))
   wait_until_she_sits(tab)
   if each(false, true) {
     tab.click("Bring her down")
@@ -334,7 +334,7 @@ test "a drawing in which she has sat on the moon is kept, though she hadn't come
 
   (line, view_box) = (line_in(tab, "#scene"), tab.attribute(css("#scene"), "viewBox"))
   tab.press("z")
-  expect tab.attribute(css("#scene"), "viewBox") == some("-920.0 -130.0 1840.0 1130.0")
+  expect shows_whole_paper(tab)
   tab.press("escape")
   expect titles(tab).is_empty() and tab.attribute(css("#scene"), "viewBox") == view_box
 
@@ -358,7 +358,7 @@ test "the words over the box are left out while the moon's outline is on them" {
   tab.type("Go back", "1700")
   expect says_moon_here(tab)
   expect place_of(tab, ".moon-here").y < number_of(tab, ".zone", "y")
-  key_moon_below_the_star(tab, 45)
+  key_to(tab, :moon, Vector(0.0, 45.0))
   expect not says_moon_here(tab)
 
   // The words reach 9 hands to each side, and the outline 4.
@@ -378,7 +378,7 @@ test "and while the moon itself is, but not before it gets there or once it's do
   play_until(tab, 600)
   tab.type("Go back", "590")
   words = place_of(tab, ".moon-here")
-  key_moon_below_the_star(tab, (words.y / 10.0).to_int_clamped())
+  key_to(tab, :moon, Vector(0.0, (words.y / 10.0).floor()))
   expect not says_moon_here(tab)
   tab.click("Carry on from here")
   expect says_moon_here(tab)
@@ -391,7 +391,7 @@ test "and while the moon itself is, but not before it gets there or once it's do
   expect tab.count(css(".for-moon")) == 1 and not says_moon_here(tab)
 
   tab.type("Go back", "590")
-  key_moon_below_the_star(tab, 66)
+  key_to(tab, :moon, Vector(0.0, 66.0))
   tab.click("Carry on from here")
   wait(1s)
   expect place_of(tab, "#scene .moon") == Vector(0.0, 660.0) and says_moon_here(tab)

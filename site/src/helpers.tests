@@ -2,6 +2,7 @@
 // the picture's units unless it's said to be in hands, which are ten units each.
 import test_tabs { BrowserTab, becomes_true, css, open_tab, wait }
 import ./rules/area { Area }
+import ./rules/sky { Piece, Sky }
 import ./rules/vector { Vector }
 
 fn read_pair(text: Str) -> Vector {
@@ -58,6 +59,18 @@ pub fn area_of(tab: BrowserTab, selector: Str) -> Area {
   Area { least, most: least + Vector(box.width, box.height) * scale }
 }
 
+pub fn shows_whole_paper(tab: BrowserTab) -> Bool {
+  tab.attribute(css("#scene"), "viewBox") == some("-920.0 -130.0 1840.0 1130.0")
+}
+
+pub fn is_sitting(tab: BrowserTab) -> Bool { tab.count(css("#scene .child.waving")) == 1 }
+
+// The middle of the dotted box, in hands, as nearly as the moon can be keyed to it without Shift.
+pub fn middle_of_box(tab: BrowserTab) -> Vector {
+  middle = number_of(tab, ".zone", "y") + number_of(tab, ".zone", "height") / 2.0
+  Vector(0.0, ((middle + 10.0) / 50.0).round() * 5.0 - 1.0)
+}
+
 pub fn said(tab: BrowserTab) -> Text { tab.texts(css("#subtitle")).join("") }
 
 pub fn tenth_on(tab: BrowserTab) -> Int { tab.value("Go back").to_int() else panic("no number") }
@@ -106,9 +119,7 @@ pub fn wait_for(tab: BrowserTab, button: Str) {
   panic("the button never came")
 }
 
-pub fn wait_until_she_sits(tab: BrowserTab) {
-  expect becomes_true(8s, () => tab.count(css("#scene .child.waving")) == 1)
-}
+pub fn wait_until_she_sits(tab: BrowserTab) { expect becomes_true(8s, () => is_sitting(tab)) }
 
 pub fn point_to(tab: BrowserTab, place: Vector) { tab.point_at(css("#scene"), place.x, place.y) }
 
@@ -135,17 +146,14 @@ pub fn follow_the_chalk(tab: BrowserTab, box_height: F64 = 0.0) {
   while child(tab).x > 0.0 { wait(200ms) }
 }
 
-// Moves the moon from where it begins to the middle of the box, by the keyboard.
-pub fn key_moon_into_box(tab: BrowserTab) {
-  middle = number_of(tab, ".zone", "y") + number_of(tab, ".zone", "height") / 2.0
-  for _ in 0..8 { tab.press_in("The moon", "left") }
-  for _ in 0..((middle + 10.0) / 50.0).round().to_int_clamped() { tab.press_in("The moon", "down") }
-}
-
-// The moon begins 40 hands to the right of the star, and one above it.
-pub fn key_moon_below_the_star(tab: BrowserTab, hands: Int) {
-  for (key, presses) in [("left", 8), ("down", (hands + 1) / 5), ("shift+down", (hands + 1) % 5)] {
-    for _ in 0..presses { tab.press_in("The moon", key) }
+// Keys a piece from where it begins to a place that's in hands from the swing's star. An arrow
+// moves it five hands, or one with Shift.
+pub fn key_to(tab: BrowserTab, piece: Piece, hands: Vector) {
+  way = hands - Sky {}.place(piece) / 10.0
+  for (distance, back, forth) in [(way.x, "left", "right"), (way.y, "up", "down")] {
+    (key, steps) = (if distance < 0.0 { back } else { forth }, distance.abs().to_int_clamped())
+    for _ in 0..steps / 5 { tab.press_in(piece.label, key) }
+    for _ in 0..steps % 5 { tab.press_in(piece.label, "shift+{key}") }
   }
 }
 
@@ -155,15 +163,6 @@ pub fn plan_at(tab: BrowserTab, tenth: Int, moon: Vector, star: Vector? = none) 
   play_until(tab, max(tenth, tenth_on(tab)))
   tab.type("Go back", "{tenth - 1}")
   tab.type("Go back", "{tenth}")
-  key_by(tab, "The moon", moon - Vector(40.0, -1.0))
-  if star is some(place) { key_by(tab, "The green star", place - Vector(-27.0, -2.5)) }
-}
-
-// An arrow moves an outline five hands, or one with Shift.
-fn key_by(tab: BrowserTab, piece: Str, hands: Vector) {
-  for (distance, back, forth) in [(hands.x, "left", "right"), (hands.y, "up", "down")] {
-    (key, steps) = (if distance < 0.0 { back } else { forth }, distance.abs().to_int_clamped())
-    for _ in 0..steps / 5 { tab.press_in(piece, key) }
-    for _ in 0..steps % 5 { tab.press_in(piece, "shift+{key}") }
-  }
+  key_to(tab, :moon, moon)
+  if star is some(place) { key_to(tab, :green_star, place) }
 }

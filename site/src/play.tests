@@ -1,14 +1,12 @@
 // Her stay on the moon, as the page shows it.
 import test_tabs { BrowserTab, css, wait }
 import ./helpers {
-  area_of, begin, child, expect_note, gold_stars, line_in, place_of, plan_at, play_until, points_of,
-  said, tenth_on, titles, wait_until_she_sits,
+  area_of, begin, child, expect_note, gold_stars, is_sitting, line_in, place_of, plan_at,
+  play_until, points_of, said, shows_whole_paper, tenth_on, titles, wait_until_she_sits,
 }
 import ./rules/area { Area }
 
 with test_tabs
-
-const whole_paper = "-920.0 -130.0 1840.0 1130.0"
 
 // The moon is planned at 59 seconds, since the keys would take a moment while time runs.
 fn set_up_the_win(tab: BrowserTab) {
@@ -24,14 +22,10 @@ fn win() -> BrowserTab {
   tab
 }
 
-fn is_close(tab: BrowserTab) -> Bool {
-  tab.attribute(css("#scene"), "viewBox") != some(whole_paper)
-}
-
 fn is_yellow(tab: BrowserTab) -> Bool { tab.count(css(".go:not(.quiet)")) == 1 }
 
 fn is_on_the_moon(tab: BrowserTab) -> Bool {
-  tab.count(css("#scene .child.waving")) == 1
+  is_sitting(tab)
     and child(tab) == Vector(0.0, 588.0)
     and place_of(tab, "#scene .moon") == Vector(0.0, 620.0)
 }
@@ -41,18 +35,18 @@ test "she stays on the moon, and after four seconds the view eases out" {
   tab = win()
   expect gold_stars(tab) == ["Sit on the moon"] and is_yellow(tab)
   wait(2s)
-  expect is_close(tab) and said(tab) == "Pip: Hello down there! You’re ever so small!"
+  expect not shows_whole_paper(tab) and said(tab) == "Pip: Hello down there! You’re ever so small!"
   close_up = tab.attribute(css("#scene"), "viewBox")
   wait(1800ms)
   expect tab.attribute(css("#scene"), "viewBox") == close_up
   expect said(tab) == "Pip: Hello down there! You’re ever so small!"
   wait(400ms)
-  expect is_close(tab) and tab.attribute(css("#scene"), "viewBox") != close_up
+  expect not shows_whole_paper(tab) and tab.attribute(css("#scene"), "viewBox") != close_up
   expect said(tab) == "Grandpa: What can you see from up there?"
 
   wait(5800ms)
   expect is_on_the_moon(tab)
-    and not is_close(tab)
+    and shows_whole_paper(tab)
     and said(tab) == "Pip: Our house! And Gran’s slippers!"
   expect is_yellow(tab) and tab.texts(css(".go")) == ["Bring her down"] and titles(tab).is_empty()
   expect tab.texts(css(".advice"))
@@ -118,7 +112,7 @@ test "Never mind returns to the chat where it was, and carrying on leaves it beh
 
   // The fourth line began at 19 seconds, and the fifth is due at 24.
   tab.click("Never mind")
-  expect is_on_the_moon(tab) and not is_close(tab) and said(tab) == words
+  expect is_on_the_moon(tab) and shows_whole_paper(tab) and said(tab) == words
   wait(3800ms)
   expect said(tab) == "Pip: No. It’s more like a biscuit."
   wait(400ms)
@@ -130,13 +124,13 @@ test "Never mind returns to the chat where it was, and carrying on leaves it beh
   tab.click("Carry on from here")
   expect titles(tab) == ["Over the moon!"] and said(tab) == ""
   expect place_of(tab, "#scene .moon") == Vector(400.0, -10.0)
-  expect tab.count(css("#scene .waving")) == 0
+  expect not is_sitting(tab)
 
   // If she gets there again, the chat begins afresh.
   set_up_the_win(tab)
   wait_until_she_sits(tab)
   wait(2s)
-  expect is_close(tab)
+  expect not shows_whole_paper(tab)
   wait(2100ms)
   expect said(tab) == "Grandpa: What can you see from up there?"
 }

@@ -1,7 +1,8 @@
 // The close-up, as the page shows it.
 import test_tabs { BrowserTab, css, wait }
 import ./helpers {
-  begin, child, gold_stars, open_page, plan_at, tenth_on, view_of, wait_until_she_sits,
+  begin, child, gold_stars, is_sitting, open_page, plan_at, shows_whole_paper, tenth_on, view_of,
+  wait_until_she_sits,
 }
 import ./rules/vector { Vector }
 
@@ -21,7 +22,8 @@ fn is_all_in_view(tab: BrowserTab) -> Bool {
   her_corners(tab).all(corner => view_of(tab).distance_to(corner) == 0.0)
 }
 
-fn is_zoomed_in(tab: BrowserTab) -> Bool { (view_of(tab).most - view_of(tab).least).x < 900.0 }
+// The view has all but finished moving in, since the whole paper is 1840 wide.
+fn is_double_size(tab: BrowserTab) -> Bool { (view_of(tab).most - view_of(tab).least).x < 900.0 }
 
 test "she stays in the picture through three wide turns over the moon" {
   set_time_limit(180s)
@@ -29,10 +31,10 @@ test "she stays in the picture through three wide turns over the moon" {
   plan_at(tab, 860, Vector(-18.0, 36.0))
   tab.click("Carry on from here")
   var close_frames = 0
-  while tab.count(css("#scene .waving")) == 0 {
+  while not is_sitting(tab) {
     wait(100ms)
     expect is_all_in_view(tab) and tab.is_visible("Bring her down")
-    if is_zoomed_in(tab) { close_frames += 1 }
+    if is_double_size(tab) { close_frames += 1 }
   }
 
   expect close_frames > 30 and gold_stars(tab).has("Three times over, then sit!")
@@ -48,7 +50,7 @@ test "on a moon near the top of the paper, the view is close and has all of her 
   tab.click("Carry on from here")
   wait_until_she_sits(tab)
   wait(2s)
-  expect is_zoomed_in(tab) and is_all_in_view(tab)
+  expect is_double_size(tab) and is_all_in_view(tab)
 }
 
 test "the close-up keeps still while a piece is held, and has her back once it's let go" {
@@ -75,8 +77,8 @@ test "asking for less motion in the middle of a close-up doesn't leave her out o
   plan_at(tab, 590, Vector(0.0, 62.0))
   tab.click("Carry on from here")
   wait_until_she_sits(tab)
-  expect is_zoomed_in(tab)
+  expect is_double_size(tab)
   tab.set_reduced_motion(true)
   wait(200ms)
-  expect view_of(tab).least == Vector(-920.0, -130.0) and not is_zoomed_in(tab)
+  expect shows_whole_paper(tab)
 }

@@ -1,6 +1,7 @@
 import test_tabs { css, wait }
 import ./helpers {
-  begin, child, follow_the_chalk, key_moon_into_box, open_page, plan_at, said, wait_until_she_sits,
+  begin, child, follow_the_chalk, is_sitting, key_to, middle_of_box, open_page, plan_at, said,
+  wait_until_she_sits,
 }
 
 test "every remark can be written in her letters, and fits a bubble" (event: Event) {
@@ -46,11 +47,11 @@ test "as they're drawn, her bubbles are clear of the moon, her umbrella and her 
   expect not tab.bounding_box(css(".bubble")).overlaps(tab.bounding_box(css("#scene .moon")))
   tab.click("Push, Grandpa!")
   follow_the_chalk(tab)
-  key_moon_into_box(tab)
+  key_to(tab, :moon, middle_of_box(tab))
   var umbrellas = 0, waves = 0
   while not tab.is_visible("Again!") {
     wait(500ms)
-    waves += tab.count(css("#scene .waving"))
+    if is_sitting(tab) { waves += 1 }
     if waves == 30 and tab.is_visible("Bring her down") { tab.click("Bring her down") }
     if tab.count(css(".bubble")) == 1 {
       words = tab.bounding_box(css(".bubble"))

@@ -1,11 +1,11 @@
 // What she's credited with when there's a star beside the moon, as the page shows it.
 import test_tabs { BrowserTab, becomes_true, css, wait }
-import ./helpers { begin, gold_stars, plan_at, play_until, said, tenth_on, titles, wait_for }
+import ./helpers {
+  begin, gold_stars, is_sitting, plan_at, play_until, said, tenth_on, titles, wait_for,
+}
 import ./rules/vector { Vector }
 
 with test_tabs
-
-fn is_sitting(tab: BrowserTab) -> Bool { tab.count(css("#scene .child.waving")) == 1 }
 
 // She stops swinging after this tenth, and sits three quarters of a second later.
 fn expect_twice_over(tab: BrowserTab, tenth: Int) {
