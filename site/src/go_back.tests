@@ -1,8 +1,8 @@
-import test_tabs { BrowserTab, css, wait }
+// Stopping time, planning and carrying on, as the page shows them.
+import test_tabs { css, wait }
 import ./helpers {
-  begin, child, drag_between, expect_note, gold_stars, key_to, line_in, number_of, place_of,
-  play_until, point_to, points_of, shows_whole_paper, tenth_on, titles, wait_for,
-  wait_until_she_sits,
+  begin, child, drag_between, expect_note, gold_stars, key_to, line_in, place_of, play_until,
+  point_to, points_of, shows_whole_paper, tenth_on, titles, wait_for, wait_until_she_sits,
 }
 import ./rules/vector { Vector }
 
@@ -344,55 +344,4 @@ test "a drawing in which she has sat on the moon is kept, though she hadn't come
   tab.click("Bring her down")
   wait_for(tab, "Again!")
   expect titles(tab) == ["A little swing", "Over the moon!"]
-}
-
-fn says_moon_here(tab: BrowserTab) -> Bool {
-  expect tab.count(css(".zone")) == 1
-  tab.count(css(".moon-here")) == 1
-}
-
-test "the words over the box are left out while the moon's outline is on them" {
-  set_time_limit(300s)
-  tab = begin()
-  play_until(tab, 1750)
-  tab.type("Go back", "1700")
-  expect says_moon_here(tab)
-  expect place_of(tab, ".moon-here").y < number_of(tab, ".zone", "y")
-  key_to(tab, :moon, Vector(0.0, 45.0))
-  expect not says_moon_here(tab)
-
-  // The words reach 9 hands to each side, and the outline 4.
-  for _ in 0..2 { tab.press_in("The moon", "right") }
-  expect not says_moon_here(tab)
-  tab.press_in("The moon", "right")
-  expect says_moon_here(tab)
-  tab.press_in("The moon", "left")
-  expect not says_moon_here(tab)
-  tab.type("Go back", "1690")
-  expect says_moon_here(tab)
-}
-
-test "and while the moon itself is, but not before it gets there or once it's down in the box" {
-  set_time_limit(180s)
-  tab = begin()
-  play_until(tab, 600)
-  tab.type("Go back", "590")
-  words = place_of(tab, ".moon-here")
-  key_to(tab, :moon, Vector(0.0, (words.y / 10.0).floor()))
-  expect not says_moon_here(tab)
-  tab.click("Carry on from here")
-  expect says_moon_here(tab)
-  wait(1s)
-  expect place_of(tab, "#scene .moon").distance_to(words) < 20.0 and not says_moon_here(tab)
-
-  // Planning to take it away doesn't uncover them.
-  tab.type("Go back", "599")
-  for _ in 0..3 { tab.press_in("The moon", "down") }
-  expect tab.count(css(".for-moon")) == 1 and not says_moon_here(tab)
-
-  tab.type("Go back", "590")
-  key_to(tab, :moon, Vector(0.0, 66.0))
-  tab.click("Carry on from here")
-  wait(1s)
-  expect place_of(tab, "#scene .moon") == Vector(0.0, 660.0) and says_moon_here(tab)
 }

@@ -166,3 +166,17 @@ pub fn plan_at(tab: BrowserTab, tenth: Int, moon: Vector, star: Vector? = none) 
   key_to(tab, :moon, moon)
   if star is some(place) { key_to(tab, :green_star, place) }
 }
+
+// The moon is planned at 59 seconds, since the keys would take a moment while time runs.
+pub fn set_up_the_win(tab: BrowserTab) {
+  plan_at(tab, 590, Vector(0.0, 62.0))
+  tab.click("Carry on from here")
+}
+
+// A new page on which she sat down on the moon within the last tenth of a second.
+pub fn win() -> BrowserTab {
+  tab = begin()
+  set_up_the_win(tab)
+  wait_until_she_sits(tab)
+  tab
+}

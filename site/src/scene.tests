@@ -2,7 +2,7 @@
 import test_tabs { BrowserTab, css, wait }
 import ./helpers {
   begin, child, gold_stars, is_sitting, open_page, plan_at, shows_whole_paper, tenth_on, view_of,
-  wait_until_she_sits,
+  wait_until_she_sits, win,
 }
 import ./rules/vector { Vector }
 
@@ -73,10 +73,7 @@ test "the close-up keeps still while a piece is held, and has her back once it's
 
 test "asking for less motion in the middle of a close-up doesn't leave her out of it" {
   set_time_limit(180s)
-  tab = begin()
-  plan_at(tab, 590, Vector(0.0, 62.0))
-  tab.click("Carry on from here")
-  wait_until_she_sits(tab)
+  tab = win()
   expect is_double_size(tab)
   tab.set_reduced_motion(true)
   wait(200ms)

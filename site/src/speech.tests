@@ -1,7 +1,7 @@
 import test_tabs { css, wait }
 import ./helpers {
-  begin, child, follow_the_chalk, is_sitting, key_to, middle_of_box, open_page, plan_at, said,
-  wait_until_she_sits,
+  area_of, begin, child, follow_the_chalk, is_sitting, key_to, middle_of_box, open_page, plan_at,
+  points_of, said, wait_until_she_sits, win,
 }
 
 test "every remark can be written in her letters, and fits a bubble" (event: Event) {
@@ -63,6 +63,31 @@ test "as they're drawn, her bubbles are clear of the moon, her umbrella and her 
   // The stroke before the dotted one is the end of the spiral.
   inner_turn = tab.bounding_box(css("#scene > g:nth-last-child(2 of g:has(> .trail))"))
   expect umbrellas > 0 and not tab.bounding_box(css(".bubble")).overlaps(inner_turn)
+}
+
+test "as they're drawn, no bubble of the chat covers the moon, her spiral or either of them"
+    with test_tabs {
+  set_time_limit(300s)
+  tab = win()
+  wait(4100ms)
+
+  // The spiral is the last stroke, and the one before it from where she passed under the moon.
+  stroke = "#scene > g:nth-last-child(N of g:has(> .trail)) > .trail"
+  coil = points_of(tab, stroke.replace("N", "2")).filter(point => point.x >= 0.0)
+    + points_of(tab, stroke.replace("N", "1"))
+  expect coil.size > 20
+
+  // The first line is looked at while the view eases out, too.
+  for pause in [0s, 300ms, 500ms, 2s, 5s, 5s, 5s, 5s, 5s, 5s] {
+    wait(pause)
+    words = area_of(tab, ".bubble")
+    things = [".moon", ".child", ".grandpa"].map(part => area_of(tab, "#scene {part}"))
+    ink = coil.map(point => Area.around(point, Vector(14.0, 14.0)))
+    expect (things + ink).all(area => area.overlap(words) == 0.0)
+
+    // His words are under the moon and hers are over it, so that it's plain who's speaking.
+    expect if said(tab).starts_with("Pip") { words.most.y < 588.0 } else { words.least.y > 682.0 }
+  }
 }
 
 test "as they're drawn, no line of the chat is under a star that she sits beside" with test_tabs {

@@ -1,26 +1,12 @@
 // Her stay on the moon, as the page shows it.
 import test_tabs { BrowserTab, css, wait }
 import ./helpers {
-  area_of, begin, child, expect_note, gold_stars, is_sitting, line_in, place_of, plan_at,
-  play_until, points_of, said, shows_whole_paper, tenth_on, titles, wait_until_she_sits,
+  begin, child, expect_note, gold_stars, is_sitting, line_in, place_of, plan_at, play_until,
+  points_of, said, set_up_the_win, shows_whole_paper, tenth_on, titles, wait_until_she_sits, win,
 }
-import ./rules/area { Area }
+import ./rules/vector { Vector }
 
 with test_tabs
-
-// The moon is planned at 59 seconds, since the keys would take a moment while time runs.
-fn set_up_the_win(tab: BrowserTab) {
-  plan_at(tab, 590, Vector(0.0, 62.0))
-  tab.click("Carry on from here")
-}
-
-// She sat down within the last tenth of a second.
-fn win() -> BrowserTab {
-  tab = begin()
-  set_up_the_win(tab)
-  wait_until_she_sits(tab)
-  tab
-}
 
 fn is_yellow(tab: BrowserTab) -> Bool { tab.count(css(".go:not(.quiet)")) == 1 }
 
@@ -75,30 +61,6 @@ test "they take turns, with a new line every five seconds, until she's called" {
   expect tab.is_visible("Again!") and child(tab) == Vector(0.0, 780.0)
   wait(10s)
   expect said(tab) == "Pip: Once more, Grandpa?"
-}
-
-test "as they're drawn, no bubble of the chat covers the moon, her spiral or either of them" {
-  set_time_limit(300s)
-  tab = win()
-  wait(4100ms)
-
-  // The spiral is the last stroke, and the one before it from where she passed under the moon.
-  stroke = "#scene > g:nth-last-child(N of g:has(> .trail)) > .trail"
-  coil = points_of(tab, stroke.replace("N", "2")).filter(point => point.x >= 0.0)
-    + points_of(tab, stroke.replace("N", "1"))
-  expect coil.size > 20
-
-  // The first line is looked at while the view eases out, too.
-  for pause in [0s, 300ms, 500ms, 2s, 5s, 5s, 5s, 5s, 5s, 5s] {
-    wait(pause)
-    words = area_of(tab, ".bubble")
-    things = [".moon", ".child", ".grandpa"].map(part => area_of(tab, "#scene {part}"))
-    ink = coil.map(point => Area.around(point, Vector(14.0, 14.0)))
-    expect (things + ink).all(area => area.overlap(words) == 0.0)
-
-    // His words are under the moon and hers are over it, so that it's plain who's speaking.
-    expect if said(tab).starts_with("Pip") { words.most.y < 588.0 } else { words.least.y > 682.0 }
-  }
 }
 
 test "Never mind returns to the chat where it was, and carrying on leaves it behind" {
@@ -249,8 +211,7 @@ test "time that's stopped or rubbed out brings bedtime no nearer" {
   set_time_limit(300s)
   tab = begin()
   play_until(tab, 1700)
-  plan_at(tab, 590, Vector(0.0, 62.0))
-  tab.click("Carry on from here")
+  set_up_the_win(tab)
   wait_until_she_sits(tab)
   wait(20s)
   tab.press("z")

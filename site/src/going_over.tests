@@ -1,4 +1,4 @@
-// What she's credited with when there's a star beside the moon, as the page shows it.
+// Her turns over the moon, and whether she takes hold of it, as the page shows them.
 import test_tabs { BrowserTab, becomes_true, css, wait }
 import ./helpers {
   begin, gold_stars, is_sitting, plan_at, play_until, said, tenth_on, titles, wait_for,
