@@ -1,7 +1,7 @@
-import test_tabs { css, wait }
+import test_tabs { becomes_true, css, wait }
 import ./helpers {
-  child, drawn_rope_length, follow_the_chalk, gold_stars, is_sitting, key_to, middle_of_box,
-  open_page, place_of, points_of, shows_whole_paper,
+  begin, child, drawn_rope_length, follow_the_chalk, gold_stars, is_sitting, key_to, middle_of_box,
+  open_page, place_of, points_of, said, shows_whole_paper, wait_until_she_sits,
 }
 import ./rules/vector { Vector }
 
@@ -108,6 +108,28 @@ test "doing as the hints say sits her on top of the moon, waving" {
   expect tab.attribute(css(".keepsake"), "aria-label") == some("Over the moon!")
   expect place_of(tab, ".keepsake .child.waving")
     == place_of(tab, ".keepsake .moon") - Vector(0.0, 32.0)
+}
+
+test "README.md's example gets her onto the moon" {
+  set_time_limit(120s)
+  tab = begin()
+  wait(1m)
+  tab.type("Go back", "590")
+  tab.focus("Go back")
+  for _ in 0..5 {
+    if not tab.is_focused("The moon") { tab.press("shift+tab") }
+  }
+
+  for (key, presses) in [("left", 8), ("down", 12), ("shift+down", 3)] {
+    for _ in 0..presses { tab.press(key) }
+  }
+
+  expect place_of(tab, ".takes-hold") == points_of(tab, ".forecast").last()
+  tab.click("Carry on from here")
+  expect becomes_true(5s, () => said(tab) == "Grandpa: There she goes!") and not is_sitting(tab)
+  wait_until_she_sits(tab)
+  expect tab.texts(css(".sum dd")) == ["8", "+ 46", "+ 0", "− 27", "27"]
+  expect gold_stars(tab) == ["Sit on the moon"]
 }
 
 test "the hints can be turned off" {

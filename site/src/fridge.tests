@@ -1,5 +1,5 @@
 import test_tabs { BrowserTab, css, wait }
-import ./helpers { open_page, place_of, points_of }
+import ./helpers { begin, open_page, place_of, play_until, points_of, titles, wait_for }
 
 with test_tabs
 
@@ -107,4 +107,19 @@ test "a full fridge keeps its older drawings behind a button" {
   expect tab.count(css(".keepsake")) == 8
   tab.click("Show older drawings")
   expect tab.count(css(".keepsake")) == 9 and not tab.is_visible("Show older drawings")
+}
+
+test "a drawing's title changes at 25 hands high, and at 55" {
+  set_time_limit(240s)
+  (tenth, title, caption) = each(
+    (140, "A little swing", "24 hands high, 6 pushes"),
+    (147, "Over the rooftops", "25 hands high, 6 pushes"),
+    (780, "Over the rooftops", "54 hands high, 28 pushes"),
+    (800, "Up with the stars", "55 hands high, 29 pushes"),
+  )
+  tab = begin()
+  play_until(tab, tenth)
+  tab.click("Bring her down")
+  wait_for(tab, "Again!")
+  expect titles(tab) == [title] and tab.texts(css(".fridge small")) == [caption]
 }

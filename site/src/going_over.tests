@@ -1,7 +1,8 @@
 // Her turns over the moon, and whether she takes hold of it, as the page shows them.
 import test_tabs { BrowserTab, becomes_true, css, wait }
 import ./helpers {
-  begin, gold_stars, is_sitting, plan_at, play_until, said, tenth_on, titles, wait_for,
+  begin, child, expect_note, expect_to_hear, gold_stars, is_sitting, place_of, plan_at, play_until,
+  said, stop_at, tenth_on, titles, wait_for,
 }
 import ./rules/vector { Vector }
 
@@ -54,4 +55,27 @@ test "a turn counts though the rope is only on a star as she makes it" {
   plan_at(tab, 590, Vector(0.0, 58.0), star: Vector(4.0, 51.5))
   expect_twice_over(tab, 634)
   expect tab.texts(css(".fridge small")) == ["57 hands high, 24 pushes"]
+}
+
+test "with a turn and energy to spare, she bounces off if the rope won't reach the moon's top" {
+  set_time_limit(180s)
+  tab = begin()
+  plan_at(tab, 700, Vector(0.0, 45.0), star: Vector(-6.0, 50.5))
+  expect tab.count(css(".forecast")) == 1 and tab.count(css(".takes-hold")) == 0
+  tab.click("Carry on from here")
+  expect_to_hear(tab, "Grandpa: There she goes!", 732)
+
+  // The moon's top is 44 hands high. She's about to meet it, and then has bumped it.
+  stop_at(tab, 743)
+  expect child(tab).distance_to(place_of(tab, "#scene .moon")) < 50.0
+  expect_note(tab, 27, 77)
+  tab.click("Never mind")
+  stop_at(tab, 744)
+  expect_note(tab, 27, 51)
+  tab.click("Never mind")
+
+  expect_to_hear(tab, "Grandpa: I can’t reach you. Down you come.", 870)
+  wait_for(tab, "Again!")
+  expect titles(tab) == ["Up with the stars"] and not gold_stars(tab).has("Sit on the moon")
+  expect tab.texts(css(".fridge small")) == ["68 hands high, 27 pushes"]
 }

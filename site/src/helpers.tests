@@ -157,14 +157,30 @@ pub fn key_to(tab: BrowserTab, piece: Piece, hands: Vector) {
   }
 }
 
-// Goes back to this moment, once she has got that far, and puts the outlines of the moon and the
-// green star at these places. They're in hands from the swing's star.
-pub fn plan_at(tab: BrowserTab, tenth: Int, moon: Vector, star: Vector? = none) {
+// Stops time at this moment, once she has got that far. The slider has to move for that, so it goes
+// by way of the tenth before.
+pub fn stop_at(tab: BrowserTab, tenth: Int) {
   play_until(tab, max(tenth, tenth_on(tab)))
   tab.type("Go back", "{tenth - 1}")
   tab.type("Go back", "{tenth}")
+}
+
+// Stops time at this moment, and puts the outlines of the moon and the green star at these places.
+// They're in hands from the swing's star.
+pub fn plan_at(tab: BrowserTab, tenth: Int, moon: Vector, star: Vector? = none) {
+  stop_at(tab, tenth)
   key_to(tab, :moon, moon)
   if star is some(place) { key_to(tab, :green_star, place) }
+}
+
+// Plays on until this is said, and expects that within a tenth of this moment.
+pub fn expect_to_hear(tab: BrowserTab, words: Str, tenth: Int) {
+  while said(tab) != words {
+    expect tenth_on(tab) <= tenth and tab.is_visible("Bring her down")
+    wait(100ms)
+  }
+
+  expect (tenth_on(tab) - tenth).abs() <= 1
 }
 
 // The moon is planned at 59 seconds, since the keys would take a moment while time runs.

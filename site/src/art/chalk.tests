@@ -1,6 +1,6 @@
 // The hints that are chalked on the sky, as the page shows them.
 import test_tabs { BrowserTab, css, wait }
-import ../helpers { begin, key_to, number_of, place_of, play_until }
+import ../helpers { begin, key_to, number_of, place_of, plan_at, play_until }
 
 with test_tabs
 
@@ -53,4 +53,15 @@ test "and while the moon itself is, but not before it gets there or once it's do
   tab.click("Carry on from here")
   wait(1s)
   expect place_of(tab, "#scene .moon") == Vector(0.0, 660.0) and says_moon_here(tab)
+}
+
+test "a moon that's in her way too soon gets no dotted box, and the hint says to lift it" {
+  tab = begin()
+  plan_at(tab, 50, Vector(9.0, 50.0))
+  tab.click("Carry on from here")
+  wait(1s)
+  expect tab.count(css(".zone")) == 0
+  expect tab.texts(css(".advice")) == [
+    "She hasn’t the speed for the moon yet. Lift it out of the way, and let him push some more.",
+  ]
 }
