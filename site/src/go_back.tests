@@ -4,6 +4,7 @@ import ./helpers {
   begin, child, drag_between, expect_note, gold_stars, key_to, line_in, place_of, play_until,
   point_to, points_of, shows_whole_paper, tenth_on, titles, wait_for, wait_until_she_sits,
 }
+import ./rules/meddling
 import ./rules/vector { Vector }
 
 with test_tabs
@@ -309,7 +310,7 @@ test "a miss is rubbed out and tried again, and a try after she's home is a new 
 
   var straight = history.the_win()
   straight.let_go()
-  while straight.now.go.phase != :home { _ = straight.tick(history.moon_at(0.0, 620.0)) }
+  while straight.now.go.phase != :home { _ = straight.tick(meddling.moon_at(Vector(0.0, 62.0))) }
   expect first == straight.now.line.strokes().map(stroke => felt.line(stroke.points))
 
   tab.type("Go back", "300")

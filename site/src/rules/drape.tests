@@ -1,8 +1,7 @@
-import random
-import ./rope
+import ./meddling { Meddle, RandomSky }
 import ./sky { Piece }
-import ./swing { launched, launched_at, walked }
-import ./trail { distance_to_line }
+import ./swing { launched_at, walked }
+import ./vector { distance_to_line }
 
 fn expect_whole_rope(line: [Vector], swing: Swing) {
   var measured = 0.0
@@ -14,8 +13,6 @@ fn expect_whole_rope(line: [Vector], swing: Swing) {
   expect line[0].length() < 0.01 and line[line.size - 1].distance_to(swing.seat()) < 0.01
 }
 
-data Meddle { piece: Piece, x: i8, y: u8, length: rope.Length }
-
 test "the drawn rope keeps its length: taut, slack, wound or slipping off" (
   pushes: u8,
   meddles: [Meddle; 4],
@@ -25,7 +22,7 @@ test "the drawn rope keeps its length: taut, slack, wound or slipping off" (
   for push in 1..=Int(pushes) { expect swing.push(Vector(F64(push) * 4.5, 0.0)) }
 
   for meddle in meddles {
-    wanted = swing.sky.moved(meddle.piece, Vector(F64(meddle.x) * 2.0, 700.0 - F64(meddle.y) * 2.0))
+    wanted = swing.sky.moved(meddle.piece, meddle.place(Vector(2.0, 2.0), 700.0))
     for tick in 0..400 {
       _ = swing.arrange(wanted)
       _ = swing.reel(meddle.length)
@@ -62,16 +59,11 @@ test "however it sags, the drawn rope keeps out of every piece, and on the route
   set_time_limit(120s)
   var most_slack = 0.0
   for seed in 0..30 {
-    var rng = random.new(seed), swing = launched(800, rng.between(100, 800)), wanted = sky.Sky {}
+    var play = RandomSky(seed)
     for tick in 0..3000 {
-      if tick % 100 == 0 {
-        place = Vector(F64(rng.between(-300, 300)), F64(rng.between(-50, 750)))
-        wanted = wanted.moved(Piece.all[rng.below(4)], place)
-      }
-
-      _ = swing.arrange(wanted)
-      _ = swing.fly()
+      play.tick()
       if tick % 20 != 0 { continue }
+      swing = play.swing
       most_slack = max(most_slack, swing.slack())
       (line, tight) = (rope_line(swing), walked(swing.route))
       expect_whole_rope(line, swing)

@@ -1,4 +1,5 @@
-import ./history { left_alone, meddle, moon_at }
+import ./history { left_alone }
+import ./meddling { meddle_by_seed, moon_at }
 
 test "under any plan, she then does exactly what was forecast" {
   set_time_limit(120s)
@@ -6,7 +7,7 @@ test "under any plan, she then does exactly what was forecast" {
   for seed in 0..300 {
     tenth = max(story.size() - 1 - seed % 90, 0)
     var plan = story.plan_at(tenth)
-    meddle(edit plan, seed)
+    meddle_by_seed(edit plan, seed)
     foreseen = Forecast(story.sheet_at(tenth).go, plan)
     story.rub_out_after(tenth)
     for seat in foreseen.seats {
@@ -24,7 +25,7 @@ test "under any plan, she then does exactly what was forecast" {
 }
 
 test "it ends early where she takes hold of the moon" {
-  foreseen = Forecast(left_alone(590).now.go, moon_at(0.0, 620.0))
+  foreseen = Forecast(left_alone(590).now.go, moon_at(Vector(0.0, 62.0)))
   expect foreseen.takes_hold and foreseen.seats.size < 3 * 240
   expect foreseen.seats[foreseen.seats.size - 1].distance_to(Vector(0.0, 620.0)) < 36.0
 }

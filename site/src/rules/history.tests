@@ -1,5 +1,5 @@
 import random
-import ./sky { Piece, Sky }
+import ./meddling { meddle_by_seed, moon_at }
 import ./vector { Vector }
 
 // A go on 78 hands of rope that has been left to itself for this many tenths of a second.
@@ -12,21 +12,6 @@ pub fn left_alone(tenths: Int) -> History {
 
 fn History.run(edit self, plan: Plan, tenths: Int) {
   for _ in 0..tenths * 24 { _ = @tick(plan) }
-}
-
-pub fn moon_at(x: F64, y: F64) -> Plan { Plan { sky: Sky {}.moved(:moon, Vector(x, y)) } }
-
-// The places are in hands.
-pub fn moon_and_star_at(moon: Vector, star: Vector) -> Plan {
-  Plan { sky: Sky {}.moved(:moon, moon * 10.0).moved(:green_star, star * 10.0) }
-}
-
-pub fn meddle(edit plan: Plan, seed: Int) {
-  var rng = random.new(seed)
-  place = Vector(F64(rng.between(-400, 400)), F64(rng.between(-50, 800)))
-  plan.sky = plan.sky.moved(Piece.all[rng.below(4)], place)
-  if rng.below(2) == 0 { plan.length = rng.between(560, 860) }
-  if rng.below(3) == 0 { plan.spot = rng.between(-680, 680) }
 }
 
 test "there's a moment for each tenth of a second of swinging, and none before or after" {
@@ -43,7 +28,7 @@ test "there's a moment for each tenth of a second of swinging, and none before o
 
 test "a go that's begun by hooking the rope has that as its first moment, and marks it" {
   var story = History(780)
-  plan = moon_at(-400.0, 500.0)
+  plan = moon_at(Vector(-40.0, 50.0))
   while story.now.go.phase == :waiting { _ = story.tick(plan) }
   expect story.size() == 1 and story.sheet_at(0) == story.now and story.plan_at(0) == plan
   expect story.marks == [Mark { tenth: 0, happening: :caught }]
@@ -51,7 +36,7 @@ test "a go that's begun by hooking the rope has that as its first moment, and ma
 
 test "marks show where the rope caught and went slack, until they're rubbed out" {
   var story = left_alone(600)
-  story.run(moon_at(0.0, 480.0), 90)
+  story.run(moon_at(Vector(0.0, 48.0)), 90)
   [catching, slackening, ..] = copy story.marks else panic("there should be two marks")
   expect (catching.happening, slackening.happening) == (:caught, :slack)
   expect story.sheet_at(catching.tenth - 1).go.swing.route.bends.size == 0
@@ -70,7 +55,7 @@ test "however often you go back, the go is the one that the kept moves play stra
   var rng = random.new(each(0..40))
   var story = left_alone(0), plan = Plan {}, kept = List<Plan>()
   for _ in 0..12 {
-    if rng.below(3) > 0 { meddle(edit plan, rng.below(1_000_000)) }
+    if rng.below(3) > 0 { meddle_by_seed(edit plan, rng.below(1_000_000)) }
     for _ in 0..rng.below(2000) {
       _ = story.tick(plan)
       kept.push(plan)
@@ -108,9 +93,9 @@ test "however often you go back, the go is the one that the kept moves play stra
 
 // How many ticks pass until she sits or lets go, and how far she travels in them.
 fn journey(take story: History, seed: Int?) -> (Int, Text) {
-  var plan = moon_at(0.0, 620.0), ticks = 0, distance = 0.0
+  var plan = moon_at(Vector(0.0, 62.0)), ticks = 0, distance = 0.0
   while story.now.go.phase is :swinging | :climbing {
-    if seed is some(first) and ticks % 600 == 0 { meddle(edit plan, first + ticks) }
+    if seed is some(first) and ticks % 600 == 0 { meddle_by_seed(edit plan, first + ticks) }
     before = story.now.go.swing.seat()
     _ = story.tick(plan)
     ticks += 1
@@ -134,7 +119,7 @@ pub fn the_win() -> History {
   var story = left_alone(590)
   while story.now.go.phase != :sitting {
     expect story.now.go.phase is :swinging | :climbing
-    _ = story.tick(moon_at(0.0, 620.0))
+    _ = story.tick(moon_at(Vector(0.0, 62.0)))
   }
 
   story
@@ -144,7 +129,7 @@ test "however long she sits, and whatever is asked for, she comes down to the sa
   set_time_limit(120s)
   made = Clock.now()
   var brief = the_win(), long = copy brief, plan = Plan {}
-  meddle(edit plan, each(0..3))
+  meddle_by_seed(edit plan, each(0..3))
   long.run(plan, each(1, 40, 150, 1230))
   expect long.now.go.phase == :sitting and long.size() == brief.size()
   brief.let_go()
@@ -156,7 +141,7 @@ test "however long she sits, and whatever is asked for, she comes down to the sa
   }
 
   while brief.now.go.phase != :home {
-    expect long.tick(plan) == brief.tick(moon_at(0.0, 620.0))
+    expect long.tick(plan) == brief.tick(moon_at(Vector(0.0, 62.0)))
     expect long.now.go.swing == brief.now.go.swing
   }
 

@@ -1,4 +1,5 @@
 import random
+import ./meddling { Meddle }
 import ./valley
 
 // A go, with the player's plan and everything that has happened so far.
@@ -14,6 +15,7 @@ pub fn Trial.tick(edit self) { @ride.tick(@plan, edit @events) }
 pub fn Trial.reach(self) -> F64 { F64(@ride.swing.rider.motion.energy()) / 1e6 }
 pub fn Trial.seconds(self) -> Int { (longest_swinging - @ride.ticks_left) / 240 }
 
+// The place is in the picture's units, which are ten to a hand.
 pub fn Trial.put(edit self, piece: Piece, x: F64, y: F64) {
   @plan.sky = @plan.sky.moved(piece, Vector(x, y))
 }
@@ -114,13 +116,12 @@ fn Trial.expect_a_soft_landing(edit self) {
   expect @ride.phase == :home and @ride.swing.seat().distance_to(chest) < 57.0
 }
 
-data Meddle { piece: Piece, x: i8, y: u8, length: rope.Length, spot: grandpa.Spot }
-
 test "from any tangle, she sinks gently all the way to him" (meddles: [Meddle; 6]) {
   set_time_limit(120s)
   var trial = Trial()
   for meddle in meddles {
-    trial.put(meddle.piece, F64(meddle.x) * 4.0, 800.0 - F64(meddle.y) * 3.5)
+    place = meddle.place(Vector(4.0, 3.5), 800.0)
+    trial.put(meddle.piece, place.x, place.y)
     trial.plan.length = meddle.length
     trial.plan.spot = meddle.spot
     trial.run(2)

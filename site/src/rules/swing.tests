@@ -1,5 +1,6 @@
-import random
+import ./meddling { Meddle, RandomSky }
 import ./turns { Turns }
+import ./vector { distance_to_line }
 
 // A swing at the bottom of its arc, heading right, with enough speed to rise by `lift`.
 pub fn launched(length: rope.Length, lift: Int) -> Swing {
@@ -16,13 +17,6 @@ pub fn launched_at(piece: Piece, above: F64, lift: Int) -> Swing {
 }
 
 fn reach(swing: Swing) -> F64 { F64(swing.rider.motion.energy()) / 1e6 }
-
-fn Swing.fly_counting(edit self, edit count: Turns) -> Piece? {
-  seat = @seat()
-  bumped = @fly()
-  count.follow(seat, @sky, self)
-  bumped
-}
 
 test "left alone, she hangs still" {
   var swing = Swing(700)
@@ -52,7 +46,7 @@ test "like Galileo's pendulum, she rises as high when the rope catches on a star
 
 test "the rope goes slack where she's too slow, and she falls until it catches her" {
   var swing = launched_at(:pink_star, 300.0, 450), count = Turns()
-  while swing.slack() < 1e-9 { _ = swing.fly_counting(edit count) }
+  while swing.slack() < 1e-9 { _ = turns.tick(edit swing, edit count) }
 
   // The tension is zero where gravity alone bends her path enough.
   span = swing.route.free_span()
@@ -60,7 +54,7 @@ test "the rope goes slack where she's too slow, and she falls until it catches h
 
   var most_slack = 0.0
   while swing.slack() >= 1e-9 {
-    _ = swing.fly_counting(edit count)
+    _ = turns.tick(edit swing, edit count)
     most_slack = max(most_slack, swing.slack())
   }
 
@@ -69,7 +63,7 @@ test "the rope goes slack where she's too slow, and she falls until it catches h
 
 test "with speed enough, she winds closer on a taut rope until she meets the moon" {
   var swing = launched_at(:moon, 330.0, 780), distance = 999.0, count = Turns()
-  while swing.fly_counting(edit count) is none {
+  while turns.tick(edit swing, edit count) is none {
     expect 760.0 < reach(swing) < 780.0
     expect swing.is_taut() and swing.seat().distance_to(swing.sky.place(:moon)) < distance
     distance = swing.seat().distance_to(swing.sky.place(:moon))
@@ -169,13 +163,6 @@ test "a piece waits rather than run into her" {
   expect 31.9 < swing.sky.place(:moon).distance_to(swing.seat()) < 33.0
 }
 
-fn distance_to_span(place: Vector, span: rope.Span) -> F64 {
-  along = (place - span.from).dot(span.direction()).clamp(0.0, span.length())
-  place.distance_to(span.from + span.direction() * along)
-}
-
-data Meddle { piece: Piece, x: i8, y: u8, length: rope.Length }
-
 test "no meddling gets the rope through a piece or makes her jump" (
   lift: u8,
   meddles: [Meddle; 5],
@@ -185,7 +172,7 @@ test "no meddling gets the rope through a piece or makes her jump" (
   for meddle in meddles {
     for _ in 0..200 {
       before = swing.seat()
-      _ = swing.move(meddle.piece, Vector(F64(meddle.x) * 3.0, 800.0 - F64(meddle.y) * 3.0))
+      _ = swing.move(meddle.piece, meddle.place(Vector(3.0, 3.0), 800.0))
       _ = swing.reel(meddle.length)
       _ = swing.fly()
       expect swing.seat().distance_to(before) < 9.0
@@ -193,7 +180,8 @@ test "no meddling gets the rope through a piece or makes her jump" (
       expect swing.route.free_span().to == swing.seat()
       for span in swing.route.spans {
         expect Piece.all.all(
-          piece => distance_to_span(swing.sky.place(piece), span) > piece.radius - 0.01
+          piece => distance_to_line(swing.sky.place(piece), [span.from, span.to])
+            > piece.radius - 0.01
         )
       }
     }
@@ -230,17 +218,12 @@ test "the rope is wound round each piece as often as she has gone round it, and 
   set_time_limit(120s)
   var most_bends = 0, widest_bend = 0.0
   for seed in 0..40 {
-    var rng = random.new(seed), swing = launched(800, rng.between(100, 800)), wanted = Sky {}
-    var windings = swing.sky.places.map(place => sweep(place, Vector {}, swing.seat()))
+    var play = RandomSky(seed)
+    var windings = play.swing.sky.places.map(place => sweep(place, Vector {}, play.swing.seat()))
     for tick in 0..3000 {
-      if tick % 100 == 0 {
-        place = Vector(F64(rng.between(-300, 300)), F64(rng.between(-50, 750)))
-        wanted = wanted.moved(Piece.all[rng.below(4)], place)
-      }
-
-      before = swing
-      _ = swing.arrange(wanted)
-      _ = swing.fly()
+      before = play.swing
+      play.tick()
+      swing = play.swing
       for i, place in swing.sky.places {
         was = before.sky.places[i]
         windings[i] += (before.seat() - was).angle_to(swing.seat() - place) - was.angle_to(place)

@@ -1,7 +1,8 @@
-// Lets a tick pass as the pieces head for these places, and returns what she bumped into.
-fn tick(edit swing: Swing, edit count: Turns, wanted: Sky) -> Piece? {
+// Lets a tick pass as the pieces head for any places that are wanted, and counts her turns in it.
+// Returns what she bumped into.
+pub fn tick(edit swing: Swing, edit count: Turns, wanted: Sky? = none) -> Piece? {
   (seat, sky_before) = (swing.seat(), copy swing.sky)
-  _ = swing.arrange(wanted)
+  _ = swing.arrange(wanted else sky_before)
   bumped = swing.fly()
   count.follow(seat, sky_before, swing)
   bumped
@@ -9,16 +10,13 @@ fn tick(edit swing: Swing, edit count: Turns, wanted: Sky) -> Piece? {
 
 test "a turn counts only once her seat is past the top, and each lap is one more" {
   var whirl = swing.launched_at(:moon, 330.0, 780), count = Turns()
-  wanted = copy whirl.sky
-  moon = wanted.place(:moon)
+  moon = whirl.sky.place(:moon)
   for lap in 1..=2 {
-    while whirl.seat().y > moon.y or whirl.seat().x < moon.x {
-      _ = tick(edit whirl, edit count, wanted)
-    }
+    while whirl.seat().y > moon.y or whirl.seat().x < moon.x { _ = tick(edit whirl, edit count) }
 
     while whirl.seat().x >= moon.x {
       expect count.over(:moon) == lap - 1
-      _ = tick(edit whirl, edit count, wanted)
+      _ = tick(edit whirl, edit count)
     }
 
     expect count.over(:moon) == lap
@@ -29,7 +27,8 @@ test "jiggling the moon as she whirls round it neither loses a turn nor adds one
   var whirl = swing.launched_at(:moon, 330.0, 780), count = Turns(), ticks = 0
   (still, beat) = (copy whirl.sky, each(1..=12))
   jiggled = still.moved(:moon, still.place(:moon) + Vector(-4.0, 0.0))
-  while tick(edit whirl, edit count, if ticks / beat % 2 == 0 { still } else { jiggled }) is none {
+  while tick(edit whirl, edit count, wanted: if ticks / beat % 2 == 0 { still } else { jiggled })
+      is none {
     ticks += 1
   }
 
@@ -44,7 +43,7 @@ test "she doesn't go over a piece that's slid under her as she dangles from a st
   for (moved, place) in moves {
     wanted = wanted.moved(moved, place)
     while dangle.sky != wanted {
-      _ = tick(edit dangle, edit count, wanted)
+      _ = tick(edit dangle, edit count, wanted: wanted)
       expect count.over(piece) == 0 and (moved != piece or dangle.route.bends.size == 1)
     }
   }

@@ -1,5 +1,6 @@
 // Every wish can come true, by nothing more than a player can do.
 import ./history
+import ./meddling
 import ./ride { Trial }
 import ./vector { Vector }
 
@@ -61,7 +62,7 @@ test "winding in at the bottom and letting out at the top earns a third turn" {
 fn planned(tenth: Int, moon: Vector, star: Vector) -> Trial {
   var trial = Trial {
     ride: history.left_alone(tenth).now.go,
-    plan: history.moon_and_star_at(moon, star),
+    plan: meddling.moon_at(moon, star: star),
   }
 
   trial.run(8)
