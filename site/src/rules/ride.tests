@@ -178,40 +178,6 @@ test "in wild play she never freezes in mid-air, and sits only on the moon's ver
   expect sittings > 0
 }
 
-test "among any stars, she's given every turn that she's seen to make over the moon" {
-  set_time_limit(120s)
-  var fast = Trial(), tangles = 0
-  fast.put(:green_star, 200.0, -60.0)
-  fast.work_up_to(780.0)
-  for seed in 0..300 {
-    var rng = random.new(seed), trial = copy fast, passes = 0
-    y = rng.between(400, 560)
-    for piece in [Piece.moon, Piece.green_star, Piece.all[rng.below(4)]] {
-      trial.put(piece, F64(rng.between(-70, 70)), F64(y + rng.between(-70, 70)))
-    }
-
-    for _ in 0..8 * 240 {
-      was = trial.ride.swing.seat() - trial.ride.swing.sky.place(:moon)
-      was_swinging = trial.ride.phase == :swinging
-      trial.tick()
-      now = trial.ride.swing.seat() - trial.ride.swing.sky.place(:moon)
-      moon_bends = trial.ride.swing.route.bends.count(bend => bend.piece == :moon)
-      if was_swinging and moon_bends == 0 {
-        passes = 0
-      } else if was_swinging and now.y < 0.0 and (was.x < 0.0) != (now.x < 0.0) {
-        passes += if was.x < 0.0 { 1 } else { -1 }
-      } else if trial.ride.phase == :sitting {
-        // She may have made her first pass just before the rope touched the moon.
-        expect passes.abs() <= trial.ride.moon_turns <= passes.abs() + 1
-        if moon_bends > 1 { tangles += 1 }
-        break
-      }
-    }
-  }
-
-  expect tangles > 10
-}
-
 // Her turns over each piece, counted from her path. One way is positive, and the other negative.
 fn count_passes(edit passes: [Int; 4], before: Swing, after: Swing) {
   for i, piece in Piece.all {
@@ -245,57 +211,105 @@ fn rope_reaches_the_top(swing: Swing) -> Bool {
   })
 }
 
-test "among any stars, her turns are those that her line shows, and they decide if she sits" {
-  set_time_limit(180s)
-  var start = Trial(length: 780), tangled_wins = 0, bounces = 0, held_back = 0
-  start.run(each(49, 59, 79, 120))
-  for seed in 0..250 {
-    var rng = random.new(seed), trial = copy start, passes = [0; 4]
-    middle = Vector(F64(rng.between(-150, 150)), F64(rng.between(350, 620)))
-    for piece in [Piece.moon, Piece.green_star, Piece.all[rng.below(4)]] {
-      trial.put(piece, middle.x + F64(rng.between(-90, 90)), middle.y + F64(rng.between(-90, 90)))
+// How often the hard cases came up, so that a test can tell that its skies have some.
+data Tally {
+  // She sat with the rope bent more than once.
+  tangled_wins: Int = 0,
+  // She sat with the rope on the moon, off it round a star, and on it again.
+  rewound_wins: Int = 0,
+  bounces: Int = 0,
+  // She had a turn and the energy, and bounced because the rope wouldn't reach.
+  held_back: Int = 0,
+}
+
+// Lets a tick of swinging pass. Her turns must be just those that `count_passes` finds, and she
+// must take hold of the moon just when the rules say.
+fn Trial.judge_tick(edit self, edit passes: [Int; 4], edit seen: Tally) {
+  (before, passes_before) = (copy @ride.swing, copy passes)
+  @events.clear()
+  @tick()
+  now = @ride.swing
+  count_passes(edit passes, before, now)
+  gone_over = Piece.all.filter(it => passes[Int(it)].abs() > passes_before[Int(it)].abs())
+  expect @events.filter(event => event is :went_over(_, _))
+    == gone_over.map(piece => Event.went_over(piece, passes[Int(piece)].abs()))
+
+  is_wound = passes[0] != 0 and now.route.bends.any(bend => bend.piece == :moon)
+  if @ride.phase == :climbing {
+    expect is_wound and now.seat().distance_to(now.sky.place(:moon)) < 39.0
+  } else if @events.has(:bumped(:moon)) {
+    // The air, a tug or a slack rope's jerk may take a little from her as she arrives.
+    has_energy = before.reach_y() < now.sky.place(:moon).y - 32.0 - 10.0
+    expect not (is_wound and has_energy and rope_reaches_the_top(now))
+    seen.bounces += 1
+    if is_wound and has_energy { seen.held_back += 1 }
+  }
+}
+
+// Judges her next eight seconds. If she takes hold, she must get to the very top without a jump,
+// and sit with the turns that were counted. With `restless`, a piece is sent off every half second.
+fn judge(take trial: Trial, edit seen: Tally, take restless: random.Rng? = none) {
+  var passes = [0; 4]
+  for tick in 0..8 * 240 {
+    if trial.ride.phase != :swinging { break }
+    if tick % 120 == 119 and edit restless is some(rng) {
+      trial.put(Piece.all[rng.below(4)], F64(rng.between(-400, 400)), F64(rng.between(300, 800)))
     }
 
-    for tick in 0..8 * 240 {
-      if trial.ride.phase != :swinging { break }
-      if seed % 4 == 0 and tick % 120 == 119 {
-        trial.put(Piece.all[rng.below(4)], F64(rng.between(-400, 400)), F64(rng.between(300, 800)))
-      }
-
-      (before, passes_before) = (copy trial.ride.swing, copy passes)
-      trial.events.clear()
-      trial.tick()
-      now = trial.ride.swing
-      count_passes(edit passes, before, now)
-      gone_over = Piece.all.filter(it => passes[Int(it)].abs() > passes_before[Int(it)].abs())
-      expect trial.events.filter(event => event is :went_over(_, _))
-        == gone_over.map(piece => Event.went_over(piece, passes[Int(piece)].abs()))
-
-      is_wound = passes[0] != 0 and now.route.bends.any(bend => bend.piece == :moon)
-      if trial.ride.phase == :climbing {
-        expect is_wound and now.seat().distance_to(now.sky.place(:moon)) < 39.0
-      } else if trial.events.has(:bumped(:moon)) {
-        // The air, a tug or a slack rope's jerk may take a little from her as she arrives.
-        has_energy = before.reach_y() < now.sky.place(:moon).y - 32.0 - 10.0
-        expect not (is_wound and has_energy and rope_reaches_the_top(now))
-        bounces += 1
-        if is_wound and has_energy { held_back += 1 }
-      }
-    }
-
-    if trial.ride.phase != :climbing { continue }
-    if trial.ride.swing.route.bends.size > 1 { tangled_wins += 1 }
-    while trial.ride.phase == :climbing {
-      seat = trial.ride.swing.seat()
-      trial.tick()
-      expect trial.ride.swing.seat().distance_to(seat) < 9.0
-    }
-
-    expect trial.ride.moon_turns == passes[0].abs()
-    expect trial.ride.swing.seat().distance_to(perch(trial.ride.swing.sky)) < 0.001
+    trial.judge_tick(edit passes, edit seen)
   }
 
-  expect tangled_wins > 10 and bounces > 10 and held_back > 0
+  if trial.ride.phase != :climbing { return }
+  if trial.ride.swing.route.bends.size > 1 { seen.tangled_wins += 1 }
+  while trial.ride.phase == :climbing {
+    seat = trial.ride.swing.seat()
+    trial.tick()
+    expect trial.ride.swing.seat().distance_to(seat) < 9.0
+  }
+
+  expect trial.ride.moon_turns == passes[0].abs()
+  expect trial.ride.swing.seat().distance_to(perch(trial.ride.swing.sky)) < 0.001
+  if trial.ride.swing.route.bends.count(bend => bend.piece == :moon) > 1 { seen.rewound_wins += 1 }
+}
+
+// Sends the moon, the green star and any one piece to within `spread` of a place.
+fn Trial.crowd(edit self, middle: Vector, spread: Int, edit rng: random.Rng) {
+  for piece in [Piece.moon, Piece.green_star, Piece.all[rng.below(4)]] {
+    @put(
+      piece,
+      middle.x + F64(rng.between(-spread, spread)),
+      middle.y + F64(rng.between(-spread, spread)),
+    )
+  }
+}
+
+test "among any stars, her turns are those that her line shows, and they decide if she sits" {
+  set_time_limit(180s)
+  var start = Trial(length: 780), seen = Tally {}
+  start.run(each(49, 59, 79, 120))
+  for seed in 0..250 {
+    var rng = random.new(seed), trial = copy start
+    middle = Vector(F64(rng.between(-150, 150)), F64(rng.between(350, 620)))
+    trial.crowd(middle, 90, edit rng)
+    judge(trial, edit seen, restless: if seed % 4 == 0 { rng } else { none })
+  }
+
+  expect seen.tangled_wins > 10 and seen.bounces > 10 and seen.held_back > 0
+}
+
+test "at full speed in a tight knot of stars, her turns are exactly those that her line shows" {
+  set_time_limit(120s)
+  var start = Trial(), seen = Tally {}
+  start.put(:green_star, 200.0, -60.0)
+  start.work_up_to(780.0)
+  for seed in 0..300 {
+    var rng = random.new(seed), trial = copy start
+    middle = Vector(0.0, F64(rng.between(400, 560)))
+    trial.crowd(middle, 70, edit rng)
+    judge(trial, edit seen)
+  }
+
+  expect seen.rewound_wins > 10
 }
 
 test "hanging from a star that's lifted high isn't going over it" {
