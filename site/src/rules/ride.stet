@@ -1,8 +1,9 @@
 // One go on the swing, from the first push until she's back with Grandpa.
-import math { tau }
+import ./chat
 import ./grandpa
 import ./rider { Motion }
 import ./rope
+import ./scoot { climbing_ticks, has_energy_to_perch, perch }
 import ./sky { Piece, Sky }
 import ./swing { Swing, ticks_per_second }
 import ./turns { Turns }
@@ -20,14 +21,7 @@ const patience = 15 * ticks_per_second
 // He needs this long to get his breath back after a push.
 const breather = ticks_per_second * 3 / 5
 
-const climbing_ticks = ticks_per_second * 3 / 4
 pub const floating_ticks = 4 * ticks_per_second
-
-// For her first moments on the moon, she only waves and calls down to him.
-const greeting_ticks = 4 * ticks_per_second
-
-// After that, one of them says something this often.
-const ticks_per_line = 5 * ticks_per_second
 
 pub type Phase = waiting | swinging | climbing | sitting | floating | home
 
@@ -104,7 +98,7 @@ pub fn Ride.new(length: rope.Length) -> Ride { Ride { swing: Swing(length) } }
 pub fn Ride.is_adjustable(self) -> Bool { @phase is :waiting | :swinging }
 
 // Whether she's on the moon, and has finished saying hello.
-pub fn Ride.has_settled(self) -> Bool { @phase == :sitting and @ticks_sat >= greeting_ticks }
+pub fn Ride.has_settled(self) -> Bool { @phase == :sitting and chat.has_begun(@ticks_sat) }
 
 // Her head points up the rope, or away from the moon once she has hold of that.
 pub fn Ride.tilt(self) -> F64 {
@@ -332,15 +326,6 @@ fn Ride.count_turns(edit self, seat_before: Vector, sky_before: Sky, edit events
   }
 }
 
-// Where she sits.
-fn perch(sky: Sky) -> Vector {
-  sky.place(:moon) - Vector(0.0, Piece.moon.radius + swing.cushion)
-}
-
-fn has_energy_to_perch(swing: Swing) -> Bool {
-  swing.rider.motion.energy() > rider.height(perch(swing.sky)) + rider.unit
-}
-
 // She has just bumped into the moon, and holds on to it if she has earned that and can get to its
 // top. `unbumped` is how she was as she met it.
 fn Ride.take_hold(edit self, unbumped: Swing) -> Bool {
@@ -360,40 +345,18 @@ fn Ride.take_hold(edit self, unbumped: Swing) -> Bool {
   // The bump takes some of her speed, unless she needs that for the climb.
   climber = if has_energy_to_perch(@swing) { copy @swing } else { unbumped }
   if not has_energy_to_perch(climber) { return false }
-
-  // She goes the way that unwinds the rope from the moon, or else the other way.
-  from_top = Vector(0.0, -1.0).angle_to(climber.seat() - climber.sky.place(:moon))
-  angles = [bend.way.sign, -bend.way.sign].map(sign => (from_top * sign).floor_mod(tau) * sign)
-  @climb_angle = angles.first_where(angle => can_scoot(copy climber, angle)) else return false
+  @climb_angle = scoot.find_angle(climber, bend.way) else return false
   @swing = climber
   @phase = :climbing
   @ticks_left = climbing_ticks
   true
 }
 
-// Whether the rope lets her go every step of the way round the rim. It's found by trying it.
-fn can_scoot(take swing: Swing, angle: F64) -> Bool {
-  for ticks_left in reverse 0..climbing_ticks {
-    if not scoot(edit swing, angle, ticks_left) { return false }
-  }
-
-  true
-}
-
-// Takes her to where she should be with this many ticks of her climb left, if she can get there.
-fn scoot(edit swing: Swing, angle: F64, ticks_left: Int) -> Bool {
-  moon = swing.sky.place(:moon)
-  from_top = angle * (F64(ticks_left) / F64(climbing_ticks)).powi(2)
-  place = moon + Vector.at_angle(from_top - tau / 4.0) * moon.distance_to(perch(swing.sky))
-  swing.coast(swing.rider.motion.carried_to(place, place - swing.seat()))
-  swing.seat() == place
-}
-
 // She scoots round the moon's rim to its top, on the speed that she has left.
 fn Ride.climb(edit self, edit events: List<Event>) {
   require @phase == :climbing
 
-  _ = scoot(edit @swing, @climb_angle, @ticks_left - 1)
+  _ = scoot.step(edit @swing, @climb_angle, @ticks_left - 1)
   if @ticks_left > 1 {
     @ticks_left -= 1
     return
@@ -409,12 +372,11 @@ fn Ride.sit(edit self, edit events: List<Event>) {
   require @phase == :sitting
 
   @ticks_sat += 1
-  ticks_of_chat = @ticks_sat - greeting_ticks
   if @age + 1 == bedtime {
     @let_go()
     events.push(:let_go(:bedtime))
-  } else if @has_settled() and ticks_of_chat % ticks_per_line == 0 {
-    events.push(:chatted(ticks_of_chat / ticks_per_line))
+  } else if chat.line_due(@ticks_sat) is some(lines_before) {
+    events.push(:chatted(lines_before))
   }
 }
 

@@ -1,3 +1,4 @@
+import math { tau }
 import random
 import ./meddling { Meddle }
 import ./valley
