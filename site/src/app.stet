@@ -54,7 +54,7 @@ view Page() {
     <aside>
       <Controls shows_hints={edit @shows_hints}/>
       <WishList/>
-      <SumNote sum={sum.sum_for(play.go.swing.rider)} pushes={play.go.pushes}/>
+      <SumNote sum={sum.sum_for(play.go.swing.rider)} pushes={play.go.grandpa.pushes}/>
       <details class="note keys">
         <summary>"Tips and keys"</summary>
         <p>

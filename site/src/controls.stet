@@ -64,7 +64,7 @@ pub view Controls(edit shows_hints: Bool) {
         max={valley.path_end}
         step="8"
         disabled={not play.go.is_adjustable()}
-        value={Int(if play.go.is_adjustable() { play.plan.spot } else { play.go.spot })}
+        value={Int(if play.go.is_adjustable() { play.plan.spot } else { play.go.grandpa.spot })}
         on.input={play.shuffle_to(value)}
       />
     </div>

@@ -19,7 +19,7 @@ var is_held_by_key = false
 fn place_of(handle: Handle, go: Ride) -> Vector {
   match handle {
     :piece(piece) => go.swing.sky.place(piece)
-    :grandpa => grandpa.chest(go.spot, go.swing.length)
+    :grandpa => go.grandpas_chest()
   }
 }
 

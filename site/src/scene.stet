@@ -23,7 +23,7 @@ fn pose(go: Ride) -> Pose {
 
 pub view Scene(shows_hints: Bool) {
   live swing = play.go.swing
-  live chest = grandpa.chest(play.go.spot, @swing.length)
+  live chest = play.go.grandpas_chest()
   live stretch = (1.6 - @chest.distance_to(@swing.seat()) / 150.0).clamp(0.0, 1.0)
 
   <svg

@@ -37,7 +37,7 @@ pub view Hints(go: Ride, planned_moon: Vector?) {
       if @zone is some(zone) {
         <MoonBox zone={zone} moon={go.swing.sky.place(:moon)} planned_moon={planned_moon}/>
       }
-      if (@spot - go.spot).abs() > 70 {
+      if (@spot - go.grandpa.spot).abs() > 70 {
         <g class="best-spot" transform={felt.at(grandpa.chest(@spot, go.swing.length))}>
           <Words words="Grandpa\nhere" x={0.0} y={-168.0} scale={1.5}/>
           <path class="beckon" d="M0 -130v44m-13 -15l13 15l13 -16"/>
@@ -79,7 +79,7 @@ pub view Outlines(go: Ride, plan: Plan) {
       />
     </g>
   }
-  if plan.spot != go.spot {
+  if plan.spot != go.grandpa.spot {
     <g class="outline for-grandpa" transform={felt.at(grandpa.chest(plan.spot, plan.length))}>
       <Outline d={grandpa_outline} color={felt.paper}/>
     </g>

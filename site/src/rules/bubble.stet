@@ -17,7 +17,7 @@ pub fn obstacles(go: Ride) -> List<Area> {
 
   // While they chat, the one who's listening stays in sight too.
   if go.has_settled() {
-    for middle in [go.swing.seat() - Vector(0.0, 25.0), grandpa.chest(go.spot, go.swing.length)] {
+    for middle in [go.swing.seat() - Vector(0.0, 25.0), go.grandpas_chest()] {
       areas.push(Area.around(middle, Vector(40.0, 65.0)))
     }
   }

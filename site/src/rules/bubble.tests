@@ -1,5 +1,4 @@
 import random
-import ./grandpa
 import ./history { History }
 import ./hints
 import ./ride { Plan }
@@ -58,12 +57,12 @@ test "all through a go, bubbles stay in view and off the moon, the umbrella and,
     }
 
     if go.has_settled() {
-      chest = grandpa.chest(go.spot, go.swing.length)
+      chest = go.grandpas_chest()
       musts.extend([(seat - Vector(0.0, 30.0), 45.0), (chest, 62.0)])
     }
 
     half = biggest * (1.6 / lens.zoom.sqrt())
-    for speaker in [seat, grandpa.chest(go.spot, go.swing.length)] {
+    for speaker in [seat, go.grandpas_chest()] {
       middle = center(
         speaker,
         half,
@@ -116,7 +115,7 @@ test "wherever the stars are put, bubbles on the whole paper keep off them and t
       // Each of these is a middle, and how far from it the thing is drawn.
       things = [(valley.anchor, 62.0), (go.swing.sky.place(:moon), 60.0)][..]
         + Piece.all.map(piece => (go.swing.sky.place(piece), 35.0))
-      for speaker in [go.swing.seat(), grandpa.chest(go.spot, go.swing.length)] {
+      for speaker in [go.swing.seat(), go.grandpas_chest()] {
         half = biggest * 1.6
         middle = center(
           speaker,

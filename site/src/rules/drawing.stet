@@ -62,7 +62,7 @@ pub fn Highlights.drawing(self, strokes: [Stroke], pushes: Int, made: Moment) ->
     rope: drape.rope_line(swing),
     seat: swing.seat(),
     tilt: @portrait.tilt(),
-    chest: grandpa.chest(@portrait.spot, swing.length),
+    chest: @portrait.grandpas_chest(),
     moon_turns: @portrait.moon_turns,
     pushes,
     hands_high: ((F64(valley.longest_rope) - @highest_y) / F64(valley.hand)).round()

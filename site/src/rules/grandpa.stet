@@ -1,6 +1,7 @@
-// Where Grandpa stands, and how hard he can push.
+// Where Grandpa stands, and when and how hard he pushes.
 import ./rider { Motion }
 import ./rope
+import ./swing { Swing, ticks_per_second }
 import ./valley
 import ./vector { Vector }
 
@@ -12,8 +13,51 @@ pub const home: Spot = -56
 const arms_reach = 80.0
 const tallest_ladder = 310.0
 
-// Where he is after one tick of shuffling.
-pub fn shuffled(from: Spot, toward: Spot) -> Spot { from + (toward - from).clamp(-1, 1) }
+// He needs this long to get his breath back after a push.
+const breather = ticks_per_second * 3 / 5
+
+pub type Grandpa {
+  pub readonly spot: Spot = home,
+  pub readonly pushes: Int = 0,
+  pub readonly ticks_since_push: Int = breather,
+  pub readonly ticks_out_of_reach: Int = 0,
+}
+
+pub fn Grandpa.new() -> Grandpa { Grandpa {} }
+
+// Lets one tick of his rest pass.
+pub fn Grandpa.rest(edit self) { @ticks_since_push += 1 }
+
+// Takes one step toward a spot, and returns false if he's there already.
+pub fn Grandpa.shuffle(edit self, toward: Spot) -> Bool {
+  if @spot == toward { return false }
+  @spot += (toward - @spot).clamp(-1, 1)
+  true
+}
+
+pub fn Grandpa.try_push(edit self, edit swing: Swing) -> Bool {
+  // He pushes only when she's within eight hands of him, and he has rested for 0.6 seconds.
+  claim if result {
+    chest(old @spot, old swing.length).distance_to(old swing.seat()) <= 80.0
+      and old @ticks_since_push * 10 >= 6 * ticks_per_second
+      and @ticks_since_push == 0
+  } else {
+    identical(self, old self) and identical(swing, old swing)
+  }
+
+  if @ticks_since_push < breather { return false }
+  velocity = push(chest(@spot, swing.length), swing.rider.motion) else return false
+  if not swing.push(velocity) { return false }
+  @pushes += 1
+  @ticks_since_push = 0
+  true
+}
+
+// Notes whether she's beyond his arms, after a tick of swinging.
+pub fn Grandpa.watch(edit self, swing: Swing) {
+  is_in_reach = can_reach(chest(@spot, swing.length), swing.seat())
+  @ticks_out_of_reach = if is_in_reach { 0 } else { @ticks_out_of_reach + 1 }
+}
 
 // He climbs his ladder until he's level with her arc, or until there's no more ladder.
 pub fn chest(spot: Spot, length: rope.Length) -> Vector {
@@ -21,14 +65,14 @@ pub fn chest(spot: Spot, length: rope.Length) -> Vector {
   Vector(x, max(valley.arc_y(length, x), valley.arc_y(valley.longest_rope, x) - tallest_ladder))
 }
 
-pub fn can_reach(from: Vector, seat: Vector) -> Bool { from.distance_to(seat) <= arms_reach }
+fn can_reach(from: Vector, seat: Vector) -> Bool { from.distance_to(seat) <= arms_reach }
 
 // The height that a push is worth. His old arms can't keep up with her when she's fast, so the best
 // spot is near where she turns round, and that moves up the hill as she gets higher.
 fn strength(motion: Motion) -> F64 { 42.0 / (1.0 + motion.lift() / 190.0) }
 
 // Her velocity after a push, or none unless she's within his reach and on her way out of it.
-pub fn push(from: Vector, motion: Motion) -> Vector? {
+fn push(from: Vector, motion: Motion) -> Vector? {
   claim result is none or from.distance_to(motion.position) <= 80.0
 
   away = motion.position - from

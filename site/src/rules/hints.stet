@@ -44,7 +44,7 @@ pub fn best_spot(go: Ride) -> grandpa.Spot {
     distance -= 1
   }
 
-  if go.spot < 0 { -distance } else { distance }
+  if go.grandpa.spot < 0 { -distance } else { distance }
 }
 
 pub table Advice | words: Str {
@@ -74,7 +74,7 @@ pub fn advice(go: Ride) -> Advice {
 
 fn advice_while_swinging(go: Ride) -> Advice {
   moon = go.swing.sky.place(:moon)
-  if go.ticks_out_of_reach > 7 * swing.ticks_per_second { return :out_of_reach }
+  if go.grandpa.ticks_out_of_reach > 7 * swing.ticks_per_second { return :out_of_reach }
   if moon_zone(go.swing) is some(zone) {
     return if zone.has(moon) { :hold_tight } else { :bring_the_moon }
   }

@@ -48,7 +48,7 @@ test "he says so if the moon comes too soon, or he can't reach her" {
 
 test "at 92 hands he lets her go by, and doesn't say that he can't reach her" {
   var trial = Trial()
-  while trial.ride.ticks_since_push < 10 * 240 {
+  while trial.ride.grandpa.ticks_since_push < 10 * 240 {
     expect trial.ride.phase == :swinging
     trial.plan.length = if trial.ride.swing.seat().x.abs() < 450.0 { 800 } else { 860 }
     trial.tick()
@@ -68,7 +68,7 @@ test "he's said to be out of reach just when she has swung for seven seconds bey
     expect (advice(trial.ride) == :out_of_reach) == (ticks_away > 7 * 240)
     trial.plan.length = if trial.ride.swing.seat().x.abs() < 450.0 { wound_in } else { 860 }
     trial.tick()
-    chest = grandpa.chest(trial.ride.spot, trial.ride.swing.length)
+    chest = trial.ride.grandpas_chest()
     ticks_away = if chest.distance_to(trial.ride.swing.seat()) > 80.0 { ticks_away + 1 } else { 0 }
   }
 }

@@ -12,7 +12,7 @@ const ticks_per_tenth = swing.ticks_per_second / 10
 pub data Sheet { go: Ride, line: Trail, highlights: Highlights, spiral: Spiral }
 
 pub fn Sheet.drawing(self, made: Moment) -> Drawing {
-  @highlights.drawing(@line.strokes(), @go.pushes, made)
+  @highlights.drawing(@line.strokes(), @go.grandpa.pushes, made)
 }
 
 // A sheet without the bulk of its line, and where things had been sent by then.
@@ -96,7 +96,7 @@ pub fn History.tick(edit self, plan: Plan) -> List<Event> {
   // Sitting longer changes nothing that the note, her drawing or the slider's end is made from.
   claim if old @now.go.phase == :sitting {
     identical(@now.go.swing, old @now.go.swing)
-      and @now.go.pushes == old @now.go.pushes
+      and @now.go.grandpa.pushes == old @now.go.grandpa.pushes
       and identical(@now.line, old @now.line)
       and identical(@now.highlights, old @now.highlights)
       and @size() == old @size()

@@ -1,6 +1,6 @@
 // One go on the swing, from the first push until she's back with Grandpa.
 import ./chat
-import ./grandpa
+import ./grandpa { Grandpa }
 import ./rider { Motion }
 import ./rope
 import ./scoot { climbing_ticks, has_energy_to_perch, perch }
@@ -17,9 +17,6 @@ const bedtime = 186 * ticks_per_second
 
 // She gives up when nobody has pushed her or changed anything for this long.
 const patience = 15 * ticks_per_second
-
-// He needs this long to get his breath back after a push.
-const breather = ticks_per_second * 3 / 5
 
 pub const floating_ticks = 4 * ticks_per_second
 
@@ -43,15 +40,12 @@ pub type Reason = called | stranded | out_of_ink | bedtime
 
 pub type Ride {
   pub readonly swing: Swing,
-  pub readonly spot: grandpa.Spot = grandpa.home,
+  pub readonly grandpa: Grandpa = Grandpa(),
   pub readonly phase: Phase = :waiting,
   // How many ticks the go has lasted, from its beginning until she's home.
   pub readonly age: Int = 0,
   // How long the phase has left, at the most. It isn't used while she waits or sits.
   pub readonly ticks_left: Int = 1,
-  pub readonly pushes: Int = 0,
-  pub readonly ticks_since_push: Int = breather,
-  pub readonly ticks_out_of_reach: Int = 0,
   // These stand still once she stops swinging.
   pub readonly turns: Turns = Turns(),
   // How many times she went over the moon before she sat on it. It's zero if she didn't sit.
@@ -76,18 +70,18 @@ pub type Ride {
   claim if @phase is not :floating | :home { @swing.is_threaded() }
   // He always has time to get back to where she'll land.
   claim if @phase == :floating {
-    (@spot - grandpa.home).abs() <= @ticks_left <= floating_ticks
+    (@grandpa.spot - grandpa.home).abs() <= @ticks_left <= floating_ticks
   }
-  claim if @phase == :home { @spot == grandpa.home and @swing.has_landed() }
+  claim if @phase == :home { @grandpa.spot == grandpa.home and @swing.has_landed() }
 
 // However a go ends, she's left within six hands of his chest. His arms reach eight.
 pub proof fn ends_in_his_arms(ride: Ride) {
   require ride.phase == :home
 
-  claim grandpa.chest(ride.spot, ride.swing.length).distance_to(ride.swing.seat()) <= 60.0
+  claim ride.grandpas_chest().distance_to(ride.swing.seat()) <= 60.0
 
   // His chest is almost level with the seat, so the distance is nearly all sideways.
-  spec gap = ride.swing.seat() - grandpa.chest(ride.spot, ride.swing.length)
+  spec gap = ride.swing.seat() - ride.grandpas_chest()
   prove gap.x.abs() <= 58.0
   prove gap.y.abs() <= 10.0
 }
@@ -99,6 +93,8 @@ pub fn Ride.is_adjustable(self) -> Bool { @phase is :waiting | :swinging }
 
 // Whether she's on the moon, and has finished saying hello.
 pub fn Ride.has_settled(self) -> Bool { @phase == :sitting and chat.has_begun(@ticks_sat) }
+
+pub fn Ride.grandpas_chest(self) -> Vector { grandpa.chest(@grandpa.spot, @swing.length) }
 
 // Her head points up the rope, or away from the moon once she has hold of that.
 pub fn Ride.tilt(self) -> F64 {
@@ -177,8 +173,11 @@ pub fn Ride.tick(edit self, plan: Plan, edit events: List<Event>) {
       ticks_left,
       age: @age,
       ticks_sat: @ticks_sat,
-      ticks_since_push: @ticks_since_push,
+      grandpa: @grandpa,
     })
+      and @grandpa.spot == old @grandpa.spot
+      and @grandpa.pushes == old @grandpa.pushes
+      and @grandpa.ticks_out_of_reach == old @grandpa.ticks_out_of_reach
   }
 
   // Turns are only made or lost while she swings.
@@ -189,30 +188,31 @@ pub fn Ride.tick(edit self, plan: Plan, edit events: List<Event>) {
 
   // He goes a step at a time, and only toward where he's sent, until he goes back to catch her.
   spec destination = if old @phase == :floating { grandpa.home } else { plan.spot }
-  claim (@spot - old @spot).abs() <= 1
-  claim (@spot - destination).abs() <= (old @spot - destination).abs()
+  claim (@grandpa.spot - old @grandpa.spot).abs() <= 1
+  claim (@grandpa.spot - destination).abs() <= (old @grandpa.spot - destination).abs()
 
   // Energy is put down to Grandpa only when he pushes, and to the player only when asked for.
   claim @swing.rider.start == old @swing.rider.start
-  claim 0 <= @pushes - old @pushes <= 1
+  claim 0 <= @grandpa.pushes - old @grandpa.pushes <= 1
   claim @swing.rider.pushed - old @swing.rider.pushed
-    <= (@pushes - old @pushes) * rider.biggest_push
+    <= (@grandpa.pushes - old @grandpa.pushes) * rider.biggest_push
   claim if plan.sky == old @swing.sky and plan.length == old @swing.length {
     @swing.rider.adjusted == old @swing.rider.adjusted
   }
 
   // His rest is counted in real ticks.
-  claim @ticks_since_push == if @pushes > old @pushes { 0 } else { old @ticks_since_push + 1 }
+  claim @grandpa.ticks_since_push
+    == if @grandpa.pushes > old @grandpa.pushes { 0 } else { old @grandpa.ticks_since_push + 1 }
 
   // Asking isn't enough, since a piece may never get to where it was put. Something has to move.
   claim if @swing.sky == old @swing.sky and @swing.length == old @swing.length {
     @swing.rider.adjusted == old @swing.rider.adjusted
       and @swing.rider.motion.energy() - old @swing.rider.motion.energy()
-        <= (@pushes - old @pushes) * rider.biggest_push
+        <= (@grandpa.pushes - old @grandpa.pushes) * rider.biggest_push
   }
 
   // Nothing is booked to either of them by a way that goes round the claims on these functions.
-  claim never uses rider.Rider.push except [Ride.try_push]
+  claim never uses rider.Rider.push except [Grandpa.try_push]
   claim never uses rider.Rider.tug except [Swing.arrange, Swing.reel]
 
   // Only the player changes how much rope is out, or where the pieces are.
@@ -221,7 +221,7 @@ pub fn Ride.tick(edit self, plan: Plan, edit events: List<Event>) {
   claim sky.is_approaching(old @swing.sky, @swing.sky, plan.sky)
 
   is_under_way = @phase is not :waiting | :home
-  @ticks_since_push += 1
+  @grandpa.rest()
   match @phase {
     :waiting => {
       _ = @follow(plan)
@@ -252,12 +252,11 @@ pub fn Ride.ticked(take self, plan: Plan) -> (Ride, List<Event>) {
 fn Ride.follow(edit self, plan: Plan) -> Bool {
   require @is_adjustable()
 
-  has_shuffled = @spot != plan.spot
-  @spot = grandpa.shuffled(@spot, plan.spot)
+  has_shuffled = @grandpa.shuffle(plan.spot)
   has_arranged = @swing.arrange(plan.sky)
 
   // The rope is wound slowly, on one tick in three.
-  has_reeled = @ticks_since_push % 3 == 0 and @swing.reel(plan.length)
+  has_reeled = @grandpa.ticks_since_push % 3 == 0 and @swing.reel(plan.length)
   has_shuffled or has_arranged or has_reeled
 }
 
@@ -268,12 +267,15 @@ fn Ride.swing_on(edit self, plan: Plan, edit events: List<Event>) {
   bends_before = @swing.route.bends.size
   was_loose = @swing.is_loose()
   @idle_ticks = if @follow(plan) { 0 } else { @idle_ticks + 1 }
-  if @try_push() { events.push(:pushed) }
+  if @grandpa.try_push(edit @swing) {
+    @idle_ticks = 0
+    events.push(:pushed)
+  }
+
   was_fast = @swing.rider.motion.lift() > 10.0
   unbumped = copy @swing
   bumped = @swing.fly()
-  is_in_reach = grandpa.can_reach(grandpa.chest(@spot, @swing.length), @swing.seat())
-  @ticks_out_of_reach = if is_in_reach { 0 } else { @ticks_out_of_reach + 1 }
+  @grandpa.watch(@swing)
 
   if @swing.route.bends.last() is some(bend) and @swing.route.bends.size > bends_before {
     events.push(:caught(bend.piece))
@@ -289,29 +291,6 @@ fn Ride.swing_on(edit self, plan: Plan, edit events: List<Event>) {
     if bumped is some(piece) and was_fast { events.push(:bumped(piece)) }
     @use_ink(edit events)
   }
-}
-
-fn Ride.try_push(edit self) -> Bool {
-  require @phase == :swinging
-
-  // He pushes only when she's within eight hands of him, and he has rested for 0.6 seconds.
-  spec chest = grandpa.chest(old @spot, old @swing.length)
-  claim if result {
-    chest.distance_to(old @swing.seat()) <= 80.0
-      and old @ticks_since_push * 10 >= 6 * ticks_per_second
-      and @ticks_since_push == 0
-  } else {
-    identical(self, old self)
-  }
-
-  if @ticks_since_push < breather { return false }
-  velocity =
-    grandpa.push(grandpa.chest(@spot, @swing.length), @swing.rider.motion) else return false
-  if not @swing.push(velocity) { return false }
-  @pushes += 1
-  @ticks_since_push = 0
-  @idle_ticks = 0
-  true
 }
 
 fn Ride.count_turns(edit self, seat_before: Vector, sky_before: Sky, edit events: List<Event>) {
@@ -396,7 +375,7 @@ fn Ride.use_ink(edit self, edit events: List<Event>) {
 fn Ride.float_down(edit self, edit events: List<Event>) {
   require @phase == :floating
 
-  @spot = grandpa.shuffled(@spot, grandpa.home)
+  _ = @grandpa.shuffle(grandpa.home)
   if @ticks_left > 1 {
     rest = Vector(0.0, F64(@swing.length))
     @swing.drift(rest.blend(@swing.seat(), way_left(@ticks_left - 1) / way_left(@ticks_left)))

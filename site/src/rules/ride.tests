@@ -113,7 +113,7 @@ fn Trial.expect_a_soft_landing(edit self) {
     expect seat.y < valley.ground_y(seat.x) - 60.0
   }
 
-  chest = grandpa.chest(@ride.spot, @ride.swing.length)
+  chest = @ride.grandpas_chest()
   expect @ride.phase == :home and @ride.swing.seat().distance_to(chest) < 57.0
 }
 

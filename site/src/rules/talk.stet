@@ -40,8 +40,8 @@ fn urgent(speaker: Speaker, words: Str) -> Remark { Remark { speaker, words, is_
 
 pub fn remark_on(event: Event, go: Ride) -> Remark? {
   match event {
-    :pushed if go.pushes % 2 == 1 => {
-      (speaker, words) = chatter[go.pushes / 2 % chatter.size]
+    :pushed if go.grandpa.pushes % 2 == 1 => {
+      (speaker, words) = chatter[go.grandpa.pushes / 2 % chatter.size]
       Remark { speaker, words }
     }
     :pushed => none
