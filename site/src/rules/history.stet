@@ -116,9 +116,7 @@ pub fn History.tick(edit self, plan: Plan) -> List<Event> {
   is_hooked = is_swinging and @snapshots.is_empty()
   if is_hooked or events.any(event => event is :caught(_)) { @mark(:caught) }
   if events.has(:went_slack) { @mark(:slack) }
-  if is_swinging and (ride.longest_swinging - @now.go.ticks_left) % ticks_per_tenth == 0 {
-    @remember(plan)
-  }
+  if is_swinging and @now.go.age % ticks_per_tenth == 0 { @remember(plan) }
 
   events
 }

@@ -9,8 +9,8 @@ import ./swing { Swing, ticks_per_second }
 import ./turns { Turns }
 import ./vector { Vector }
 
-// The marker runs dry after three minutes.
-pub const longest_swinging = 180 * ticks_per_second
+// The marker runs dry if she's still swinging when the go is this old.
+const longest_swinging = 180 * ticks_per_second
 
 // If she's still on the moon when the go is this old, she lets go by herself.
 const bedtime = 186 * ticks_per_second
@@ -42,9 +42,9 @@ pub type Ride {
   pub readonly swing: Swing,
   pub readonly grandpa: Grandpa = Grandpa(),
   pub readonly phase: Phase = :waiting,
-  // How many ticks the go has lasted, from its beginning until she's home.
+  // How many whole ticks the go has lasted, from its beginning until she's home.
   pub readonly age: Int = 0,
-  // How long the phase has left, at the most. It isn't used while she waits or sits.
+  // How long her climb or her way down has left. It means nothing in any other phase.
   pub readonly ticks_left: Int = 1,
   // These stand still once she stops swinging.
   pub readonly turns: Turns = Turns(),
@@ -62,6 +62,7 @@ pub type Ride {
   claim @age - @ticks_sat + @ticks_to_home() <= 185 * ticks_per_second
   claim if @phase == :waiting { @age == 0 }
   claim if @phase is :waiting | :swinging | :climbing { @ticks_sat == 0 }
+  claim if @phase == :swinging { @age < longest_swinging }
   claim if @phase == :sitting { @age < bedtime }
   // She's never on the moon without having gone over it, nor credited with other turns than those.
   claim if @phase is :climbing | :sitting { @turns.over(:moon) >= 1 }
@@ -110,7 +111,7 @@ pub fn Ride.tilt(self) -> F64 {
 pub spec fn Ride.ticks_to_home(self) -> Int {
   match @phase {
     :waiting => longest_swinging + climbing_ticks + floating_ticks
-    :swinging => @ticks_left + climbing_ticks + floating_ticks
+    :swinging => longest_swinging - @age + climbing_ticks + floating_ticks
     :climbing => @ticks_left + floating_ticks
     :sitting => floating_ticks
     :floating => @ticks_left
@@ -122,10 +123,7 @@ pub fn Ride.start(edit self) {
   claim identical(@swing, old @swing)
   claim if old @phase == :waiting { @phase == :swinging } else { identical(self, old self) }
 
-  if @phase == :waiting {
-    @phase = :swinging
-    @ticks_left = longest_swinging
-  }
+  if @phase == :waiting { @phase = :swinging }
 }
 
 // The rope slips off whatever it's on, and she opens her umbrella.
@@ -248,6 +246,10 @@ pub fn Ride.ticked(take self, plan: Plan) -> (Ride, List<Event>) {
   (self, events)
 }
 
+// Whether the tick that's under way will make the go this old. A tick is only added to `age` once
+// it's over, so that she has let go by the time that the go reaches a deadline.
+fn Ride.is_about_to_be(self, age: Int) -> Bool { @age + 1 == age }
+
 // Moves everything one step toward the plan, and says whether anything moved.
 fn Ride.follow(edit self, plan: Plan) -> Bool {
   require @is_adjustable()
@@ -255,7 +257,9 @@ fn Ride.follow(edit self, plan: Plan) -> Bool {
   has_shuffled = @grandpa.shuffle(plan.spot)
   has_arranged = @swing.arrange(plan.sky)
 
-  // The rope is wound slowly, on one tick in three.
+  // The rope is wound slowly, on one tick in three. It can be wound before the go begins, when
+  // `age` stands still, so this goes by Grandpa's rest, which is always counted. A push restarts
+  // the beat.
   has_reeled = @grandpa.ticks_since_push % 3 == 0 and @swing.reel(plan.length)
   has_shuffled or has_arranged or has_reeled
 }
@@ -289,7 +293,10 @@ fn Ride.swing_on(edit self, plan: Plan, edit events: List<Event>) {
     events.push(:let_go(:stranded))
   } else {
     if bumped is some(piece) and was_fast { events.push(:bumped(piece)) }
-    @use_ink(edit events)
+    if @is_about_to_be(longest_swinging) {
+      @let_go()
+      events.push(:let_go(:out_of_ink))
+    }
   }
 }
 
@@ -351,22 +358,11 @@ fn Ride.sit(edit self, edit events: List<Event>) {
   require @phase == :sitting
 
   @ticks_sat += 1
-  if @age + 1 == bedtime {
+  if @is_about_to_be(bedtime) {
     @let_go()
     events.push(:let_go(:bedtime))
   } else if chat.line_due(@ticks_sat) is some(lines_before) {
     events.push(:chatted(lines_before))
-  }
-}
-
-fn Ride.use_ink(edit self, edit events: List<Event>) {
-  require @phase == :swinging
-
-  if @ticks_left > 1 {
-    @ticks_left -= 1
-  } else {
-    @let_go()
-    events.push(:let_go(:out_of_ink))
   }
 }
 

@@ -14,7 +14,7 @@ pub fn Trial.new(length: rope.Length = 860) -> Trial {
 
 pub fn Trial.tick(edit self) { @ride.tick(@plan, edit @events) }
 pub fn Trial.reach(self) -> F64 { F64(@ride.swing.rider.motion.energy()) / 1e6 }
-pub fn Trial.seconds(self) -> Int { (longest_swinging - @ride.ticks_left) / 240 }
+pub fn Trial.seconds(self) -> Int { @ride.age / 240 }
 
 // The place is in the picture's units, which are ten to a hand.
 pub fn Trial.put(edit self, piece: Piece, x: F64, y: F64) {
