@@ -98,7 +98,7 @@ pub fn never_mind() {
 
 pub fn carry_on() {
   tenth = @stopped_at else return
-  if @story.now.go.moon_turns > 0 and @story.now.go.phase != :home { fridge.pin(drawing_so_far()) }
+  if @story.now.go.has_sat and @story.now.go.phase != :home { fridge.pin(drawing_so_far()) }
   @story.rub_out_after(tenth)
   @stop = none
   @moving_lens = Camera {}

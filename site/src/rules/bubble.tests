@@ -87,7 +87,7 @@ test "all through a go, bubbles stay in view and off the moon, the umbrella and,
     }
   }
 
-  expect story.now.go.moon_turns > 0
+  expect story.now.go.has_sat
 }
 
 test "wherever the stars are put, bubbles on the whole paper keep off them and the swing's own" {

@@ -43,17 +43,20 @@ pub fn Highlights.new(go: Ride) -> Highlights {
 
 // There's nothing better about this moment than what has been kept.
 pub spec fn Highlights.has_seen(self, go: Ride) -> Bool {
-  not (go.swing.seat().y < @highest_y) and go.moon_turns <= @portrait.moon_turns
+  not (go.swing.seat().y < @highest_y) and (@portrait.has_sat or not go.has_sat)
 }
 
 // She's drawn sitting on the moon if she got there, and otherwise at her highest.
 pub fn Highlights.follow(edit self, go: Ride) {
   is_higher = go.phase == :waiting or go.swing.seat().y < @highest_y
   if is_higher { @highest_y = go.swing.seat().y }
-  if is_higher or go.moon_turns > @portrait.moon_turns { @portrait = go }
+  if is_higher or (go.has_sat and not @portrait.has_sat) { @portrait = go }
 }
 
 pub fn Highlights.drawing(self, strokes: [Stroke], pushes: Int, made: Moment) -> Drawing {
+  // A drawing has the turns that she made over the moon if she sat on it, and otherwise none.
+  claim result.moon_turns == if @portrait.has_sat { @portrait.turns.over(:moon) } else { 0 }
+
   swing = @portrait.swing
   Drawing {
     made,
@@ -63,7 +66,7 @@ pub fn Highlights.drawing(self, strokes: [Stroke], pushes: Int, made: Moment) ->
     seat: swing.seat(),
     tilt: @portrait.tilt(),
     chest: @portrait.grandpas_chest(),
-    moon_turns: @portrait.moon_turns,
+    moon_turns: if @portrait.has_sat { @portrait.turns.over(:moon) } else { 0 },
     pushes,
     hands_high: ((F64(valley.longest_rope) - @highest_y) / F64(valley.hand)).round()
       .to_int_clamped(),

@@ -23,7 +23,7 @@ test "a moon in any corner of the box carries her over, on any rope" {
   expect advice(trial.ride) == :hold_tight
   trial.run(5)
   is_above_the_line = trial.plan.sky.place(:moon).y < zone.twice_above
-  expect trial.ride.moon_turns == if is_above_the_line { 2 } else { 1 }
+  expect trial.sat_after(if is_above_the_line { 2 } else { 1 })
   expect trial.ride.swing.rider.adjusted == 0
   expect trial.ride.swing.seat().distance_to(trial.plan.sky.place(:moon) - Vector(0.0, 32.0))
     < 0.001
@@ -33,7 +33,7 @@ test "a moon above the box's line carries her over twice" {
   var (trial, zone) = coached(860, 120.0)
   trial.put(:moon, each(-55.0, 0.0, 55.0), each(zone.top, zone.twice_above))
   trial.run(6)
-  expect trial.ride.moon_turns == 2
+  expect trial.sat_after(2)
 }
 
 test "he says so if the moon comes too soon, or he can't reach her" {

@@ -48,8 +48,8 @@ pub type Ride {
   pub readonly ticks_left: Int = 1,
   // These stand still once she stops swinging.
   pub readonly turns: Turns = Turns(),
-  // How many times she went over the moon before she sat on it. It's zero if she didn't sit.
-  pub readonly moon_turns: Int = 0,
+  // Whether she has sat on the moon in this go. It stays true once she has left it.
+  pub readonly has_sat: Bool = false,
   ticks_sat: Int = 0,
   idle_ticks: Int = 0,
   // How far clockwise from the moon's top she caught hold of it.
@@ -64,10 +64,10 @@ pub type Ride {
   claim if @phase is :waiting | :swinging | :climbing { @ticks_sat == 0 }
   claim if @phase == :swinging { @age < longest_swinging }
   claim if @phase == :sitting { @age < bedtime }
-  // She's never on the moon without having gone over it, nor credited with other turns than those.
-  claim if @phase is :climbing | :sitting { @turns.over(:moon) >= 1 }
-  claim if @phase is :waiting | :swinging | :climbing { @moon_turns == 0 }
-  claim if @phase == :sitting or @moon_turns != 0 { @moon_turns == @turns.over(:moon) }
+  // She's never on the moon, nor credited with having sat there, without having gone over it.
+  claim if @phase is :climbing | :sitting or @has_sat { @turns.over(:moon) >= 1 }
+  claim if @phase is :waiting | :swinging | :climbing { not @has_sat }
+  claim if @phase == :sitting { @has_sat }
   claim if @phase is not :floating | :home { @swing.is_threaded() }
   // He always has time to get back to where she'll land.
   claim if @phase == :floating {
@@ -349,9 +349,9 @@ fn Ride.climb(edit self, edit events: List<Event>) {
   }
 
   @swing.coast(Motion { position: @swing.seat() })
-  @moon_turns = @turns.over(:moon)
+  @has_sat = true
   @phase = :sitting
-  events.push(:sat_down(@moon_turns, @swing.route.bends.any(bend => bend.piece != :moon)))
+  events.push(:sat_down(@turns.over(:moon), @swing.route.bends.any(bend => bend.piece != :moon)))
 }
 
 fn Ride.sit(edit self, edit events: List<Event>) {

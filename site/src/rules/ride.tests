@@ -16,6 +16,10 @@ pub fn Trial.tick(edit self) { @ride.tick(@plan, edit @events) }
 pub fn Trial.reach(self) -> F64 { F64(@ride.swing.rider.motion.energy()) / 1e6 }
 pub fn Trial.seconds(self) -> Int { @ride.age / 240 }
 
+pub fn Trial.sat_after(self, turns: Int) -> Bool {
+  @ride.has_sat and @ride.turns.over(:moon) == turns
+}
+
 // The place is in the picture's units, which are ten to a hand.
 pub fn Trial.put(edit self, piece: Piece, x: F64, y: F64) {
   @plan.sky = @plan.sky.moved(piece, Vector(x, y))
@@ -79,7 +83,7 @@ test "a moon that's too high leaves the rope slack, and she gets no help" {
   trial.put(:moon, 27.0, 530.0)
   trial.run(6)
   expect trial.events.has(:went_slack) and not trial.events.any(event => event is :went_over(_, _))
-  expect trial.ride.moon_turns == 0
+  expect not trial.ride.has_sat
 }
 
 test "a moon that's too low is only bumped into" {
@@ -268,7 +272,7 @@ fn judge(take trial: Trial, edit seen: Tally, take restless: random.Rng? = none)
     expect trial.ride.swing.seat().distance_to(seat) < 9.0
   }
 
-  expect trial.ride.moon_turns == passes[0].abs()
+  expect trial.sat_after(passes[0].abs())
   expect trial.ride.swing.seat().distance_to(perch(trial.ride.swing.sky)) < 0.001
   if trial.ride.swing.route.bends.count(bend => bend.piece == :moon) > 1 { seen.rewound_wins += 1 }
 }

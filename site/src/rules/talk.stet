@@ -58,12 +58,11 @@ pub fn remark_on(event: Event, go: Ride) -> Remark? {
       (his, hers) = moon_chat[lines_before / 2 % moon_chat.size]
       if lines_before % 2 == 0 { urgent(:grandpa, his) } else { urgent(:child, hers) }
     }
-    :let_go(:called) if go.moon_turns > 0 => urgent(:child, "Catch me!")
+    :let_go(:called) if go.has_sat => urgent(:child, "Catch me!")
     :let_go(:called) => urgent(:grandpa, "Umbrella up, Pip.\nI’ve got you.")
     :let_go(:stranded) => urgent(:grandpa, "I can’t reach you.\nDown you come.")
     :let_go(:out_of_ink) => urgent(:grandpa, "The pens are dry.\nDown you come.")
     :let_go(:bedtime) => urgent(:grandpa, "Bedtime, Pip.\nDown you come.")
-    :came_home =>
-      urgent(:child, if go.moon_turns > 0 { "Once more,\nGrandpa?" } else { "Again! Again!" })
+    :came_home => urgent(:child, if go.has_sat { "Once more,\nGrandpa?" } else { "Again! Again!" })
   }
 }

@@ -35,7 +35,7 @@ test "twice over the moon is twice, even if she takes in a star on the way round
   trial.put(:moon, 0.0, 440.0)
   trial.put(:green_star, -70.0, 440.0)
   trial.run(10)
-  expect granted(trial).has(:twice) and trial.ride.moon_turns == 2
+  expect granted(trial).has(:twice) and trial.sat_after(2)
 }
 
 test "winding in at the bottom and letting out at the top earns a third turn" {
@@ -70,7 +70,7 @@ fn planned(tenth: Int, moon: Vector, star: Vector) -> Trial {
 }
 
 test "once over the moon is once, however far the rope is wound" {
-  expect planned(490, Vector(-3.0, 38.0), Vector(11.0, 53.5)).ride.moon_turns == 1
+  expect planned(490, Vector(-3.0, 38.0), Vector(11.0, 53.5)).sat_after(1)
 }
 
 test "swinging up beside a star and back under it isn't looping over it" {
@@ -83,5 +83,5 @@ test "a spiral round both the moon and a star loops over the star" {
 
 // She meets the moon with a reach of 66.8 hands, a bounce would leave 52.9, and its top is at 53.2.
 test "it's the energy that she meets the moon with that has to reach its top" {
-  expect planned(760, Vector(13.0, 36.0), Vector(12.0, 43.5)).ride.moon_turns == 2
+  expect planned(760, Vector(13.0, 36.0), Vector(12.0, 43.5)).sat_after(2)
 }
