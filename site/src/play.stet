@@ -5,7 +5,8 @@ import ./rules/drape
 import ./rules/drawing { Drawing }
 import ./rules/grandpa
 import ./rules/history { History }
-import ./rules/ride { Event, Plan }
+import ./rules/news { Event }
+import ./rules/ride { Plan }
 import ./rules/sky { Piece }
 import ./rules/sum
 import ./rules/swing

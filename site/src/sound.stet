@@ -1,6 +1,6 @@
 // A music box, which is silent until it's asked for.
 import browser
-import ./rules/ride { Event }
+import ./rules/news { Event }
 
 // A browser allows sound only after a click, so this is made when the box is ticked.
 var audio: AudioContext? = none

@@ -4,7 +4,8 @@ import ./art/lettering
 import ./rules/area { Area }
 import ./rules/bubble
 import ./rules/camera { Camera }
-import ./rules/ride { Event, Ride }
+import ./rules/news { Event }
+import ./rules/ride { Ride }
 import ./rules/talk { Remark }
 import ./rules/vector { Vector }
 

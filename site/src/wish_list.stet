@@ -2,7 +2,7 @@
 import json { Json }
 import storage
 import ./art/felt
-import ./rules/ride { Event }
+import ./rules/news { Event }
 import ./rules/wishes { Wish }
 
 data Stickers { granted: List<Wish> = [] }

@@ -1,6 +1,7 @@
 // A go, with every moment of it that the player can go back to.
 import ./drawing { Drawing, Highlights }
-import ./ride { Event, Plan, Ride }
+import ./news { Event }
+import ./ride { Plan, Ride }
 import ./rope
 import ./spiral { Spiral }
 import ./swing

@@ -1,11 +1,12 @@
 // One go on the swing, from the first push until she's back with Grandpa.
 import ./chat
 import ./grandpa { Grandpa }
+import ./news { Event, Reason }
 import ./rider { Motion }
 import ./rope
 import ./scoot { climbing_ticks, has_energy_to_perch, perch }
 import ./sky { Piece, Sky }
-import ./swing { Swing, ticks_per_second }
+import ./swing { Bump, Swing, ticks_per_second }
 import ./turns { Turns }
 import ./vector { Vector }
 
@@ -24,19 +25,6 @@ pub type Phase = waiting | swinging | climbing | sitting | floating | home
 
 // How the player wants things. Each thing gets there at its own pace.
 pub data Plan { sky: Sky = Sky {}, length: rope.Length = 780, spot: grandpa.Spot = grandpa.home }
-
-pub type Event =
-  | pushed
-  | caught(Piece)
-  | went_slack
-  | bumped(Piece)
-  | went_over(piece: Piece, turns: Int)
-  | sat_down(turns: Int, by_way_of_a_star: Bool)
-  | chatted(lines_before: Size)
-  | let_go(Reason)
-  | came_home
-
-pub type Reason = called | stranded | out_of_ink | bedtime
 
 pub type Ride {
   pub readonly swing: Swing,
@@ -267,49 +255,39 @@ fn Ride.follow(edit self, plan: Plan) -> Bool {
 fn Ride.swing_on(edit self, plan: Plan, edit events: List<Event>) {
   require @phase == :swinging
 
-  (seat_before, sky_before) = (@swing.seat(), copy @swing.sky)
-  bends_before = @swing.route.bends.size
-  was_loose = @swing.is_loose()
-  @idle_ticks = if @follow(plan) { 0 } else { @idle_ticks + 1 }
-  if @grandpa.try_push(edit @swing) {
-    @idle_ticks = 0
-    events.push(:pushed)
+  before = copy self
+  bumped = @move(plan)
+  @turns.follow(before.swing.seat(), before.swing.sky, @swing)
+  news.report_swinging(before, self, edit events)
+  if bumped is some(bump) {
+    if bump.piece == :moon and @take_hold(bump.unbumped) { return }
+    if bump.is_hard() and not @is_stranded() { events.push(:bumped(bump.piece)) }
   }
 
-  was_fast = @swing.rider.motion.lift() > 10.0
-  unbumped = copy @swing
-  bumped = @swing.fly()
-  @grandpa.watch(@swing)
-
-  if @swing.route.bends.last() is some(bend) and @swing.route.bends.size > bends_before {
-    events.push(:caught(bend.piece))
-  }
-
-  if @swing.is_loose() and not was_loose { events.push(:went_slack) }
-  @count_turns(seat_before, sky_before, edit events)
-  if bumped == some(:moon) and @take_hold(unbumped) { return }
-  if @idle_ticks >= patience {
-    @let_go()
-    events.push(:let_go(:stranded))
-  } else {
-    if bumped is some(piece) and was_fast { events.push(:bumped(piece)) }
-    if @is_about_to_be(longest_swinging) {
-      @let_go()
-      events.push(:let_go(:out_of_ink))
-    }
+  if @is_stranded() {
+    @let_go_because(:stranded, edit events)
+  } else if @is_about_to_be(longest_swinging) {
+    @let_go_because(:out_of_ink, edit events)
   }
 }
 
-fn Ride.count_turns(edit self, seat_before: Vector, sky_before: Sky, edit events: List<Event>) {
+// Moves her through one tick: first by the player's changes, then by any push, and then by herself.
+fn Ride.move(edit self, plan: Plan) -> Bump? {
   require @phase == :swinging
 
-  before = copy @turns
-  @turns.follow(seat_before, sky_before, @swing)
-  for piece in Piece.all {
-    if @turns.over(piece) > before.over(piece) {
-      events.push(:went_over(piece, @turns.over(piece)))
-    }
-  }
+  has_changed = @follow(plan)
+  has_pushed = @grandpa.try_push(edit @swing)
+  @idle_ticks = if has_changed or has_pushed { 0 } else { @idle_ticks + 1 }
+  bumped = @swing.fly()
+  @grandpa.watch(@swing)
+  bumped
+}
+
+fn Ride.is_stranded(self) -> Bool { @idle_ticks >= patience }
+
+fn Ride.let_go_because(edit self, reason: Reason, edit events: List<Event>) {
+  @let_go()
+  events.push(:let_go(reason))
 }
 
 // She has just bumped into the moon, and holds on to it if she has earned that and can get to its
@@ -359,8 +337,7 @@ fn Ride.sit(edit self, edit events: List<Event>) {
 
   @ticks_sat += 1
   if @is_about_to_be(bedtime) {
-    @let_go()
-    events.push(:let_go(:bedtime))
+    @let_go_because(:bedtime, edit events)
   } else if chat.line_due(@ticks_sat) is some(lines_before) {
     events.push(:chatted(lines_before))
   }

@@ -1,6 +1,7 @@
 // Where on the paper she last wound over a piece.
 import ./area { Area }
-import ./ride { Event, Ride }
+import ./news { Event }
+import ./ride { Ride }
 import ./sky { Piece }
 import ./vector { Vector }
 

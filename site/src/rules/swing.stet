@@ -73,8 +73,15 @@ fn piece_touching(sky: Sky, seat: Vector) -> Piece? {
   Piece.all.first_where(piece => sky.place(piece).distance_to(seat) < piece.radius + cushion - hair)
 }
 
-// Lets one tick pass, and returns the piece that she bumped into, if any.
-pub fn Swing.fly(edit self) -> Piece? {
+// `unbumped` is how she was as she met the piece.
+pub data Bump { piece: Piece, unbumped: Swing }
+
+// Whether it's enough for her to notice.
+pub fn Bump.is_hard(self) -> Bool { @unbumped.rider.motion.lift() > 10.0 }
+
+// Lets one tick pass, and returns her bump, if she had one.
+pub fn Swing.fly(edit self) -> Bump? {
+  claim if result is some(bump) { identical(bump.unbumped, old self) }
   claim is_unaided(old self, self)
   claim if old @is_threaded() { @is_threaded() }
 
@@ -97,8 +104,9 @@ pub fn Swing.fly(edit self) -> Piece? {
 
   // With all of the rope wound on a piece, the only way left is back.
   if piece_touching(@sky, seat) is some(piece) {
+    bump = Bump { piece, unbumped: self }
     @coast(Motion { ..from, velocity: from.velocity * -bounce })
-    return piece
+    return bump
   }
 
   var to = from.carried_to(seat, heading)
@@ -112,8 +120,9 @@ pub fn Swing.fly(edit self) -> Piece? {
     to.velocity = if @is_taut() { along.with_length(to.velocity.length()) } else { along }
   }
 
+  bump = bumped.map(piece => Bump { piece, unbumped: self })
   @coast(to)
-  bumped
+  bump
 }
 
 // A velocity after it meets something that lies in the direction `ahead`.

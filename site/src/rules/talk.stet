@@ -1,5 +1,6 @@
 // What the two of them say.
-import ./ride { Event, Ride }
+import ./news { Event }
+import ./ride { Ride }
 
 pub table Speaker | label: Str {
   child           | "Pip"

@@ -1,6 +1,7 @@
 // The line that she leaves behind her.
 import json { Json }
-import ./ride { Event, Ride }
+import ./news { Event }
+import ./ride { Ride }
 import ./vector { Vector }
 
 // She holds each pen at its own height above the seat, from her toes to her pigtails, so that

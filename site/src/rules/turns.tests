@@ -3,7 +3,7 @@
 pub fn tick(edit swing: Swing, edit count: Turns, wanted: Sky? = none) -> Piece? {
   (seat, sky_before) = (swing.seat(), copy swing.sky)
   _ = swing.arrange(wanted else sky_before)
-  bumped = swing.fly()
+  bumped = swing.fly()?.piece
   count.follow(seat, sky_before, swing)
   bumped
 }

@@ -1,6 +1,6 @@
 // The things that she'd like to do, and what counts as doing them.
 import json { Json }
-import ./ride { Event }
+import ./news { Event }
 
 pub table Wish | words: Str {
   sit          | "Sit on the moon"
