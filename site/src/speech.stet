@@ -55,16 +55,8 @@ pub view Bubble(words: Str, speaker: Vector, lens: Camera, go: Ride, spiral: Are
   live writing = lettering.write(words)
   live half = Vector(@writing.width / 2.0 + 14.0, @writing.height / 2.0 + 11.0)
   live scale = 1.6 / lens.zoom.sqrt()
-  live center = bubble.center(
-    speaker,
-    @half * @scale,
-    tail_length * @scale,
-    lens,
-    bubble.obstacles(go),
-    bubble.stars(go),
-    spiral,
-    is_below: bubble.goes_below(speaker, go),
-  )
+  live shape = bubble.Shape { half: @half * @scale, tail: tail_length * @scale }
+  live center = bubble.center(speaker, @shape, lens, go, spiral)
   live tail = tail_outline(@half, (speaker - @center) / @scale)
 
   <g

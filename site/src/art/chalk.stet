@@ -4,6 +4,7 @@ import ../rules/forecast { Forecast }
 import ../rules/grandpa
 import ../rules/hints { Zone, zone_half_width }
 import ../rules/ride { Plan, Ride }
+import ../rules/sizes
 import ../rules/sky { Piece, Sky }
 import ../rules/valley
 import ../rules/vector { Vector }
@@ -97,18 +98,14 @@ view Outline(d: Str, color: Literal) {
   <path d={d} stroke={color} stroke-width="5" stroke-dasharray="17 8"/>
 }
 
-// How far the moon is drawn from its middle, glow and all, and how far its outline is.
-const moon_extent = 61.0
-const outline_extent = 41.0
-
 const label = lettering.write("moon here")
 const label_scale = 1.6
 
 view MoonBox(zone: Zone, moon: Vector, planned_moon: Vector?) {
   live middle = Vector(0.0, zone.top - 28.0)
   live written_on = Area.around(@middle, Vector(label.width, label.height) * (label_scale / 2.0))
-  live is_covered = @written_on.distance_to(moon) < moon_extent
-    or (planned_moon is some(place) and @written_on.distance_to(place) < outline_extent)
+  live is_covered = @written_on.distance_to(moon) < sizes.moon_radius
+    or (planned_moon is some(place) and @written_on.distance_to(place) < sizes.moon_outline_radius)
 
   <rect
     class="zone"

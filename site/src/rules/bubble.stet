@@ -1,71 +1,84 @@
 // Where a speech bubble goes.
 import ./area { Area }
 import ./camera { Camera }
-import ./grandpa
 import ./ride { Ride }
+import ./sizes
 import ./sky { Piece }
 import ./valley
 import ./vector { Vector }
 
-// What a bubble mustn't hide.
-pub fn obstacles(go: Ride) -> List<Area> {
-  var areas: List<Area> = [Area.around(go.swing.sky.place(:moon), Vector(62.0, 62.0))]
-  if go.phase == :floating {
-    // This holds the umbrella however it sways.
-    areas.push(Area.around(go.swing.seat() + Vector(14.0, -70.0), Vector(70.0, 56.0)))
-  }
+// How far a bubble stays from the sides of the view, and from its top and bottom.
+const view_margin = Vector(24.0, 10.0)
+
+// With nothing in the way, a bubble's nearest edges are this far from the speaker's seat or chest.
+const gap_to_right = 20.0
+const gap_above = 90.0
+const gap_below = 60.0
+
+// `half` is half of a bubble's width and height, and `tail` is how far its tail sticks out.
+pub data Shape { half: Vector, tail: F64 }
+
+// What a bubble keeps off. With no clear place, it would rather cover the spiral than a star, and a
+// star than one of the figures, which are the moon, the umbrella and the two of them.
+data Obstacles { figures: List<Area> = [], stars: List<Area> = [], spiral: List<Area> = [] }
+
+fn Obstacles.new(go: Ride, spiral: Area?) -> Obstacles {
+  (sky, seat) = (go.swing.sky, go.swing.seat())
+  var figures: List<Area> = [sizes.moon.at(sky.place(:moon))]
+  if go.phase == :floating { figures.push(sizes.umbrella.at(seat)) }
 
   // While they chat, the one who's listening stays in sight too.
   if go.has_settled() {
-    for middle in [go.swing.seat() - Vector(0.0, 25.0), go.grandpas_chest()] {
-      areas.push(Area.around(middle, Vector(40.0, 65.0)))
-    }
+    figures.extend([sizes.seated_child.at(seat), sizes.grandpa.at(go.grandpas_chest())])
   }
 
-  areas
-}
-
-// The spare stars, and the swing's own with its rays.
-pub fn stars(go: Ride) -> List<Area> {
   spares = Piece.all.filter(piece => piece != :moon)
-  spares.map(piece => Area.around(go.swing.sky.place(piece), Vector(35.0, 35.0)))
-    + [Area.around(valley.anchor, Vector(86.0, 72.0))]
+  Obstacles {
+    figures,
+    stars: spares.map(piece => sizes.spare_star.at(sky.place(piece)))
+      + [sizes.anchor.at(valley.anchor)],
+    spiral: if spiral is some(area) { [area] } else { [] },
+  }
 }
 
-// While they chat, his words go below him if she's above him, or they'd look like hers.
-pub fn goes_below(speaker: Vector, go: Ride) -> Bool {
-  go.has_settled() and speaker.y > go.swing.seat().y
+fn Obstacles.grow(edit self, by: Vector) {
+  for edit area in @figures { area = area.grown(by) }
+  for edit area in @stars { area = area.grown(by) }
+  for edit area in @spiral { area = area.grown(by) }
+}
+
+// The middle of a bubble whose speaker has their seat or chest at `speaker`.
+pub fn center(speaker: Vector, shape: Shape, lens: Camera, go: Ride, spiral: Area?) -> Vector {
+  // While they chat, his words go below him if she's above him, or they'd look like hers.
+  is_below = go.has_settled() and speaker.y > go.swing.seat().y
+  clearest_place(speaker, shape, lens, Obstacles(go, spiral), is_below)
 }
 
 // A bubble goes above and to the right of its speaker, or below if it's asked to or that's out of
 // view. If something is in the way there, it takes the nearest clear place, which is always hard by
-// some edge. With no clear place, it would rather cover the spiral than a star, and a star than
-// what's in the way. `half` is half of its size, and `tail` is how far its tail sticks out.
-pub fn center(
+// some edge.
+fn clearest_place(
   speaker: Vector,
-  half: Vector,
-  tail: F64,
+  shape: Shape,
   lens: Camera,
-  in_the_way: [Area],
-  starry: [Area],
-  spiral: Area?,
-  is_below: Bool = false,
+  take obstacles: Obstacles,
+  is_below: Bool,
 ) -> Vector {
-  margin = half + Vector(24.0, 10.0)
+  half = shape.half
+  margin = half + view_margin
   (least, most) = (lens.corner() + margin, lens.corner() + lens.size() - margin)
-  above = speaker.y - 90.0 - half.y
+  above = speaker.y - gap_above - half.y
   usual = Vector(
-    speaker.x + half.x + 20.0,
-    if is_below or above < least.y { speaker.y + 60.0 + half.y } else { above },
+    speaker.x + half.x + gap_to_right,
+    if is_below or above < least.y { speaker.y + gap_below + half.y } else { above },
   )
 
-  room = Vector(tail, tail)
-  body = Area.around(speaker - Vector(0.0, 15.0), Vector(100.0, 75.0))
-  solid = in_the_way.map(area => area.grown(room)) + [body]
-  firm = starry.map(area => area.grown(room))
-  soft: List<Area> = if spiral is some(area) { [area.grown(room)] } else { [] }
+  // The tail has to keep off everything but the speaker, whom it points at.
+  obstacles.grow(Vector(shape.tail, shape.tail))
+  obstacles.figures.push(sizes.speaker.at(speaker))
+
   var xs: List<F64> = [usual.x], ys: List<F64> = [usual.y]
-  for area in solid + firm + soft {
+  for area in obstacles.figures + obstacles.stars + obstacles.spiral {
     xs.extend([area.most.x + half.x, area.least.x - half.x])
     ys.extend([area.least.y - half.y, area.most.y + half.y])
   }
@@ -74,9 +87,9 @@ pub fn center(
   places.min_by(place => {
     bubble = Area.around(place, half)
     (
-      covered(solid, bubble),
-      covered(firm, bubble),
-      covered(soft, bubble),
+      covered(obstacles.figures, bubble),
+      covered(obstacles.stars, bubble),
+      covered(obstacles.spiral, bubble),
       is_below and place.y < speaker.y,
       place.distance_to(usual).to_int_clamped(),
     )

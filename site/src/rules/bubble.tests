@@ -10,16 +10,8 @@ import ./valley
 const biggest = Vector(144.0, 29.0)
 
 test "with nothing in the way, a bubble is above and to the right of its speaker" {
-  half = Vector(100.0, 40.0)
-  expect center(
-    Vector(0.0, 780.0),
-    half,
-    26.0,
-    Camera {},
-    obstacles(Ride(780)),
-    stars(Ride(780)),
-    none,
-  ) == Vector(120.0, 650.0)
+  shape = Shape { half: Vector(100.0, 40.0), tail: 26.0 }
+  expect center(Vector(0.0, 780.0), shape, Camera {}, Ride(780), none) == Vector(120.0, 650.0)
 }
 
 test "all through a go, bubbles stay in view and off the moon, the umbrella and, at home, the spiral" {
@@ -63,16 +55,7 @@ test "all through a go, bubbles stay in view and off the moon, the umbrella and,
 
     half = biggest * (1.6 / lens.zoom.sqrt())
     for speaker in [seat, go.grandpas_chest()] {
-      middle = center(
-        speaker,
-        half,
-        18.0,
-        lens,
-        obstacles(go),
-        stars(go),
-        story.now.spiral.area,
-        is_below: goes_below(speaker, go),
-      )
+      middle = center(speaker, Shape { half, tail: 18.0 }, lens, go, story.now.spiral.area)
       (least, most) = (middle - half, middle + half)
       (corner, far_corner) = (lens.corner(), lens.corner() + lens.size())
       expect corner.x < least.x
@@ -117,16 +100,7 @@ test "wherever the stars are put, bubbles on the whole paper keep off them and t
         + Piece.all.map(piece => (go.swing.sky.place(piece), 35.0))
       for speaker in [go.swing.seat(), go.grandpas_chest()] {
         half = biggest * 1.6
-        middle = center(
-          speaker,
-          half,
-          27.0,
-          Camera {},
-          obstacles(go),
-          stars(go),
-          spiral.area,
-          is_below: goes_below(speaker, go),
-        )
+        middle = center(speaker, Shape { half, tail: 27.0 }, Camera {}, go, spiral.area)
         expect things.all(((place, size)) => Area.around(middle, half).distance_to(place) > size)
       }
     }
@@ -138,6 +112,7 @@ test "wherever the stars are put, bubbles on the whole paper keep off them and t
 test "a star that's in the way of his words doesn't send them above him" {
   (speaker, half) = (Vector(-56.0, 780.0), biggest * 1.6)
   star = Area.around(Vector(each(100.0, 200.0, 300.0), 860.0), Vector(35.0, 35.0))
-  middle = center(speaker, half, 27.0, Camera {}, [], [star], none, is_below: true)
+  shape = Shape { half, tail: 27.0 }
+  middle = clearest_place(speaker, shape, Camera {}, Obstacles { stars: [star] }, true)
   expect middle.y > speaker.y and star.overlap(Area.around(middle, half)) == 0.0
 }

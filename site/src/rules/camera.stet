@@ -2,9 +2,11 @@
 import math { pi }
 import ./area { Area }
 import ./ride { Ride }
+import ./sizes
 import ./valley
 import ./vector { Vector }
 
+// How many times bigger things look in a close-up.
 const closest = 2.1
 
 const paper_corner = Vector(valley.left, valley.top)
@@ -45,9 +47,9 @@ pub fn Camera.follow(edit self, go: Ride, seconds: F64) {
 
 // This holds all of her however she's turned, and her umbrella if it's up.
 fn area_of_child(go: Ride) -> Area {
-  (above_seat, radius) = if go.phase == :floating { (50.0, 100.0) } else { (21.0, 66.0) }
-  middle = go.swing.seat() - Vector.at_angle(go.tilt()).turned() * above_seat
-  Area.around(middle, Vector(radius, radius))
+  circle = if go.phase == :floating { sizes.child_with_umbrella } else { sizes.child }
+  middle = go.swing.seat() - Vector.at_angle(go.tilt()).turned() * circle.above_seat
+  Area.around(middle, Vector(circle.radius, circle.radius))
 }
 
 expect Camera { focus: Vector(80.0, 670.0), zoom: 2.0 }.corner() == Vector(-420.0, 270.0)
