@@ -10,6 +10,8 @@ import ./swing { Bump, Swing, ticks_per_second }
 import ./turns { Turns }
 import ./vector { Vector }
 
+part promises
+
 // The marker runs dry if she's still swinging when the go is this old.
 const longest_swinging = 180 * ticks_per_second
 
@@ -19,6 +21,7 @@ const bedtime = 186 * ticks_per_second
 // She gives up when nobody has pushed her or changed anything for this long.
 const patience = 15 * ticks_per_second
 
+// Her way down takes this long from anywhere.
 pub const floating_ticks = 4 * ticks_per_second
 
 pub type Phase = waiting | swinging | climbing | sitting | floating | home
@@ -43,11 +46,12 @@ pub type Ride {
   // How far clockwise from the moon's top she caught hold of it.
   climb_angle: F64 = 0.0,
 }
-  claim @ticks_left >= 1
   // She's home within 190 seconds, however the go was begun and wherever she has spent them.
   claim @age + @ticks_to_home() <= 190 * ticks_per_second
   // At most 185 of them are spent off the moon.
   claim @age - @ticks_sat + @ticks_to_home() <= 185 * ticks_per_second
+  // Those two rest on these.
+  claim @ticks_left >= 1
   claim if @phase == :waiting { @age == 0 }
   claim if @phase is :waiting | :swinging | :climbing { @ticks_sat == 0 }
   claim if @phase == :swinging { @age < longest_swinging }
@@ -56,24 +60,13 @@ pub type Ride {
   claim if @phase is :climbing | :sitting or @has_sat { @turns.over(:moon) >= 1 }
   claim if @phase is :waiting | :swinging | :climbing { not @has_sat }
   claim if @phase == :sitting { @has_sat }
+  // The rope passes through no piece until it slips off for her to come down.
   claim if @phase is not :floating | :home { @swing.is_threaded() }
   // He always has time to get back to where she'll land.
   claim if @phase == :floating {
     (@grandpa.spot - grandpa.home).abs() <= @ticks_left <= floating_ticks
   }
   claim if @phase == :home { @grandpa.spot == grandpa.home and @swing.has_landed() }
-
-// However a go ends, she's left within six hands of his chest. His arms reach eight.
-pub proof fn ends_in_his_arms(ride: Ride) {
-  require ride.phase == :home
-
-  claim ride.grandpas_chest().distance_to(ride.swing.seat()) <= 60.0
-
-  // His chest is almost level with the seat, so the distance is nearly all sideways.
-  spec gap = ride.swing.seat() - ride.grandpas_chest()
-  prove gap.x.abs() <= 58.0
-  prove gap.y.abs() <= 10.0
-}
 
 pub fn Ride.new(length: rope.Length) -> Ride { Ride { swing: Swing(length) } }
 
@@ -92,18 +85,6 @@ pub fn Ride.tilt(self) -> F64 {
     :climbing | :sitting => down.angle_to(@swing.sky.place(:moon) - @swing.seat())
     :floating => (F64(@ticks_left) / 70.0).sin() * 0.16
     else => down.angle_to(@swing.route.free_span().direction())
-  }
-}
-
-// The longest that it can be until she's back with him, not counting any time on the moon.
-pub spec fn Ride.ticks_to_home(self) -> Int {
-  match @phase {
-    :waiting => longest_swinging + climbing_ticks + floating_ticks
-    :swinging => longest_swinging - @age + climbing_ticks + floating_ticks
-    :climbing => @ticks_left + floating_ticks
-    :sitting => floating_ticks
-    :floating => @ticks_left
-    :home => 0
   }
 }
 
@@ -130,81 +111,24 @@ pub fn Ride.let_go(edit self) {
 
 // Lets one tick pass, and adds what happened in it to `events`.
 pub fn Ride.tick(edit self, plan: Plan, edit events: List<Event>) {
+  // The promises that are named here are spelled out in promises.stet. First, she always comes
+  // home, though not from the moon until bedtime.
   claim terminates
-
-  // Every tick of a go counts toward its age, on the moon or off it.
-  claim @age == old @age + if old @phase is :waiting | :home { 0 } else { 1 }
-  claim @ticks_sat == old @ticks_sat + if old @phase == :sitting { 1 } else { 0 }
-
-  // Once a go has begun, every tick off the moon brings her nearer to home, whatever the player
-  // does.
-  claim if old @phase is not :waiting | :sitting | :home {
-    @phase != :waiting and 0 <= @ticks_to_home() < old @ticks_to_home()
-  }
-
-  claim if old @phase == :floating { @phase is :floating | :home }
-
-  // On the moon, nothing changes but the time, whatever the plan is. So unless she's called, she
-  // stays until the go is 186 seconds old, and then has the whole of her way down before her.
-  claim if old @phase == :sitting {
-    (phase, ticks_left) = if @age < 186 * ticks_per_second {
-      (Phase.sitting, old @ticks_left)
-    } else {
-      (Phase.floating, floating_ticks)
-    }
-
-    identical(self, Ride {
-      ..old self,
-      phase,
-      ticks_left,
-      age: @age,
-      ticks_sat: @ticks_sat,
-      grandpa: @grandpa,
-    })
-      and @grandpa.spot == old @grandpa.spot
-      and @grandpa.pushes == old @grandpa.pushes
-      and @grandpa.ticks_out_of_reach == old @grandpa.ticks_out_of_reach
-  }
+  claim brings_her_home(old self, self)
+  claim if old @phase == :sitting { sits_until_bedtime(old self, self) }
 
   // Turns are only made or lost while she swings.
   claim if old @phase != :swinging { identical(@turns, old @turns) }
 
-  claim (@ticks_to_home() == 0) == (@phase == :home)
-  claim if old @phase == :home { @phase == :home }
+  // Grandpa, the rope and the sky do only what they're asked to, at their own pace.
+  claim walks_where_sent(old self, self, plan)
+  claim rests_between_pushes(old @grandpa, @grandpa)
+  claim changes_only_as_planned(old @swing, @swing, plan)
 
-  // He goes a step at a time, and only toward where he's sent, until he goes back to catch her.
-  spec destination = if old @phase == :floating { grandpa.home } else { plan.spot }
-  claim (@grandpa.spot - old @grandpa.spot).abs() <= 1
-  claim (@grandpa.spot - destination).abs() <= (old @grandpa.spot - destination).abs()
-
-  // Energy is put down to Grandpa only when he pushes, and to the player only when asked for.
-  claim @swing.rider.start == old @swing.rider.start
-  claim 0 <= @grandpa.pushes - old @grandpa.pushes <= 1
-  claim @swing.rider.pushed - old @swing.rider.pushed
-    <= (@grandpa.pushes - old @grandpa.pushes) * rider.biggest_push
-  claim if plan.sky == old @swing.sky and plan.length == old @swing.length {
-    @swing.rider.adjusted == old @swing.rider.adjusted
-  }
-
-  // His rest is counted in real ticks.
-  claim @grandpa.ticks_since_push
-    == if @grandpa.pushes > old @grandpa.pushes { 0 } else { old @grandpa.ticks_since_push + 1 }
-
-  // Asking isn't enough, since a piece may never get to where it was put. Something has to move.
-  claim if @swing.sky == old @swing.sky and @swing.length == old @swing.length {
-    @swing.rider.adjusted == old @swing.rider.adjusted
-      and @swing.rider.motion.energy() - old @swing.rider.motion.energy()
-        <= (@grandpa.pushes - old @grandpa.pushes) * rider.biggest_push
-  }
-
-  // Nothing is booked to either of them by a way that goes round the claims on these functions.
+  // Her height is earned, and nothing is booked by a way that goes round these functions' claims.
+  claim earns_her_height(old self, self, plan)
   claim never uses rider.Rider.push except [Grandpa.try_push]
   claim never uses rider.Rider.tug except [Swing.arrange, Swing.reel]
-
-  // Only the player changes how much rope is out, or where the pieces are.
-  claim if plan.length == old @swing.length { @swing.length == plan.length }
-  claim (@swing.length - plan.length).abs() <= (old @swing.length - plan.length).abs()
-  claim sky.is_approaching(old @swing.sky, @swing.sky, plan.sky)
 
   is_under_way = @phase is not :waiting | :home
   @grandpa.rest()
@@ -223,7 +147,10 @@ pub fn Ride.tick(edit self, plan: Plan, edit events: List<Event>) {
     :home => {}
   }
 
-  prove if old @phase is not :waiting | :sitting | :home { @ticks_to_home() < old @ticks_to_home() }
+  prove if old @phase is :swinging | :climbing | :floating and @phase != :swinging {
+    @ticks_to_home() < old @ticks_to_home()
+  }
+
   if is_under_way { @age += 1 }
 }
 
