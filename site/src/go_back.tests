@@ -102,7 +102,7 @@ test "the slider's arrows step a tenth, and a mouse or a finger slides it" {
   expect (tenth_on(tab) * 2 - last).abs() <= 1 and tab.is_visible("Never mind")
 }
 
-test "he walks on to where he'd been sent, and she gives up at the same moment as before" {
+test "on carrying on, he walks to where he'd been sent, and she gives up when the first try did" {
   set_time_limit(120s)
   tab = begin()
   play_until(tab, 2)
@@ -165,7 +165,7 @@ test "a reload just after carrying on keeps nothing that was rubbed out" {
   expect line_in(tab, ".keepsake") == kept
 }
 
-test "the ink stands as it did then, and Again! begins a new slider" {
+test "going back restores that moment's ink, and Again! begins a new slider" {
   set_time_limit(300s)
   tab = begin()
   wait(185s)

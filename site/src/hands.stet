@@ -98,7 +98,7 @@ task release_when_swinging_ends {
   release_all()
 }
 
-// Nor into another moment, where it would bring back a plan that was dropped.
+// A grip mustn't last into another moment, where it would bring back a plan that was dropped.
 task release_when_time_jumps {
   restart on play.stopped_at
 

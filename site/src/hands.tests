@@ -97,7 +97,7 @@ test "time runs at half speed while a piece is held" {
   expect child(tab).y.is_near(780.0, 1.0)
 }
 
-test "time also runs at half speed while the arrows move the moon, and soon picks up again" {
+test "time runs at half speed while the arrows move the moon, and soon picks up again" {
   tab = open_page()
   tab.click("Push, Grandpa!")
   for _ in 0..13 {

@@ -39,7 +39,7 @@ test "she stays on the moon, and after four seconds the view eases out" {
     == ["Over the moon, and every bit of it earned. Bring her down when you’re ready."]
 }
 
-test "they take turns, with a new line every five seconds, until she's called" {
+test "on the moon they take turns to speak, with a new line every five seconds, until she's called" {
   set_time_limit(120s)
   tab = win()
   wait(4100ms)
@@ -157,7 +157,7 @@ test "if she's called while she swings, it's Grandpa who speaks" {
   expect tab.texts(css(".fridge small"))[0].ends_with(" 8 pushes")
 }
 
-test "until she has scooted to the top, the button, the hint and calling her are as they were" {
+test "while she scoots to the top, the button isn't yellow, and a call is Grandpa's to answer" {
   set_time_limit(120s)
   tab = begin()
   set_up_the_win(tab)

@@ -9,7 +9,7 @@ test "every remark can be written in her letters, and fits a bubble" (event: Eve
   expect lettering.write(remark_made.words).width < 260.0
 }
 
-test "so can all of the chatter in a long go" {
+test "all of the chatter in a long go can be written in her letters, and fits a bubble" {
   var trial = ride.Trial()
   for _ in 0..90 {
     trial.run(1)
@@ -17,7 +17,7 @@ test "so can all of the chatter in a long go" {
   }
 }
 
-test "and the chat on the moon, in which they take turns and say twelve lines before any again" {
+test "on the moon they take turns through twelve lines before any repeats, and each fits a bubble" {
   chat = List.filled_by(30, line => talk.remark_on(:chatted(line), Ride(800)) else panic("silence"))
   for line, said in chat {
     expect lettering.write(said.words).width < 260.0
@@ -60,7 +60,7 @@ test "as they're drawn, her bubbles are clear of the moon, her umbrella and her 
     }
   }
 
-  // The stroke before the dotted one is the end of the spiral.
+  // The last stroke is her way down, and the one before it is the end of the spiral.
   inner_turn = tab.bounding_box(css("#scene > g:nth-last-child(2 of g:has(> .trail))"))
   expect umbrellas > 0 and not tab.bounding_box(css(".bubble")).overlaps(inner_turn)
 }
@@ -107,7 +107,7 @@ test "as they're drawn, no line of the chat is under a star that she sits beside
   }
 }
 
-// So even where a close-up leaves it no clear place, its words are on top.
+// A close-up may leave a bubble no clear place, and its words must be on top even then.
 test "a bubble is drawn after the moon and every star" with test_tabs {
   tab = open_page()
   expect tab.count(css("#scene > g:has(> .piece) ~ .bubble")) == 1

@@ -9,7 +9,7 @@ fn says_moon_here(tab: BrowserTab) -> Bool {
   tab.count(css(".moon-here")) == 1
 }
 
-test "the words over the box are left out while the moon's outline is on them" {
+test "the words Moon here are left out while the moon's outline is on them" {
   set_time_limit(300s)
   tab = begin()
   play_until(tab, 1750)
@@ -30,7 +30,7 @@ test "the words over the box are left out while the moon's outline is on them" {
   expect says_moon_here(tab)
 }
 
-test "and while the moon itself is, but not before it gets there or once it's down in the box" {
+test "the words Moon here are left out while the moon is on them, but not before or after" {
   set_time_limit(180s)
   tab = begin()
   play_until(tab, 600)

@@ -44,7 +44,7 @@ test "wherever the moon is, the view stays on the paper and shows all of her tha
   expect close_ups > 1000
 }
 
-test "it has no need to shift for a moon in the dotted box" {
+test "the view has no need to shift for a moon in the dotted box" {
   var (trial, zone) = hints.coached(each(560, 700, 860), each(0.0, 117.0))
   var lens = Camera {}
   trial.put(:moon, each(-55.0, 55.0), each(zone.top, zone.bottom))

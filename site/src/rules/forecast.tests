@@ -24,13 +24,13 @@ test "under any plan, she then does exactly what was forecast" {
   expect early_ends > 0
 }
 
-test "it ends early where she takes hold of the moon" {
+test "a forecast ends early where she takes hold of the moon" {
   foreseen = Forecast(left_alone(590).now.go, moon_at(Vector(0.0, 62.0)))
   expect foreseen.takes_hold and foreseen.seats.size < 3 * 240
   expect foreseen.seats[foreseen.seats.size - 1].distance_to(Vector(0.0, 620.0)) < 36.0
 }
 
-test "it ends early, with no mark, where the pens run dry" {
+test "a forecast ends early, with no mark, where the pens run dry" {
   foreseen = Forecast(left_alone(1780).now.go, Plan {})
   expect foreseen.seats.size == 2 * 240 and not foreseen.takes_hold
 }

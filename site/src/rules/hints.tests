@@ -36,7 +36,7 @@ test "a moon above the box's line carries her over twice" {
   expect trial.sat_after(2)
 }
 
-test "he says so if the moon comes too soon, or he can't reach her" {
+test "the hint says when the moon comes too soon, and when he can't reach her" {
   var trial = Trial()
   trial.put(:moon, 90.0, 500.0)
   trial.run(1)

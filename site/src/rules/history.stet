@@ -107,7 +107,8 @@ pub fn History.tick(edit self, plan: Plan) -> List<Event> {
   (go, events) = @now.go.ticked(plan)
   @now.go = go
 
-  // Her dotted line begins after the tick in which bedtime comes, just as it does after a call.
+  // The trail of her way down begins in the tick after she lets go of the moon, whether she was
+  // called or it's bedtime, so that both make the same drawing.
   if not was_sitting { @now.line.follow(@now.go, events) }
   @now.highlights.follow(@now.go)
   @now.spiral.follow(@now.go, events)

@@ -105,8 +105,8 @@ fn journey(take story: History, seed: Int?) -> (Int, Text) {
   (ticks, distance.to_fixed(6))
 }
 
-// These figures were recorded while she still came down from the moon by herself.
-test "until she sits or lets go, she moves as she always has" {
+// These figures were recorded from the toy itself, so any change to the way she moves will show.
+test "six goes take their recorded time and distance until she sits or lets go" {
   set_time_limit(120s)
   expect journey(left_alone(590), none) == (858, "1707.998314")
   expect journey(left_alone(0), none) == (43200, "65797.960096")

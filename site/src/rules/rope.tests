@@ -31,7 +31,7 @@ test "each lap of the moon uses up its circumference" {
   expect (twice.length() - once.length()).is_near(38.0 * pi, 1e-9)
 }
 
-test "going back the same way unwinds it all" {
+test "two laps back the same way unwind all of the rope" {
   wound = led(led(Route.straight(start), low_moon, lap), low_moon, lap)
   expect led(led(wound, low_moon, lap_back), low_moon, lap_back) == Route.straight(start)
 }

@@ -9,7 +9,7 @@ pub fn launched(length: rope.Length, lift: Int) -> Swing {
   swing
 }
 
-// The same, with a piece just beside the rope, `above` the seat.
+// A launched swing on the longest rope, with a piece just beside the rope, `above` the seat.
 pub fn launched_at(piece: Piece, above: F64, lift: Int) -> Swing {
   var swing = launched(860, lift)
   expect swing.adjust(Sky {}.moved(piece, Vector(piece.radius + 0.1, 860.0 - above)), 860)
