@@ -72,12 +72,14 @@ spec fn walks_where_sent(before: Ride, after: Ride, plan: Plan) -> Bool {
   (to - from).abs() <= 1 and (to - destination).abs() <= (from - destination).abs()
 }
 
-// He pushes at most once in a tick, and his rest is counted in real ticks. `Grandpa.try_push`
-// claims how long that rest is.
+// He pushes at most once in 0.6 seconds, and his rest is counted in real ticks.
 spec fn rests_between_pushes(before: Grandpa, after: Grandpa) -> Bool {
   0 <= after.pushes - before.pushes <= 1
-    and after.ticks_since_push
-      == if after.pushes > before.pushes { 0 } else { before.ticks_since_push + 1 }
+    and if after.pushes > before.pushes {
+      after.ticks_since_push == 0 and (before.ticks_since_push + 1) * 10 >= 6 * ticks_per_second
+    } else {
+      after.ticks_since_push == before.ticks_since_push + 1
+    }
 }
 
 // All her height is earned. Energy is put down to Grandpa only when he pushes, and to the player
